@@ -14,6 +14,7 @@ import ./access
 import ./accounts
 import ./fleet_routes
 import ./state { database }
+import ./zone_routes
 
 // A fleet's rows can only be read through a Viewer, and each of these says whom it makes one for.
 claim never uses private_rows.read_as except [access.viewer_for]
@@ -21,6 +22,7 @@ claim never uses private_rows.read_as except [access.viewer_for]
 fn add_routes(edit router: http.Router<Text>) {
   accounts.add_routes(edit router)
   fleet_routes.add_routes(edit router)
+  zone_routes.add_routes(edit router)
   router.health("/healthz", () => true)
 }
 

@@ -1,7 +1,8 @@
 // These tests run the real server on a simulated network, disk and clock.
+import tasks
 import server/access_test { Customer }
 import server/request_search
-import server/scenarios { TestClient, anonymous, as_user, day, kill, start, wait }
+import server/scenarios { Reply, TestClient, anonymous, as_user, day, kill, start, wait }
 
 fn with_server(scenario: fn()) { scenarios.run(main, scenario) }
 
@@ -14,9 +15,22 @@ fn log_in(name: Str) -> TestClient {
     .with_login(anonymous().post("/login", "name={name}&password={name}+password", :form))
 }
 
+const school = `{"name":"school","speed":10,"hours":{"from":"07:30","until":"09:00"},`
+  + `"cells":[{"x":100,"y":100},{"x":101,"y":100}],"rectangles":[]}`
+
+const market = `{"name":"market","speed":0,"cells":[],`
+  + `"rectangles":[{"min_x":104,"min_y":100,"max_x":105,"max_y":101}]}`
+
+// Returns the new zone's path.
+fn draw(manager: TestClient, drawn: Str) -> Text {
+  "/zones/{manager.post("/zones", drawn).text_at("id")}"
+}
+
 fn set_up_customer(name: Str) -> Customer {
   (manager, spare) = (sign_up(name), log_in(name))
   expect manager.put("/fleet", `{"top_speed":20,"default_speed":5,"reach":8}`).status() == 200
+  drawn = school.replace("school", "{name} school")
+  expect manager.put(draw(manager, drawn), drawn).status() == 200
   Customer { people: [manager], leavers: [(spare, spare.new_request("POST", "/logout", ""))] }
 }
 
@@ -57,5 +71,70 @@ test "a default speed over the top speed, or a reach out of range, is refused" w
     expect ann.put("/fleet", `{"top_speed":20,"default_speed":21,"reach":8}`).status() == 400
     expect ann.put("/fleet", `{"top_speed":20,"default_speed":5,"reach":0}`).status() == 400
     expect ann.put("/fleet", `{"top_speed":20,"default_speed":5,"reach":65}`).status() == 400
+  })
+}
+
+test "a manager draws, lists, redraws and deletes zones" with scenarios {
+  with_server(() => {
+    ann = sign_up("ann")
+    (first, second) = (draw(ann, school), draw(ann, market))
+    expect ann.get(first).body == school
+
+    page = ann.get("/zones?limit=1")
+    expect page.int_at("zones.size") == 1 and page.int_at("zones.0.strokes") == 2
+    expect ann.get("/zones?from={page.text_at("next")}").text_at("zones.0.name") == "market"
+
+    expect ann.put(first, market).status() == 200
+    expect ann.get(first).body == market
+    expect ann.delete(second).status() == 204
+    expect ann.get(second).status() == 404 and ann.put(second, market).status() == 404
+    expect ann.get("/zones").int_at("zones.size") == 1
+  })
+}
+
+test "a zone that's empty, off the grid, inside out or without a speed is refused" with scenarios {
+  with_server(() => {
+    ann = sign_up("ann")
+    for drawn in [
+      `{"name":"empty","speed":5}`,
+      school.replace("101", "65536"),
+      school.replace("101", "-1"),
+      school.replace(`"speed":10,`, ""),
+      school.replace("09:00", "07:30"),
+      market.replace("105", "103"),
+    ] {
+      expect ann.post("/zones", drawn).status() == 400
+    }
+  })
+}
+
+fn draw_once(manager: TestClient, i: Int) -> Reply {
+  manager.with_header("idempotency-key", "key-{i}").post("/zones", school)
+}
+
+test "whatever fails, an acknowledged zone is kept and a retry doesn't save it twice"
+    with scenarios {
+  with_server(() => {
+    ann = sign_up("ann")
+    replies = simulate(() => tasks.map_index(3, i => draw_once(ann, i)))
+    saved = ann.get("/zones")
+    for reply in replies {
+      if reply.end is :status(201) { expect saved.contains(reply.text_at("id")) }
+    }
+
+    expect tasks.map_index(3, i => draw_once(ann, i)).all(reply => reply.status() == 201)
+    expect ann.get("/zones").int_at("zones.size") == 3
+  })
+}
+
+test "a zone that's deleted while it's being redrawn doesn't come back" with scenarios {
+  with_server(() => {
+    ann = sign_up("ann")
+    path = draw(ann, school)
+    replies = simulate(only: [], () => {
+      tasks.map_index(2, i => if i == 0 { ann.put(path, market) } else { ann.delete(path) })
+    })
+
+    expect replies[1].status() == 204 and ann.get(path).status() == 404
   })
 }

@@ -3,30 +3,58 @@ import server/private_rows { Private }
 import server/saved_state { Tx }
 import server/store
 import ./fleet { Fleet }
+import ./zone { Zone }
+
+pub data ZoneIndexes { strokes: store.Index<Text> }  // by fleet
+
+pub ZoneIndexes is store.Indexes<(Text, Text), Private<Zone>> {
+  fn add_keys(edit self, key: (Text, Text), row: Private<Zone>) {
+    @strokes.add_amount(key.0, row.read_for_index(@strokes).stroke_count())
+  }
+}
 
 // Each key begins with a fleet's id, and that fleet owns the row.
-pub type State { pub fleets: store.Table<Text, Private<Fleet>> = store.Table() }
+pub type State {
+  pub fleets: store.Table<Text, Private<Fleet>> = store.Table(),
+  pub zones: store.Table<(Text, Text), Private<Zone>, store.InMemory, ZoneIndexes> = store.Table(),
+}
+
 pub State is store.Tables
 
 pub const database = saved_state.Database<State>.new()
 
 // Deletes a removed manager's fleet. The library calls it as that manager.
 pub fn State.remove_member(edit self, edit tx: Tx, _member_id: Str) {
-  State { fleets: _ } = self  // A new table won't compile until it's listed here.
+  State { fleets: _, zones: _ } = self  // A new table won't compile until it's listed here.
   @fleets.remove(tx.user_id)
+  _ = @zones.remove_range(:under(tx.user_id))
 }
 
 pub State is saved_state.Stored {
   keeps_members = true
 
   fn rules(before: State, after: State, edit tx: Tx) {
-    State { fleets } = after  // A new table won't compile until it's listed here.
+    State { fleets, zones } = after  // A new table won't compile until it's listed here.
 
     own_settings = fleets.all_changes(before.fleets, (fleet_id, _, row) => {
       fleet_id == tx.user_id and is_owned_by(row, fleet_id)
     })
 
     tx.guard_rule("only its manager changes a fleet's settings", own_settings)
+
+    own_zones = zones.all_changes(before.zones, ((fleet_id, _), _, row) => {
+      fleet_id == tx.user_id and is_owned_by(row, fleet_id)
+    })
+
+    tx.guard_rule("only its manager changes a fleet's zones", own_zones)
+
+    // Every check-in looks through its fleet's strokes, so these bound its work too.
+    tx.guard_rule(
+      "a fleet's zones are within its quota",
+      zones.count_under(tx.user_id) <= 2_000
+        and zones.sum_by(it => it.strokes, tx.user_id) <= 100_000,
+      message: "A fleet may have 2,000 zones, with 100,000 cells and rectangles in all.",
+    )
   }
 }
 
