@@ -3,6 +3,7 @@ import json { Json }
 import ./fleet { Speed }
 import ./grid { Cell, Rect }
 import ./hours { Window }
+import ./rule { Ride, Rule, any_forbids }
 
 pub type Name = Text where 1 <= it.size <= 200
 
@@ -19,3 +20,24 @@ pub data Zone {
 pub Zone is Json
 
 pub fn Zone.stroke_count(self) -> Size { @cells.size + @rectangles.size }
+
+// What the manager meant by the zone. Packs are proved against this.
+pub spec fn Zone.forbids(self, ride: Ride) -> Bool {
+  (@cells.has(ride.cell) or (any area in @rectangles { area.has(ride.cell) }))
+    and hours.is_during(@hours, ride.minute)
+    and ride.speed > @speed
+}
+
+// A rule for the part of each stroke that's inside `coverage`.
+pub fn Zone.rules_in(self, coverage: Rect) -> List<Rule> {
+  claim result.size <= @stroke_count()
+  claim every ride: Ride {
+    any_forbids(result, ride) == (coverage.has(ride.cell) and @forbids(ride))
+  }
+
+  in_force = hours.of_window(@hours)
+  areas = @cells.filter_map(cell => cell.rect().overlap(coverage))
+    + @rectangles.filter_map(area => area.overlap(coverage))
+
+  areas.map(area => Rule { area, speed: @speed, hours: in_force })
+}

@@ -1,0 +1,84 @@
+// A rule is the one shape that a controller can hold: a rectangle, with a speed limit and hours.
+import ./fleet { Speed }
+import ./grid { Cell, Rect }
+import ./hours { Hours, Minute }
+
+pub data Rule { area: Rect, speed: Speed, hours: Hours }
+
+// Going at some speed, in some cell, at some time of day. The claims are about which are allowed.
+pub data Ride { cell: Cell, minute: Minute, speed: Speed }
+
+pub spec fn Rule.forbids(self, ride: Ride) -> Bool {
+  @area.has(ride.cell) and @hours.has(ride.minute) and ride.speed > @speed
+}
+
+pub spec fn any_forbids(rules: [Rule], ride: Ride) -> Bool {
+  any rule in rules { rule.forbids(ride) }
+}
+
+// The mildest single rule that keeps both.
+pub fn Rule.merged(self, other: Rule) -> Rule {
+  claim every ride: Ride {
+    if @forbids(ride) or other.forbids(ride) { result.forbids(ride) }
+  }
+
+  Rule {
+    area: @area.around(other.area),
+    speed: min(@speed, other.speed),
+    hours: @hours.around(other.hours),
+  }
+}
+
+type Direction = across | down
+
+// The single rule that forbids just what these two do, if `other` continues this one's rectangle
+// with the same speed and hours.
+fn Rule.joined(self, other: Rule, direction: Direction) -> Rule? {
+  claim if result is some(both) {
+    every ride: Ride {
+      both.forbids(ride) == (@forbids(ride) or other.forbids(ride))
+    }
+  }
+
+  if @speed != other.speed or @hours != other.hours { return none }
+  (a, b) = (@area, other.area)
+  are_in_line = match direction {
+    :across => (a.min_y, a.max_y) == (b.min_y, b.max_y) and a.min_x <= b.min_x <= a.max_x + 1
+    :down => (a.min_x, a.max_x) == (b.min_x, b.max_x) and a.min_y <= b.min_y <= a.max_y + 1
+  }
+
+  if are_in_line { Rule { ..self, area: a.around(b) } } else { none }
+}
+
+// Joins cells into rows and rows into blocks, which restricts no extra ground.
+pub fn join_all(take rules: List<Rule>) -> List<Rule> {
+  claim result.size <= (old rules).size
+  claim every ride: Ride { any_forbids(result, ride) == any_forbids(old rules, ride) }
+
+  rules.sort_by(rule => (rule.kind(), rule.area.min_y, rule.area.max_y, rule.area.min_x))
+  var rows = join_neighbors(rules, :across)
+  rows.sort_by(rule => (rule.kind(), rule.area.min_x, rule.area.max_x, rule.area.min_y))
+  join_neighbors(rows, :down)
+}
+
+// Sorts rules with the same speed and hours next to each other, slowest first.
+pub fn Rule.kind(self) -> (Int, Int, Int) { (@speed, @hours.start, @hours.length) }
+
+fn join_neighbors(rules: [Rule], direction: Direction) -> List<Rule> {
+  claim result.size <= rules.size
+  claim every ride: Ride { any_forbids(result, ride) == any_forbids(rules, ride) }
+
+  var kept = List<Rule>()
+  for at, rule in rules {
+    invariant kept.size <= at
+    invariant every ride: Ride { any_forbids(kept, ride) == any_forbids(rules[..at], ride) }
+
+    if kept.last() is some(last) and last.joined(rule, direction) is some(both) {
+      kept[kept.size - 1] = both
+    } else {
+      kept.push(rule)
+    }
+  }
+
+  kept
+}
