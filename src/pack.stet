@@ -1,0 +1,121 @@
+// A pack, and the bytes that a controller stores. README.md describes their layout.
+import ./fleet { Speed }
+import ./grid { Cell, Rect }
+import ./rule { Ride, Rule, any_forbids }
+
+pub const header_size = 21
+pub const rule_size = 13
+
+const format_version = 1
+
+// The header counts the rules in two bytes.
+pub const max_rules = 65_535
+
+// A controller's room for a pack, in bytes. With no room for a rule, no restriction could be kept.
+pub type Memory = Int where it >= header_size + rule_size
+
+pub type PackId = [u8; 8]
+
+pub data Pack {
+  id: PackId,
+  coverage: Rect,
+  top_speed: Speed,
+  default_speed: Speed,
+  rules: List<Rule>,
+} where rules.size <= max_rules
+
+pub spec fn Pack.allows(self, ride: Ride) -> Bool {
+  if @coverage.has(ride.cell) {
+    ride.speed <= @top_speed and not any_forbids(@rules, ride)
+  } else {
+    ride.speed <= @default_speed
+  }
+}
+
+// What a controller makes of its bytes, from README.md's description of them.
+pub spec fn controller_allows(stored: [u8], ride: Ride) -> Bool {
+  if not stored_area_has(stored, 9, ride.cell) { return ride.speed <= byte_at(stored, 18) }
+  ride.speed <= byte_at(stored, 17)
+    and not (any i in 0..number_at(stored, 19) { stored_rule_forbids(stored, 21 + 13 * i, ride) })
+}
+
+spec fn stored_rule_forbids(stored: [u8], at: Int, ride: Ride) -> Bool {
+  (start, length) = (number_at(stored, at + 9), number_at(stored, at + 11))
+  stored_area_has(stored, at, ride.cell)
+    and (ride.minute + 1_440 - start) % 1_440 < length
+    and ride.speed > byte_at(stored, at + 8)
+}
+
+spec fn stored_area_has(stored: [u8], at: Int, cell: Cell) -> Bool {
+  number_at(stored, at) <= cell.x <= number_at(stored, at + 4)
+    and number_at(stored, at + 2) <= cell.y <= number_at(stored, at + 6)
+}
+
+spec fn byte_at(stored: [u8], at: Int) -> Int { stored.get(at) else 0 }
+
+spec fn number_at(stored: [u8], at: Int) -> Int {
+  byte_at(stored, at) * 256 + byte_at(stored, at + 1)
+}
+
+// How many rules a pack can have and still fit.
+pub fn capacity(memory: Memory) -> Int {
+  claim 1 <= result <= max_rules and header_size + rule_size * result <= memory
+  claim result == max_rules or header_size + rule_size * (result + 1) > memory
+
+  min((memory - header_size) / rule_size, max_rules)
+}
+
+pub fn Pack.encode(self) -> List<u8> {
+  claim result.size == header_size + rule_size * @rules.size
+  claim every ride: Ride { controller_allows(result, ride) == @allows(ride) }
+
+  var out: List<u8> = [format_version]
+  out.extend(@id)
+  put_area(edit out, @coverage)
+  out.push(u8(@top_speed))
+  out.push(u8(@default_speed))
+  out.put_be16(u16(@rules.size))
+  spec header = out
+  for done, next in @rules {
+    invariant out.size == header_size + rule_size * done and out[..header_size] == header
+    invariant every i in 0..done { holds_rule(out, header_size + rule_size * i, @rules[i]) }
+
+    put_rule(edit out, next)
+  }
+
+  out
+}
+
+spec fn holds_area(stored: [u8], at: Int, area: Rect) -> Bool {
+  number_at(stored, at) == area.min_x
+    and number_at(stored, at + 2) == area.min_y
+    and number_at(stored, at + 4) == area.max_x
+    and number_at(stored, at + 6) == area.max_y
+}
+
+spec fn holds_rule(stored: [u8], at: Int, held: Rule) -> Bool {
+  holds_area(stored, at, held.area)
+    and byte_at(stored, at + 8) == held.speed
+    and number_at(stored, at + 9) == held.hours.start
+    and number_at(stored, at + 11) == held.hours.length
+}
+
+pub fn put_rule(edit out: List<u8>, next: Rule) {
+  claim out.size == (old out).size + rule_size and out[..(old out).size] == old out
+  claim holds_rule(out, (old out).size, next)
+
+  put_area(edit out, next.area)
+  out.push(u8(next.speed))
+  out.put_be16(u16(next.hours.start))
+  out.put_be16(u16(next.hours.length))
+}
+
+fn put_area(edit out: List<u8>, area: Rect) {
+  claim out.size == (old out).size + 8 and out[..(old out).size] == old out
+  claim holds_area(out, (old out).size, area)
+
+  out.put_be16(u16(area.min_x))
+  out.put_be16(u16(area.min_y))
+  out.put_be16(u16(area.max_x))
+  out.put_be16(u16(area.max_y))
+}

@@ -1,0 +1,26 @@
+import codec
+import ./hours { Hours }
+
+test "a pack's bytes are laid out as README.md says" {
+  night = Rule {
+    area: Rect { min_x: 260, min_y: 3, max_x: 261, max_y: 4 },
+    speed: 10,
+    hours: Hours { start: 22 * 60, length: 8 * 60 },
+  }
+
+  packed = Pack {
+    id: [0xa0, 0xa1, 0xa2, 0xa3, 0xa4, 0xa5, 0xa6, 0xa7],
+    coverage: Rect { min_x: 256, min_y: 0, max_x: 351, max_y: 63 },
+    top_speed: 25,
+    default_speed: 6,
+    rules: [night],
+  }
+
+  expected = "01 a0a1a2a3a4a5a6a7 0100 0000 015f 003f 19 06 0001 0104 0003 0105 0004 0a 0528 01e0"
+  expect codec.hex(packed.encode()) == expected.replace(" ", "")
+}
+
+test "each 13 bytes after the header hold a rule" {
+  expect capacity(34) == 1 and capacity(46) == 1 and capacity(47) == 2
+  expect capacity(Int.max_value()) == 65_535
+}
