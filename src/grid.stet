@@ -1,7 +1,9 @@
 // The city's grid of square cells.
 import json { Json }
 
-pub type Coordinate = Int where 0 <= it <= 65_535
+pub const last_coordinate = 65_535
+
+pub type Coordinate = Int where 0 <= it <= last_coordinate
 
 pub data Cell { x: Coordinate, y: Coordinate }
 pub Cell is Json

@@ -110,7 +110,7 @@ pub fn put_rule(edit out: List<u8>, next: Rule) {
   out.put_be16(u16(next.hours.length))
 }
 
-fn put_area(edit out: List<u8>, area: Rect) {
+pub fn put_area(edit out: List<u8>, area: Rect) {
   claim out.size == (old out).size + 8 and out[..(old out).size] == old out
   claim holds_area(out, (old out).size, area)
 

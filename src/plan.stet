@@ -1,0 +1,155 @@
+// Decides which pack a scooter should have.
+import arrays
+import sha256
+import ./fleet { Fleet, Reach }
+import ./grid { Cell, Coordinate, Rect }
+import ./merge
+import ./pack { Memory, Pack, PackId, controller_allows }
+import ./rule { Ride, Rule, any_forbids }
+import ./zone { Zone }
+
+// All that a fleet's packs are made from.
+pub data City { fleet: Fleet, zones: List<Zone> }
+
+// What the managers drew and chose, before any simplification.
+pub spec fn City.allows(self, ride: Ride) -> Bool {
+  ride.speed <= @fleet.top_speed and not (any drawn in @zones { drawn.forbids(ride) })
+}
+
+// The grid is cut into tiles of `reach` cells a side, and a pack covers the scooter's tile and the
+// eight around it. So a scooter keeps its pack while it stays in one tile.
+pub fn coverage_at(position: Cell, reach: Reach) -> Rect {
+  claim every cell: Cell {
+    if (cell.x - position.x).abs() <= reach and (cell.y - position.y).abs() <= reach {
+      result.has(cell)
+    }
+  }
+
+  (min_x, max_x) = three_tiles(position.x, reach)
+  (min_y, max_y) = three_tiles(position.y, reach)
+  Rect { min_x, min_y, max_x, max_y }
+}
+
+// Along one axis, up to the grid's edges.
+fn three_tiles(at: Coordinate, reach: Reach) -> (Coordinate, Coordinate) {
+  tile_start = at - at % reach
+  (max(tile_start - reach, 0), min(tile_start + 2 * reach - 1, grid.last_coordinate))
+}
+
+// All that one pack is made from. It's quick to work out, and gives the pack's id with no merging.
+pub type Plan {
+  pub readonly fleet: Fleet,
+  pub readonly coverage: Rect,
+  pub readonly drawn: List<Rule>,  // the zones' strokes, cut to the coverage
+  pub readonly capacity: Int,
+} where capacity >= 1 and capacity <= pack.max_rules
+
+pub fn City.plan(self, position: Cell, memory: Memory) -> Plan {
+  claim result.fleet == @fleet and result.coverage == coverage_at(position, @fleet.reach)
+  claim result.capacity == pack.capacity(memory)
+  claim result.drawn.size <= @zones.sum(drawn => drawn.stroke_count())
+  claim every ride: Ride {
+    if ride.speed <= @fleet.top_speed {
+      any_forbids(result.drawn, ride) == (result.coverage.has(ride.cell) and not @allows(ride))
+    }
+  }
+
+  coverage = coverage_at(position, @fleet.reach)
+  var drawn = List<Rule>()
+  for done, next in @zones {
+    invariant drawn.size <= @zones[..done].sum(seen => seen.stroke_count())
+    invariant every ride: Ride {
+      if ride.speed <= @fleet.top_speed {
+        any_forbids(drawn, ride)
+          == (coverage.has(ride.cell) and (any seen in @zones[..done] { seen.forbids(ride) }))
+      }
+    }
+
+    // A zone at or over the top speed restricts nothing, so it isn't worth any memory.
+    if next.speed < @fleet.top_speed { drawn.append(next.rules_in(coverage)) }
+  }
+
+  Plan { fleet: @fleet, coverage, drawn, capacity: pack.capacity(memory) }
+}
+
+// A hash of the plan, so a pack goes out of date just when something that it's made from changes.
+// Memory beyond what the strokes need makes no difference.
+pub fn Plan.pack_id(self) -> PackId {
+  var source: List<u8> = [u8(@fleet.top_speed), u8(@fleet.default_speed)]
+  source.put_be16(u16(min(@capacity, @drawn.size)))
+  pack.put_area(edit source, @coverage)
+  for stroke in @drawn { pack.put_rule(edit source, stroke) }
+  digest = sha256.sha256(source)
+  arrays.filled_by(at => digest[at])
+}
+
+fn Plan.pack(self) -> Pack {
+  claim result.id == @pack_id() and result.coverage == @coverage
+  claim result.top_speed == @fleet.top_speed and result.default_speed == @fleet.default_speed
+  claim result.rules.size <= @capacity
+  claim every ride: Ride {
+    if any_forbids(@drawn, ride) { any_forbids(result.rules, ride) }
+  }
+
+  claim if @drawn.size <= @capacity {
+    every ride: Ride { any_forbids(result.rules, ride) == any_forbids(@drawn, ride) }
+  }
+
+  Pack {
+    id: @pack_id(),
+    coverage: @coverage,
+    top_speed: @fleet.top_speed,
+    default_speed: @fleet.default_speed,
+    rules: merge.to_fit(rule.join_all(@drawn), @capacity, @fleet.top_speed),
+  }
+}
+
+// A pack, with what it was made from and the bytes to send.
+pub data Packed { plan: Plan, pack: Pack, bytes: List<u8> }
+
+// Every pack comes from here, so these claims reach from the zones as they were drawn to the bytes
+// that a controller reads.
+pub fn City.pack_for(self, position: Cell, memory: Memory) -> Packed {
+  spec coverage = coverage_at(position, @fleet.reach)
+
+  claim result.bytes.size <= memory
+
+  // No restriction is lost inside the coverage, and outside it the default speed applies.
+  claim every ride: Ride {
+    if coverage.has(ride.cell) {
+      if controller_allows(result.bytes, ride) { @allows(ride) }
+    } else {
+      controller_allows(result.bytes, ride) == (ride.speed <= @fleet.default_speed)
+    }
+  }
+
+  // With room for every stroke nearby, nothing extra is restricted.
+  claim if result.plan.drawn.size <= min((memory - 21) / 13, 65_535) {
+    every ride: Ride {
+      if coverage.has(ride.cell) and @allows(ride) { controller_allows(result.bytes, ride) }
+    }
+  }
+
+  // The harms, from a pedestrian's side. However little memory a scooter has, it's never over the
+  // top speed, and it can't move in a cell close to it that's always closed.
+  claim every ride: Ride {
+    if controller_allows(result.bytes, ride) { ride.speed <= @fleet.top_speed }
+  }
+
+  claim every ride: Ride {
+    every drawn in @zones {
+      if drawn.speed == 0
+          and drawn.hours is none
+          and drawn.cells.has(ride.cell)
+          and (ride.cell.x - position.x).abs() <= @fleet.reach
+          and (ride.cell.y - position.y).abs() <= @fleet.reach
+          and ride.speed > 0 {
+        not controller_allows(result.bytes, ride)
+      }
+    }
+  }
+
+  planned = @plan(position, memory)
+  made = planned.pack()
+  Packed { plan: planned, pack: made, bytes: made.encode() }
+}

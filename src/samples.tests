@@ -1,0 +1,80 @@
+// Small generated cities, and a plain model of what zones and packs mean, which is written from
+// SPEC.md and README.md and calls none of the program's functions.
+import ./fleet { Fleet }
+import ./grid { Cell, Rect }
+import ./hours { ClockTime, Window }
+import ./plan { City }
+import ./zone { Zone }
+
+// A sample's cells and times are few, so that its zones often touch and overlap.
+pub const side = 12
+pub const period = 240  // minutes
+
+pub type Spot = Int where 0 <= it < side
+pub type Period = Int where 0 <= it < 6
+pub type Pace = Int where 0 <= it <= 4  // the top speed is 3
+
+pub data Sketch {
+  speed: Pace,
+  from: Period,
+  until: Period,
+  cell: (Spot, Spot),
+  boxes: List<(Spot, Spot, Spot, Spot)>,
+}
+
+pub fn city_of(sketches: [Sketch]) -> City {
+  City { fleet: Fleet { top_speed: 3, default_speed: 1, reach: 3 }, zones: sketches.map(zone_of) }
+}
+
+fn zone_of(sketch: Sketch) -> Zone {
+  from = ClockTime { minute: sketch.from * period }
+  until = ClockTime { minute: sketch.until * period }
+  Zone {
+    name: "sample",
+    speed: sketch.speed,
+    hours: if from == until { none } else { Window { from, until } },
+    cells: [Cell { x: sketch.cell.0, y: sketch.cell.1 }],
+    rectangles: sketch.boxes.map(((a, b, c, d)) => {
+      Rect { min_x: min(a, c), min_y: min(b, d), max_x: max(a, c), max_y: max(b, d) }
+    }),
+  }
+}
+
+pub fn speed_by_zones(city: City, x: Int, y: Int, minute: Int) -> Int {
+  var speed: Int = city.fleet.top_speed
+  for drawn in city.zones {
+    is_here = drawn.cells.any(cell => cell.x == x and cell.y == y)
+      or drawn.rectangles.any(box => box.min_x <= x <= box.max_x and box.min_y <= y <= box.max_y)
+
+    if is_here and is_in_force(drawn.hours, minute) { speed = min(speed, drawn.speed) }
+  }
+
+  speed
+}
+
+fn is_in_force(window: Window?, minute: Int) -> Bool {
+  Window { from, until } = window else return true
+  if from.minute < until.minute { return from.minute <= minute < until.minute }
+  not (until.minute <= minute < from.minute)
+}
+
+fn number(stored: [u8], at: Int) -> Int { stored[at] * Int(256) + stored[at + 1] }
+
+fn is_in_area(stored: [u8], at: Int, x: Int, y: Int) -> Bool {
+  number(stored, at) <= x <= number(stored, at + 4)
+    and number(stored, at + 2) <= y <= number(stored, at + 6)
+}
+
+pub fn is_covered(stored: [u8], x: Int, y: Int) -> Bool { is_in_area(stored, 9, x, y) }
+
+pub fn speed_by_pack(stored: [u8], x: Int, y: Int, minute: Int) -> Int {
+  if not is_covered(stored, x, y) { return stored[18] }
+  var speed: Int = stored[17]
+  for i in 0..number(stored, 19) {
+    at = 21 + 13 * i
+    is_due = (minute - number(stored, at + 9)).floor_mod(1_440) < number(stored, at + 11)
+    if is_due and is_in_area(stored, at, x, y) { speed = min(speed, stored[at + 8]) }
+  }
+
+  speed
+}
