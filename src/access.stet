@@ -2,9 +2,11 @@
 //
 // Each account is one fleet's manager, so a fleet's id is its manager's.
 
+import error
 import server/http
 import server/private_rows { Private, Reader }
 import ./fleet { Fleet }
+import ./scooter { Scooter }
 import ./state { State }
 
 // Someone who may read one fleet's rows.
@@ -26,4 +28,9 @@ pub fn Viewer.open<T>(self, stored: Private<T>) -> read T {
 pub fn Viewer.fleet(self, state: State) -> Fleet {
   stored = state.fleets.get(@fleet_id()) else return fleet.initial
   @open(stored)
+}
+
+// Another fleet's scooter gets 404, as if it didn't exist.
+pub fn Viewer.scooter(self, state: State, id: Str) -> Scooter {
+  @open(error.found(state.scooters.get((@fleet_id(), id))))
 }

@@ -13,6 +13,7 @@ import server/saved_state
 import ./access
 import ./accounts
 import ./fleet_routes
+import ./scooter_routes
 import ./state { database }
 import ./zone_routes
 
@@ -23,6 +24,7 @@ fn add_routes(edit router: http.Router<Text>) {
   accounts.add_routes(edit router)
   fleet_routes.add_routes(edit router)
   zone_routes.add_routes(edit router)
+  scooter_routes.add_routes(edit router)
   router.health("/healthz", () => true)
 }
 

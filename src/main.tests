@@ -1,4 +1,5 @@
 // These tests run the real server on a simulated network, disk and clock.
+import json
 import tasks
 import server/access_test { Customer }
 import server/request_search
@@ -26,11 +27,22 @@ fn draw(manager: TestClient, drawn: Str) -> Text {
   "/zones/{manager.post("/zones", drawn).text_at("id")}"
 }
 
+data Registered { path: Text, client: TestClient }
+
+fn register(manager: TestClient, name: Str) -> Registered {
+  reply = manager.post("/scooters", json.object().put("name", name).finish())
+  Registered {
+    path: "/scooters/{reply.text_at("id")}",
+    client: as_user(name).with_header("authorization", "Bearer {reply.text_at("key")}"),
+  }
+}
+
 fn set_up_customer(name: Str) -> Customer {
   (manager, spare) = (sign_up(name), log_in(name))
   expect manager.put("/fleet", `{"top_speed":20,"default_speed":5,"reach":8}`).status() == 200
   drawn = school.replace("school", "{name} school")
   expect manager.put(draw(manager, drawn), drawn).status() == 200
+  _ = register(manager, "{name} scooter")
   Customer { people: [manager], leavers: [(spare, spare.new_request("POST", "/logout", ""))] }
 }
 
@@ -136,5 +148,32 @@ test "a zone that's deleted while it's being redrawn doesn't come back" with sce
     })
 
     expect replies[1].status() == 204 and ann.get(path).status() == 404
+  })
+}
+
+test "a manager registers, lists and retires scooters" with scenarios {
+  with_server(() => {
+    ann = sign_up("ann")
+    (first, second) = (register(ann, "SN-1"), register(ann, "SN-2"))
+    expect ann.get("/scooters").int_at("scooters.size") == 2
+    expect ann.delete(first.path).status() == 204
+    expect ann.get(first.path).status() == 404 and ann.get(second.path).text_at("name") == "SN-2"
+  })
+}
+
+test "a scooter's key can't do a manager's work" with scenarios {
+  with_server(() => {
+    ann = sign_up("ann")
+    zone_path = draw(ann, market)
+    Registered { path, client } = register(ann, "SN-1")
+    for reply in [
+      client.get("/zones"),
+      client.delete(zone_path),
+      client.put("/fleet", `{"top_speed":99,"default_speed":99,"reach":8}`),
+      client.post("/scooters", `{"name":"SN-2"}`),
+      client.delete(path),
+    ] {
+      expect reply.status() == 401
+    }
   })
 }

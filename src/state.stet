@@ -1,8 +1,10 @@
 // The stored data, and the rules that every change to it follows.
+import server/api_keys
 import server/private_rows { Private }
 import server/saved_state { Tx }
 import server/store
 import ./fleet { Fleet }
+import ./scooter { Scooter }
 import ./zone { Zone }
 
 pub data ZoneIndexes { strokes: store.Index<Text> }  // by fleet
@@ -17,6 +19,7 @@ pub ZoneIndexes is store.Indexes<(Text, Text), Private<Zone>> {
 pub type State {
   pub fleets: store.Table<Text, Private<Fleet>> = store.Table(),
   pub zones: store.Table<(Text, Text), Private<Zone>, store.InMemory, ZoneIndexes> = store.Table(),
+  pub scooters: store.Table<(Text, Text), Private<Scooter>> = store.Table(),
 }
 
 pub State is store.Tables
@@ -25,16 +28,19 @@ pub const database = saved_state.Database<State>.new()
 
 // Deletes a removed manager's fleet. The library calls it as that manager.
 pub fn State.remove_member(edit self, edit tx: Tx, _member_id: Str) {
-  State { fleets: _, zones: _ } = self  // A new table won't compile until it's listed here.
+  // A new table won't compile until it's listed here.
+  State { fleets: _, zones: _, scooters: _ } = self
   @fleets.remove(tx.user_id)
   _ = @zones.remove_range(:under(tx.user_id))
+  _ = @scooters.remove_range(:under(tx.user_id))
+  api_keys.revoke_team_keys(edit tx, copy tx.user_id)
 }
 
 pub State is saved_state.Stored {
   keeps_members = true
 
   fn rules(before: State, after: State, edit tx: Tx) {
-    State { fleets, zones } = after  // A new table won't compile until it's listed here.
+    State { fleets, zones, scooters } = after  // A new table won't compile until it's listed here.
 
     own_settings = fleets.all_changes(before.fleets, (fleet_id, _, row) => {
       fleet_id == tx.user_id and is_owned_by(row, fleet_id)
@@ -47,6 +53,12 @@ pub State is saved_state.Stored {
     })
 
     tx.guard_rule("only its manager changes a fleet's zones", own_zones)
+
+    own_scooters = scooters.all_changes(before.scooters, ((fleet_id, _), _, row) => {
+      fleet_id == tx.user_id and is_owned_by(row, fleet_id)
+    })
+
+    tx.guard_rule("only its manager changes a fleet's scooters", own_scooters)
 
     // Every check-in looks through its fleet's strokes, so these bound its work too.
     tx.guard_rule(

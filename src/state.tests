@@ -5,6 +5,11 @@ import ./grid { Cell }
 fn add_fleet(edit state: State, fleet_id: Str) {
   state.fleets.put(fleet_id, Private(fleet_id, fleet.initial))
   add_zone(edit state, fleet_id, 0, strokes: 1)
+  add_scooter(edit state, fleet_id, "s1")
+}
+
+fn add_scooter(edit state: State, fleet_id: Str, id: Str) {
+  state.scooters.put((fleet_id, id), Private(fleet_id, Scooter { name: "first" }))
 }
 
 fn add_zone(edit state: State, fleet_id: Str, number: Int, strokes: Size) {
@@ -34,6 +39,12 @@ test "only its manager changes a fleet's zones" {
   expect not is_allowed("bo", state => add_zone(edit state, "ann", 1, strokes: 1))
 }
 
+test "only its manager changes a fleet's scooters" {
+  expect is_allowed("ann", state => state.scooters.remove(("ann", "s1")))
+  expect not is_allowed("bo", state => state.scooters.remove(("ann", "s1")))
+  expect not is_allowed("bo", state => add_scooter(edit state, "ann", "s2"))
+}
+
 test "a fleet has at most 2,000 zones and 100,000 strokes" {
   expect is_allowed("ann", state => for i in 0..2_000 { add_zone(edit state, "ann", i, 50) })
   expect not is_allowed("ann", state => for i in 0..2_001 { add_zone(edit state, "ann", i, 1) })
@@ -46,4 +57,5 @@ test "a removed manager's fleet is deleted, and nobody else's is" {
   state.remove_member(edit tx, "ann")
   expect state.fleets.all().keys() == ["bo"]
   expect state.zones.all().keys() == [("bo", "0")]
+  expect state.scooters.all().keys() == [("bo", "s1")]
 }

@@ -1,0 +1,68 @@
+// The routes by which a manager keeps track of a fleet's scooters.
+import error
+import json { Json }
+import server/api_keys
+import server/auth
+import server/http { Created, Reply, Request, Response, SignedIn }
+import server/private_rows { Private }
+import server/verbs { Verbs }
+import ./access
+import ./paging { Paging }
+import ./scooter { Name, Scooter }
+import ./state { database }
+
+const max_scooters = 10_000
+
+pub fn add_routes(edit router: http.Router<Text>) {
+  router.write("POST /scooters", register)
+  router.read("GET /scooters", list)
+  router.read("GET /scooters/:id", show)
+  router.write("DELETE /scooters/:id", retire)
+}
+
+data NewScooter is Json { name: Name }
+data ScooterView is Json { id: Text, name: Text }
+
+fn view(id: Str, known: Scooter) -> ScooterView { ScooterView { id, name: known.name } }
+
+// Each scooter gets one key, which belongs to its fleet, and takes that key's id as its own. The
+// key can only check in, so making one doesn't ask for the manager's password.
+fn register(caller: SignedIn<Text>, request: Request, new: NewScooter) -> Response {
+  token = auth.new_token()
+  database.write(request, caller, (state, tx) => {
+    fleet_id = copy tx.user_id
+    if state.scooters.count_under(fleet_id) >= max_scooters {
+      fail error.conflict("a fleet may have {max_scooters} scooters", code: "too_many_scooters")
+    }
+
+    key = api_keys.add(edit tx, caller, "scooter", token, :team(fleet_id), max_keys: max_scooters)
+    added = Scooter { name: new.name }
+    state.scooters.insert((fleet_id, key.id), Private(fleet_id, added))
+    Created(view(key.id, added)).respond().with_token("key", token)
+  })
+}
+
+data Scooters is Json { scooters: List<ScooterView>, next: Text? }
+
+fn list(caller: SignedIn<Text>, request: Request, wanted: Paging) -> Scooters {
+  database.read(request, state => {
+    viewer = access.viewer_for(caller)
+    rows = state.scooters.all().under(viewer.fleet_id())
+    page = rows.page(wanted.from, wanted.limit, ((_, id), row) => view(id, viewer.open(row)))
+    Scooters { scooters: page.items, next: page.next }
+  })
+}
+
+fn show(caller: SignedIn<Text>, request: Request, id: Str) -> ScooterView {
+  database.read(request, state => view(id, access.viewer_for(caller).scooter(state, id)))
+}
+
+fn retire(caller: SignedIn<Text>, request: Request, id: Str) -> Response {
+  database.write(request, caller, (state, tx) => {
+    fleet_id = copy tx.user_id
+    if not state.scooters.has((fleet_id, id)) { fail error.not_found() }
+    state.scooters.remove((fleet_id, id))
+    api_keys.revoke(edit tx, :team(fleet_id), id)
+    http.empty(204)
+  })
+}
