@@ -12,19 +12,21 @@ import server/private_rows
 import server/saved_state
 import ./access
 import ./accounts
+import ./check_in
 import ./fleet_routes
 import ./scooter_routes
 import ./state { database }
 import ./zone_routes
 
 // A fleet's rows can only be read through a Viewer, and each of these says whom it makes one for.
-claim never uses private_rows.read_as except [access.viewer_for]
+claim never uses private_rows.read_as except [access.viewer_for, access.scooter_calling]
 
 fn add_routes(edit router: http.Router<Text>) {
   accounts.add_routes(edit router)
   fleet_routes.add_routes(edit router)
   zone_routes.add_routes(edit router)
   scooter_routes.add_routes(edit router)
+  check_in.add_routes(edit router)
   router.health("/healthz", () => true)
 }
 

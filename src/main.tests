@@ -37,13 +37,24 @@ fn register(manager: TestClient, name: Str) -> Registered {
   }
 }
 
+// Checks in from between the school and the market.
+fn Registered.check_in(self, memory: Int, carried: Str? = none) -> Reply {
+  position = json.object().put("x", 102).put("y", 100)
+  report = json.object().object("position", position).put("memory", memory).put("pack", carried)
+  @client.post("/check-in", report.finish())
+}
+
 fn set_up_customer(name: Str) -> Customer {
   (manager, spare) = (sign_up(name), log_in(name))
   expect manager.put("/fleet", `{"top_speed":20,"default_speed":5,"reach":8}`).status() == 200
   drawn = school.replace("school", "{name} school")
   expect manager.put(draw(manager, drawn), drawn).status() == 200
-  _ = register(manager, "{name} scooter")
-  Customer { people: [manager], leavers: [(spare, spare.new_request("POST", "/logout", ""))] }
+  registered = register(manager, "{name} scooter")
+  expect registered.check_in(34).status() == 200
+  Customer {
+    people: [manager, registered.client],
+    leavers: [(spare, spare.new_request("POST", "/logout", ""))],
+  }
 }
 
 test "each route keeps fleets apart" with scenarios {
@@ -175,5 +186,77 @@ test "a scooter's key can't do a manager's work" with scenarios {
     ] {
       expect reply.status() == 401
     }
+  })
+}
+
+test "a scooter with room gets the zones as they are, and one without gets them merged"
+    with scenarios {
+  with_server(() => {
+    ann = sign_up("ann")
+    _ = (draw(ann, school), draw(ann, market))
+    registered = register(ann, "SN-1")
+
+    roomy = registered.check_in(47)
+    expect roomy.int_at("pack.size") == 47 and roomy.int_at("pack.default_speed") == 6
+    expect roomy.json_at("pack.coverage") == `{"min_x":64,"min_y":64,"max_x":159,"max_y":159}`
+    expect roomy.json_at("pack.rectangles")
+      == `[{"area":{"min_x":104,"min_y":100,"max_x":105,"max_y":101},"speed":0},`
+        + `{"area":{"min_x":100,"min_y":100,"max_x":101,"max_y":100},"speed":10,`
+        + `"hours":{"from":"07:30","until":"09:00"}}]`
+
+    cramped = registered.check_in(46, roomy.text_at("pack_id"))
+    expect cramped.int_at("pack.size") == 34
+    expect cramped.json_at("pack.rectangles")
+      == `[{"area":{"min_x":100,"min_y":100,"max_x":105,"max_y":101},"speed":0}]`
+
+    expect registered.check_in(33).status() == 400
+  })
+}
+
+test "a pack is sent again only once something nearby has changed, even after a crash"
+    with scenarios {
+  with_server(() => {
+    ann = sign_up("ann")
+    zone_path = draw(ann, school)
+    registered = register(ann, "SN-1")
+    id = registered.check_in(100, "factory pack").text_at("pack.id")
+
+    _ = draw(ann, market.replace("10", "90"))
+    _ = draw(sign_up("bo"), market)
+    kill()
+    start([])
+    expect registered.check_in(100, id).body == json.object().put("pack_id", id).finish()
+
+    expect ann.delete(zone_path).status() == 204
+    expect registered.check_in(100, id).int_at("pack.rectangles.size") == 0
+  })
+}
+
+test "only a scooter that's still in a fleet can check in" with scenarios {
+  with_server(() => {
+    ann = sign_up("ann")
+    (first, second) = (register(ann, "SN-1"), register(ann, "SN-2"))
+    expect Registered { ..first, client: ann }.check_in(34).status() == 401
+    expect ann.delete(first.path).status() == 204
+    expect first.check_in(34).status() == 401 and second.check_in(34).status() == 200
+    expect ann.delete("/me").status() == 204
+    expect second.check_in(34).status() == 401
+  })
+}
+
+test "a scooter that's retired as it checks in doesn't come back" with scenarios {
+  with_server(() => {
+    ann = sign_up("ann")
+    registered = register(ann, "SN-1")
+    replies = simulate(only: [], () => {
+      tasks.map_index(2, i => if i == 0 {
+        registered.check_in(34)
+      } else {
+        ann.delete(registered.path)
+      })
+    })
+
+    expect replies[0].status() is 200 | 401
+    expect replies[1].status() == 204 and ann.get("/scooters").int_at("scooters.size") == 0
   })
 }

@@ -1,4 +1,5 @@
 // A pack, and the bytes that a controller stores. README.md describes their layout.
+import codec
 import ./fleet { Speed }
 import ./grid { Cell, Rect }
 import ./rule { Ride, Rule, any_forbids }
@@ -15,6 +16,8 @@ pub const max_rules = 65_535
 pub type Memory = Int where it >= header_size + rule_size
 
 pub type PackId = [u8; 8]
+
+pub fn id_text(id: PackId) -> Text { codec.hex(id) }
 
 pub data Pack {
   id: PackId,

@@ -1,4 +1,3 @@
-import codec
 import ./hours { Hours }
 
 test "a pack's bytes are laid out as README.md says" {

@@ -26,6 +26,9 @@ pub State is store.Tables
 
 pub const database = saved_state.Database<State>.new()
 
+// A scooter signs in as this, followed by its id.
+pub const key_prefix = "key:"
+
 // Deletes a removed manager's fleet. The library calls it as that manager.
 pub fn State.remove_member(edit self, edit tx: Tx, _member_id: Str) {
   // A new table won't compile until it's listed here.
@@ -54,11 +57,12 @@ pub State is saved_state.Stored {
 
     tx.guard_rule("only its manager changes a fleet's zones", own_zones)
 
-    own_scooters = scooters.all_changes(before.scooters, ((fleet_id, _), _, row) => {
-      fleet_id == tx.user_id and is_owned_by(row, fleet_id)
+    own_scooters = scooters.all_changes(before.scooters, ((fleet_id, id), old_row, row) => {
+      is_check_in = tx.user_id == "{key_prefix}{id}" and old_row is not none and row is not none
+      (fleet_id == tx.user_id or is_check_in) and is_owned_by(row, fleet_id)
     })
 
-    tx.guard_rule("only its manager changes a fleet's scooters", own_scooters)
+    tx.guard_rule("a scooter is changed only by its manager or itself", own_scooters)
 
     // Every check-in looks through its fleet's strokes, so these bound its work too.
     tx.guard_rule(

@@ -39,10 +39,16 @@ test "only its manager changes a fleet's zones" {
   expect not is_allowed("bo", state => add_zone(edit state, "ann", 1, strokes: 1))
 }
 
-test "only its manager changes a fleet's scooters" {
+test "a scooter is changed only by its manager or itself" {
   expect is_allowed("ann", state => state.scooters.remove(("ann", "s1")))
   expect not is_allowed("bo", state => state.scooters.remove(("ann", "s1")))
   expect not is_allowed("bo", state => add_scooter(edit state, "ann", "s2"))
+
+  renamed = Private("ann", Scooter { name: "second" })
+  expect is_allowed("key:s1", state => state.scooters.put(("ann", "s1"), renamed))
+  expect not is_allowed("key:s2", state => state.scooters.put(("ann", "s1"), renamed))
+  expect not is_allowed("key:s2", state => add_scooter(edit state, "ann", "s2"))
+  expect not is_allowed("key:s1", state => state.zones.remove(("ann", "0")))
 }
 
 test "a fleet has at most 2,000 zones and 100,000 strokes" {

@@ -1,0 +1,45 @@
+// The one route that scooters call.
+import json { Json }
+import server/http { Request, Response, SignedIn }
+import server/private_rows { Private }
+import server/verbs { Verbs }
+import ./access
+import ./pack
+import ./pack_view { PackView }
+import ./plan { City }
+import ./scooter { CheckIn, Report, Scooter }
+import ./state { database }
+
+pub fn add_routes(edit router: http.Router<Text>) {
+  router.with(http.Options { caller_kinds: ["team_key"] }, group => {
+    // allow(mass-assignment): a Report has only what a scooter says of itself
+    group.write("POST /check-in", check_in)
+  })
+}
+
+// `pack` is left out if the scooter already has the pack that `pack_id` names.
+data Answer is Json { pack_id: Text, pack: PackView? }
+
+fn answer(city: City, report: Report) -> Answer {
+  claim if result.pack is some(sent) {
+    sent.bytes == city.pack_for(report.position, report.memory).bytes
+  }
+
+  pack_id = pack.id_text(city.plan(report.position, report.memory).pack_id())
+  if report.pack == pack_id { return Answer { pack_id, pack: none } }
+  Answer { pack_id, pack: pack_view.of(city.pack_for(report.position, report.memory)) }
+}
+
+// The pack is made before the change, so that merging doesn't hold up other writers. If a zone is
+// edited in between, the scooter is listed as outdated, just as if the edit had come a moment
+// later.
+fn check_in(caller: SignedIn<Text>, request: Request, report: Report) -> Response {
+  (viewer, id) = access.scooter_calling(database.members(), caller)
+  reply = database.read(request, state => answer(viewer.city(state), report))
+  database.write(request, caller, (state, tx) => {
+    last_check_in = CheckIn { at: tx.now, report, offered: reply.pack_id }
+    updated = Scooter { ..viewer.scooter(state, id), last_check_in }
+    state.scooters.put((viewer.fleet_id(), id), Private(viewer.fleet_id(), updated))
+    http.json_of(200, reply)
+  })
+}
