@@ -4,7 +4,6 @@ import server/http { Request, Response, SignedIn }
 import server/private_rows { Private }
 import server/verbs { Verbs }
 import ./access
-import ./pack
 import ./pack_view { PackView }
 import ./plan { City }
 import ./scooter { CheckIn, Report, Scooter }
@@ -25,7 +24,7 @@ fn answer(city: City, report: Report) -> Answer {
     sent.bytes == city.pack_for(report.position, report.memory).bytes
   }
 
-  pack_id = pack.id_text(city.plan(report.position, report.memory).pack_id())
+  pack_id = report.due_pack(city)
   if report.pack == pack_id { return Answer { pack_id, pack: none } }
   Answer { pack_id, pack: pack_view.of(city.pack_for(report.position, report.memory)) }
 }

@@ -44,6 +44,13 @@ fn Registered.check_in(self, memory: Int, carried: Str? = none) -> Reply {
   @client.post("/check-in", report.finish())
 }
 
+// Fetches a pack and then reports it, as a scooter does once it has installed one.
+fn Registered.update(self, memory: Int) -> Text {
+  id = @check_in(memory).text_at("pack_id")
+  expect @check_in(memory, id).status() == 200
+  id
+}
+
 fn set_up_customer(name: Str) -> Customer {
   (manager, spare) = (sign_up(name), log_in(name))
   expect manager.put("/fleet", `{"top_speed":20,"default_speed":5,"reach":8}`).status() == 200
@@ -258,5 +265,83 @@ test "a scooter that's retired as it checks in doesn't come back" with scenarios
 
     expect replies[0].status() is 200 | 401
     expect replies[1].status() == 204 and ann.get("/scooters").int_at("scooters.size") == 0
+  })
+}
+
+test "a scooter is current only from when it reports its pack until that's out of date"
+    with scenarios {
+  with_server(() => {
+    ann = sign_up("ann")
+    zone_path = draw(ann, school)
+    registered = register(ann, "SN-1")
+    expect ann.get(registered.path).text_at("status") == "never_seen"
+    id = registered.check_in(100).text_at("pack_id")
+    expect ann.get(registered.path).text_at("status") == "sent"
+    _ = registered.check_in(100, id)
+    expect ann.get(registered.path).text_at("status") == "current"
+
+    _ = draw(ann, market.replace("10", "90"))
+    _ = ann.put(zone_path, school.replace("school", "college"))
+    expect ann.get(registered.path).text_at("status") == "current"
+
+    _ = match each(0..4) {
+      0 => ann.post("/zones", market)
+      1 => ann.put(zone_path, school.replace("09:00", "09:01"))
+      2 => ann.delete(zone_path)
+      else => ann.put("/fleet", `{"top_speed":25,"default_speed":5,"reach":32}`)
+    }
+
+    expect ann.get(registered.path).text_at("status") == "outdated"
+  })
+}
+
+test "a scooter that was sent an edit isn't current when that edit is undone" with scenarios {
+  with_server(() => {
+    ann = sign_up("ann")
+    zone_path = draw(ann, market)
+    registered = register(ann, "SN-1")
+    id = registered.update(100)
+    _ = ann.put(zone_path, school)
+    _ = registered.check_in(100, id)
+    _ = ann.put(zone_path, market)
+    expect ann.get(registered.path).text_at("status") == "outdated"
+  })
+}
+
+test "the outdated list has every scooter that isn't current" with scenarios {
+  with_server(() => {
+    ann = sign_up("ann")
+    _ = register(ann, "stale").update(34)
+    _ = draw(ann, market)
+    _ = register(ann, "fresh").update(34)
+    _ = register(ann, "unconfirmed").check_in(34)
+    _ = register(ann, "boxed")
+
+    page = ann.get("/scooters?outdated=true&limit=2")
+    expect page.text_at("scooters.0.name") == "stale"
+    expect page.text_at("scooters.1.name") == "unconfirmed"
+    rest = ann.get("/scooters?outdated=true&from={page.text_at("next")}")
+    expect rest.int_at("scooters.size") == 1 and rest.text_at("scooters.0.name") == "boxed"
+
+    current = ann.get("/scooters?outdated=false")
+    expect current.int_at("scooters.size") == 1 and current.text_at("scooters.0.name") == "fresh"
+  })
+}
+
+test "a scooter that checks in as a zone is drawn either gets it or is shown as outdated"
+    with scenarios {
+  with_server(() => {
+    ann = sign_up("ann")
+    registered = register(ann, "SN-1")
+    replies = simulate(only: [], () => {
+      tasks.map_index(2, i => if i == 0 {
+        registered.check_in(34)
+      } else {
+        ann.post("/zones", market)
+      })
+    })
+
+    has_zone = replies[0].int_at("pack.rectangles.size") == 1
+    expect ann.get(registered.path).text_at("status") == if has_zone { "sent" } else { "outdated" }
   })
 }

@@ -2,6 +2,7 @@
 import json { Json }
 import ./grid { Cell }
 import ./pack { Memory }
+import ./plan { City }
 
 // Such as its serial number.
 pub type Name = Text where 1 <= it.size <= 200
@@ -15,5 +16,34 @@ pub Report is Json
 
 // `offered` is the id of the pack that the scooter was told to carry.
 pub data CheckIn { at: Moment, report: Report, offered: Text }
+pub CheckIn is Json
 
 pub data Scooter { name: Name, last_check_in: CheckIn? = none }
+
+// The id of the pack that a scooter should carry now, given where it is and its memory.
+pub fn Report.due_pack(self, city: City) -> Text {
+  pack.id_text(city.plan(@position, @memory).pack_id())
+}
+
+pub type Status =
+  | current   // it reported the pack that's due
+  | sent      // it was sent that pack, but hasn't reported it yet
+  | outdated  // its pack's zones or settings have changed since it checked in
+  | never_seen
+
+pub Status is Json
+
+pub fn Scooter.status(self, city: City) -> Status {
+  claim (result == :never_seen) == (@last_check_in is none)
+  claim if @last_check_in is some(last) {
+    due = pack.id_text(city.plan(last.report.position, last.report.memory).pack_id())
+    (result == :current) == (last.report.pack == due and last.offered == due)
+  }
+
+  last = @last_check_in else return :never_seen
+
+  // This comes first because a scooter may have installed what it was offered. If that edit was
+  // then undone, the pack that it reported is due again, but it may no longer have it.
+  if last.offered != last.report.due_pack(city) { return :outdated }
+  if last.report.pack == last.offered { :current } else { :sent }
+}

@@ -8,7 +8,7 @@ import server/private_rows { Private }
 import server/verbs { Verbs }
 import ./access
 import ./paging { Paging }
-import ./scooter { Name, Scooter }
+import ./scooter { CheckIn, Name, Scooter, Status }
 import ./state { database }
 
 const max_scooters = 10_000
@@ -21,9 +21,11 @@ pub fn add_routes(edit router: http.Router<Text>) {
 }
 
 data NewScooter is Json { name: Name }
-data ScooterView is Json { id: Text, name: Text }
+data ScooterView is Json { id: Text, name: Text, status: Status, last_check_in: CheckIn? }
 
-fn view(id: Str, known: Scooter) -> ScooterView { ScooterView { id, name: known.name } }
+fn view(id: Str, known: Scooter, status: Status) -> ScooterView {
+  ScooterView { id, name: known.name, status, last_check_in: known.last_check_in }
+}
 
 // Each scooter gets one key, which belongs to its fleet, and takes that key's id as its own. The
 // key can only check in, so making one doesn't ask for the manager's password.
@@ -38,23 +40,37 @@ fn register(caller: SignedIn<Text>, request: Request, new: NewScooter) -> Respon
     key = api_keys.add(edit tx, caller, "scooter", token, :team(fleet_id), max_keys: max_scooters)
     added = Scooter { name: new.name }
     state.scooters.insert((fleet_id, key.id), Private(fleet_id, added))
-    Created(view(key.id, added)).respond().with_token("key", token)
+    Created(view(key.id, added, :never_seen)).respond().with_token("key", token)
   })
 }
 
 data Scooters is Json { scooters: List<ScooterView>, next: Text? }
 
-fn list(caller: SignedIn<Text>, request: Request, wanted: Paging) -> Scooters {
+// `outdated=true` keeps every scooter that isn't known to carry the right pack.
+data Filter is http.Query { outdated: Bool? = none }
+
+fn list(caller: SignedIn<Text>, request: Request, wanted: Paging, filter: Filter) -> Scooters {
   database.read(request, state => {
     viewer = access.viewer_for(caller)
+    city = viewer.city(state)
     rows = state.scooters.all().under(viewer.fleet_id())
-    page = rows.page(wanted.from, wanted.limit, ((_, id), row) => view(id, viewer.open(row)))
+    page = rows.page(wanted.from, wanted.limit, ((_, id), row) => {
+      known = viewer.open(row)
+      status = known.status(city)
+      if filter.outdated is some(is_wanted) and is_wanted != (status != :current) { return none }
+      view(id, known, status)
+    })
+
     Scooters { scooters: page.items, next: page.next }
   })
 }
 
 fn show(caller: SignedIn<Text>, request: Request, id: Str) -> ScooterView {
-  database.read(request, state => view(id, access.viewer_for(caller).scooter(state, id)))
+  database.read(request, state => {
+    viewer = access.viewer_for(caller)
+    known = viewer.scooter(state, id)
+    view(id, known, known.status(viewer.city(state)))
+  })
 }
 
 fn retire(caller: SignedIn<Text>, request: Request, id: Str) -> Response {
