@@ -61,8 +61,8 @@ pub fn join_all(take rules: List<Rule>) -> List<Rule> {
   join_neighbors(rows, :down)
 }
 
-// Sorts rules with the same speed and hours next to each other, slowest first.
-pub fn Rule.kind(self) -> (Int, Int, Int) { (@speed, @hours.start, @hours.length) }
+// Sorts rules with the same speed and hours next to each other.
+fn Rule.kind(self) -> (Int, Int, Int) { (@speed, @hours.start, @hours.length) }
 
 fn join_neighbors(rules: [Rule], direction: Direction) -> List<Rule> {
   claim result.size <= rules.size
