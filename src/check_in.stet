@@ -4,6 +4,7 @@ import server/http { Request, Response, SignedIn }
 import server/private_rows { Private }
 import server/verbs { Verbs }
 import ./access
+import ./extra { Extra }
 import ./pack_view { PackView }
 import ./plan { City }
 import ./scooter { CheckIn, Report, Scooter }
@@ -19,14 +20,22 @@ pub fn add_routes(edit router: http.Router<Text>) {
 // `pack` is left out if the scooter already has the pack that `pack_id` names.
 data Answer is Json { pack_id: Text, pack: PackView? }
 
-fn answer(city: City, report: Report) -> Answer {
-  claim if result.pack is some(sent) {
-    sent.bytes == city.pack_for(report.position, report.memory).bytes
+// Also returns the pack's extra ground. Most check-ins change nothing, and those make no pack.
+fn answer(city: City, report: Report, previous: CheckIn?) -> (Answer, Extra) {
+  claim result.0.pack_id == report.due_pack(city)
+  claim match result.0.pack {
+    none => report.pack == result.0.pack_id
+    some(sent) => sent.bytes == city.pack_for(report.position, report.memory).bytes
   }
 
   pack_id = report.due_pack(city)
-  if report.pack == pack_id { return Answer { pack_id, pack: none } }
-  Answer { pack_id, pack: pack_view.of(city.pack_for(report.position, report.memory)) }
+  has_it = report.pack == pack_id
+  if has_it and previous is some(last) and last.offered == pack_id {
+    return (Answer { pack_id, pack: none }, last.extra)
+  }
+
+  made = pack_view.of(city.pack_for(report.position, report.memory))
+  (Answer { pack_id, pack: if has_it { none } else { made } }, made.extra)
 }
 
 // The pack is made before the change, so that merging doesn't hold up other writers. If a zone is
@@ -34,9 +43,12 @@ fn answer(city: City, report: Report) -> Answer {
 // later.
 fn check_in(caller: SignedIn<Text>, request: Request, report: Report) -> Response {
   (viewer, id) = access.scooter_calling(database.members(), caller)
-  reply = database.read(request, state => answer(viewer.city(state), report))
+  (reply, extra) = database.read(request, state => {
+    answer(viewer.city(state), report, viewer.scooter(state, id).last_check_in)
+  })
+
   database.write(request, caller, (state, tx) => {
-    last_check_in = CheckIn { at: tx.now, report, offered: reply.pack_id }
+    last_check_in = CheckIn { at: tx.now, report, offered: reply.pack_id, extra }
     updated = Scooter { ..viewer.scooter(state, id), last_check_in }
     state.scooters.put((viewer.fleet_id(), id), Private(viewer.fleet_id(), updated))
     http.json_of(200, reply)

@@ -14,6 +14,7 @@ import ./access
 import ./accounts
 import ./check_in
 import ./fleet_routes
+import ./pack_routes
 import ./scooter_routes
 import ./state { database }
 import ./zone_routes
@@ -26,6 +27,7 @@ fn add_routes(edit router: http.Router<Text>) {
   fleet_routes.add_routes(edit router)
   zone_routes.add_routes(edit router)
   scooter_routes.add_routes(edit router)
+  pack_routes.add_routes(edit router)
   check_in.add_routes(edit router)
   router.health("/healthz", () => true)
 }

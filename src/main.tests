@@ -207,14 +207,16 @@ test "a scooter with room gets the zones as they are, and one without gets them 
     expect roomy.int_at("pack.size") == 47 and roomy.int_at("pack.default_speed") == 6
     expect roomy.json_at("pack.coverage") == `{"min_x":64,"min_y":64,"max_x":159,"max_y":159}`
     expect roomy.json_at("pack.rectangles")
-      == `[{"area":{"min_x":104,"min_y":100,"max_x":105,"max_y":101},"speed":0},`
+      == `[{"area":{"min_x":104,"min_y":100,"max_x":105,"max_y":101},"speed":0,`
+        + `"extra":{"cells":0,"closed_cells":0}},`
         + `{"area":{"min_x":100,"min_y":100,"max_x":101,"max_y":100},"speed":10,`
-        + `"hours":{"from":"07:30","until":"09:00"}}]`
+        + `"hours":{"from":"07:30","until":"09:00"},"extra":{"cells":0,"closed_cells":0}}]`
 
     cramped = registered.check_in(46, roomy.text_at("pack_id"))
     expect cramped.int_at("pack.size") == 34
     expect cramped.json_at("pack.rectangles")
-      == `[{"area":{"min_x":100,"min_y":100,"max_x":105,"max_y":101},"speed":0}]`
+      == `[{"area":{"min_x":100,"min_y":100,"max_x":105,"max_y":101},"speed":0,`
+        + `"extra":{"cells":8,"closed_cells":8}}]`
 
     expect registered.check_in(33).status() == 400
   })
@@ -343,5 +345,45 @@ test "a scooter that checks in as a zone is drawn either gets it or is shown as 
 
     has_zone = replies[0].int_at("pack.rectangles.size") == 1
     expect ann.get(registered.path).text_at("status") == if has_zone { "sent" } else { "outdated" }
+  })
+}
+
+test "a manager sees the extra ground of the pack that a scooter was sent" with scenarios {
+  with_server(() => {
+    ann = sign_up("ann")
+    _ = draw(ann, school)
+    zone_path = draw(ann, market)
+    registered = register(ann, "SN-1")
+    expect ann.get("{registered.path}/pack").status() == 409
+
+    sent = registered.check_in(34).json_at("pack")
+    expect ann.get("{registered.path}/pack").body == sent
+    expect ann.get("/preview?x=102&y=100&memory=34").body == sent
+
+    // The list goes on showing what was sent, while the pack that's due follows the zones.
+    _ = registered.update(34)
+    expect ann.delete(zone_path).status() == 204
+    expect ann.get("/scooters").int_at("scooters.0.last_check_in.extra.cells") == 8
+    expect ann.get("{registered.path}/pack").int_at("extra.cells") == 0
+  })
+}
+
+// A pack has no names in it, so the access test can't recognize one that leaks.
+test "a preview shows none of another fleet's zones" with scenarios {
+  with_server(() => {
+    _ = draw(sign_up("ann"), market)
+    expect sign_up("bo").get("/preview?x=102&y=100&memory=34").int_at("rectangles.size") == 0
+  })
+}
+
+test "a scooter that already has the pack that's due isn't sent it, but it's still measured"
+    with scenarios {
+  with_server(() => {
+    ann = sign_up("ann")
+    _ = (draw(ann, school), draw(ann, market))
+    id = register(ann, "SN-1").update(34)
+    second = register(ann, "SN-2")
+    expect second.check_in(34, id).body == json.object().put("pack_id", id).finish()
+    expect ann.get(second.path).int_at("last_check_in.extra.closed_cells") == 8
   })
 }

@@ -1,5 +1,6 @@
 // What's known of each scooter.
 import json { Json }
+import ./extra { Extra }
 import ./grid { Cell }
 import ./pack { Memory }
 import ./plan { City }
@@ -14,8 +15,9 @@ pub type ReportedPack = Text where it.size <= 64
 pub data Report { position: Cell, memory: Memory, pack: ReportedPack? = none }
 pub Report is Json
 
-// `offered` is the id of the pack that the scooter was told to carry.
-pub data CheckIn { at: Moment, report: Report, offered: Text }
+// `offered` is the id of the pack that the scooter was told to carry, and `extra` is how much
+// that pack restricts beyond the zones.
+pub data CheckIn { at: Moment, report: Report, offered: Text, extra: Extra }
 pub CheckIn is Json
 
 pub data Scooter { name: Name, last_check_in: CheckIn? = none }
