@@ -6,10 +6,10 @@ import server/auth
 import server/http { Created, Reply, Request, Response, SignedIn }
 import server/private_rows { Private }
 import server/verbs { Verbs }
-import ./access
+import ./access { Viewer }
 import ./paging { Paging }
 import ./scooter { CheckIn, Name, Scooter, Status }
-import ./state { database }
+import ./state { database, State }
 
 const max_scooters = 10_000
 
@@ -49,20 +49,35 @@ data Scooters is Json { scooters: List<ScooterView>, next: Text? }
 // `outdated=true` keeps every scooter that isn't known to carry the right pack.
 data Filter is http.Query { outdated: Bool? = none }
 
-fn list(caller: SignedIn<Text>, request: Request, wanted: Paging, filter: Filter) -> Scooters {
-  database.read(request, state => {
-    viewer = access.viewer_for(caller)
-    city = viewer.city(state)
-    rows = state.scooters.all().under(viewer.fleet_id())
-    page = rows.page(wanted.from, wanted.limit, ((_, id), row) => {
-      known = viewer.open(row)
-      status = known.status(city)
-      if filter.outdated is some(is_wanted) and is_wanted != (status != :current) { return none }
-      view(id, known, status)
-    })
+fn Filter.keeps(self, status: Status) -> Bool {
+  @outdated is none or @outdated == (status != :current)
+}
 
-    Scooters { scooters: page.items, next: page.next }
-  })
+// Each status takes a pass over the fleet's strokes, so a filter that few scooters match could
+// keep one request busy for most of a minute. A page ends early after this many.
+const max_examined = 1_000
+
+fn list(caller: SignedIn<Text>, request: Request, wanted: Paging, filter: Filter) -> Scooters {
+  database.read(request, state => page_of(state, access.viewer_for(caller), wanted, filter))
+}
+
+// The cursor is the id of the last scooter that was examined.
+fn page_of(state: State, viewer: Viewer, wanted: Paging, filter: Filter) -> Scooters {
+  (fleet_id, city) = (viewer.fleet_id(), viewer.city(state))
+  var scooters = List<ScooterView>(), examined = 0, cursor = copy wanted.from
+  for row in state.scooters.all().under(fleet_id).after((fleet_id, wanted.from)) {
+    if scooters.size == wanted.limit or examined == max_examined {
+      return Scooters { scooters, next: cursor }
+    }
+
+    (id, known) = (row.key().1, copy viewer.open(row.value()))
+    status = known.status(city)
+    if filter.keeps(status) { scooters.push(view(id, known, status)) }
+    examined += 1
+    cursor = id
+  }
+
+  Scooters { scooters, next: none }
 }
 
 fn show(caller: SignedIn<Text>, request: Request, id: Str) -> ScooterView {

@@ -1,9 +1,10 @@
-// Tries the built server, on real sockets and files.
+// Tries the built server at its largest sizes, on real sockets and files.
 //
 // It runs in an empty folder, with the program's path in PROGRAM, a free port in PORT, and its
 // address in URL.
 import exec
 import json { Json }
+import random
 import settings
 import unix
 import web
@@ -11,6 +12,14 @@ import web
 data Login is Json { name: Text, password: Text }
 data Joined is Json { token: Text }
 data Fleet is Json { top_speed: Int, default_speed: Int, reach: Int }
+data Window is Json { from: Text, until: Text }
+data Rect is Json { min_x: Int, min_y: Int, max_x: Int, max_y: Int }
+data Zone is Json { name: Text, speed: Int, hours: Window, rectangles: List<Rect> }
+data Saved is Json { id: Text }
+data Registered is Json { key: Text }
+data Pack is Json { bytes: List<u8> }
+data Answer is Json { pack_id: Text, pack: Pack? }
+data Scooters is Json { scooters: List<Saved>, next: Text? }
 
 // Starts the server, and waits until it says that it's ready.
 fn start() -> exec.Child {
@@ -21,18 +30,99 @@ fn start() -> exec.Child {
   server
 }
 
+fn clock_time(minute: Int) -> Text {
+  "{(minute / 60 % 24).zero_pad(2)}:{(minute % 60).zero_pad(2)}"
+}
+
+// Its strokes are all inside one pack's coverage, and its hours are unlikely to be another's.
+fn random_zone(edit rng: random.Rng, strokes: Size) -> Text {
+  var rectangles = List<Rect>()
+  for _ in 0..strokes {
+    (x, y) = (rng.below(188), rng.below(188))
+    rectangles.push(Rect { min_x: x, min_y: y, max_x: x + rng.below(4), max_y: y + rng.below(4) })
+  }
+
+  from = rng.below(1_440)
+  hours = Window { from: clock_time(from), until: clock_time(from + 1 + rng.below(1_439)) }
+  json.encode(Zone { name: "zone", speed: rng.below(25), hours, rectangles })
+}
+
+fn expect_full(manager: web.Client, path: Url, body: json.Whole) {
+  sent = manager.send(path, web.Request { method: "POST", body: :json(body) })
+  if not (sent is :response(reply) and reply.status == 409) { panic("a quota wasn't kept") }
+}
+
+// Draws 2,000 zones with 100,000 strokes, and one of them is as large as a zone may be.
+fn draw_largest_city(manager: web.Client) {
+  fleet = json.encode(Fleet { top_speed: 25, default_speed: 5, reach: 64 })
+  _ = manager.request("/fleet", web.Request { method: "PUT", body: :json(fleet) })
+
+  var rng = random.new(1)
+  for strokes in [10_000, 90] + List.filled(1_998, 45) {
+    _ = manager.post_json<Saved>("/zones", random_zone(edit rng, strokes))
+  }
+
+  expect_full(manager, "/zones", random_zone(edit rng, 1))
+}
+
+// Returns the last one's key.
+fn register_largest_fleet(manager: web.Client) -> Text {
+  var key = ""
+  for _ in 0..10_000 {
+    key = manager.post_json<Registered>("/scooters", `{"name":"SN"}`).key
+  }
+
+  expect_full(manager, "/scooters", `{"name":"SN"}`)
+  key
+}
+
+fn check_in(scooter: web.Client, memory: Int, carried: Str?) -> Answer {
+  position = json.object().put("x", 100).put("y", 100)
+  report = json.object().object("position", position).put("memory", memory).put("pack", carried)
+  scooter.post_json<Answer>("/check-in", report.finish())
+}
+
+// Returns how many scooters are listed, and on how many pages.
+fn count_listed(manager: web.Client, is_outdated: Bool) -> (Int, Int) {
+  var count = 0, pages = 0, from = ""
+  loop {
+    page = manager.get_json<Scooters>("/scooters?limit=200&outdated={is_outdated}&from={from}")
+    count += page.scooters.size
+    pages += 1
+    from = page.next else return (count, pages)
+  }
+}
+
 fn main() {
   url = settings.url("URL") else panic("URL isn't set")
-  var api = web.Client { site: web.site(url) }, server = start()
+  var manager = web.Client { site: web.site(url), timeout: 60s }, server = start()
   login = Login { name: "ann", password: "a long password" }
-  token = api.post_json<Joined>("/join", json.encode(login)).token
-  api.auth = web.bearer_from_secret(copy token, url)
-  fleet = Fleet { top_speed: 20, default_speed: 5, reach: 64 }
-  _ = api.request("/fleet", web.Request { method: "PUT", body: :json(json.encode(fleet)) })
+  token = manager.post_json<Joined>("/join", json.encode(login)).token
+  manager.auth = web.bearer_from_secret(copy token, url)
+
+  draw_largest_city(manager)
+  key = register_largest_fleet(manager)
+  scooter = web.Client {
+    site: web.site(url),
+    timeout: 60s,
+    auth: web.bearer_from_secret(copy key, url),
+  }
+
+  var carried = ""
+  for memory in [34, 4_096, 128] {
+    answer = check_in(scooter, memory, none)
+    size = answer.pack?.bytes.size else panic("no pack was sent")
+    if not (memory - 13 < size <= memory) { panic("a pack doesn't just fit") }
+    carried = answer.pack_id
+  }
 
   _ = exec.stop(server, :kill, 0s)
   server = start()
-  if api.get_json<Fleet>("/fleet") != fleet { panic("the settings are lost") }
+  if check_in(scooter, 128, carried).pack is not none { panic("a restart changed the pack") }
+  if count_listed(manager, is_outdated: true) != (9_999, 50) { panic("a scooter isn't listed") }
+
+  // A page examines at most 1,000 scooters, and the only current one is the last.
+  if count_listed(manager, is_outdated: false) != (1, 10) { panic("a search didn't go on") }
 
   // On Windows, :term is a kill.
   stopped = exec.stop(server, :term, 10s)
