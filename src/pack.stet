@@ -15,9 +15,9 @@ pub const max_rules = 65_535
 // A controller's room for a pack, in bytes. With no room for a rule, no restriction could be kept.
 pub type Memory = Int where it >= header_size + rule_size
 
-pub type PackId = [u8; 8]
+pub type PackId = u64
 
-pub fn id_text(id: PackId) -> Text { codec.hex(id) }
+pub fn id_text(id: PackId) -> Text { codec.hex(id.be_bytes()) }
 
 pub data Pack {
   id: PackId,
@@ -73,7 +73,7 @@ pub fn Pack.encode(self) -> List<u8> {
   claim every ride: Ride { controller_allows(result, ride) == @allows(ride) }
 
   var out: List<u8> = [format_version]
-  out.extend(@id)
+  out.put_be64(@id)
   put_area(edit out, @coverage)
   out.push(u8(@top_speed))
   out.push(u8(@default_speed))

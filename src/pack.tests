@@ -8,7 +8,7 @@ test "a pack's bytes are laid out as README.md says" {
   }
 
   packed = Pack {
-    id: [0xa0, 0xa1, 0xa2, 0xa3, 0xa4, 0xa5, 0xa6, 0xa7],
+    id: 0xa0a1_a2a3_a4a5_a6a7,
     coverage: Rect { min_x: 256, min_y: 0, max_x: 351, max_y: 63 },
     top_speed: 25,
     default_speed: 6,

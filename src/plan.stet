@@ -1,5 +1,4 @@
 // Decides which pack a scooter should have.
-import arrays
 import sha256
 import ./fleet { Fleet, Reach }
 import ./grid { Cell, Coordinate, Rect }
@@ -79,8 +78,7 @@ pub fn Plan.pack_id(self) -> PackId {
   source.put_be16(u16(min(@capacity, @drawn.size)))
   pack.put_area(edit source, @coverage)
   for stroke in @drawn { pack.put_rule(edit source, stroke) }
-  digest = sha256.sha256(source)
-  arrays.filled_by(at => digest[at])
+  sha256.sha256(source).be64(0) else panic("a digest has 32 bytes")
 }
 
 fn Plan.pack(self) -> Pack {
