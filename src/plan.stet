@@ -46,7 +46,7 @@ pub type Plan {
 pub fn City.plan(self, position: Cell, memory: Memory) -> Plan {
   claim result.fleet == @fleet and result.coverage == coverage_at(position, @fleet.reach)
   claim result.capacity == pack.capacity(memory)
-  claim result.drawn.size <= @zones.sum(drawn => drawn.stroke_count())
+  claim result.drawn.size <= @zones.sum(drawn => drawn.strokes_in(result.coverage))
   claim every ride: Ride {
     if ride.speed <= @fleet.top_speed {
       any_forbids(result.drawn, ride) == (result.coverage.has(ride.cell) and not @allows(ride))
@@ -56,7 +56,7 @@ pub fn City.plan(self, position: Cell, memory: Memory) -> Plan {
   coverage = coverage_at(position, @fleet.reach)
   var drawn = List<Rule>()
   for done, next in @zones {
-    invariant drawn.size <= @zones[..done].sum(seen => seen.stroke_count())
+    invariant drawn.size <= @zones[..done].sum(seen => seen.strokes_in(coverage))
     invariant every ride: Ride {
       if ride.speed <= @fleet.top_speed {
         any_forbids(drawn, ride)
@@ -122,7 +122,7 @@ pub fn City.pack_for(self, position: Cell, memory: Memory) -> Packed {
   }
 
   // With room for every stroke nearby, nothing extra is restricted.
-  claim if result.plan.drawn.size <= min((memory - 21) / 13, 65_535) {
+  claim if @zones.sum(drawn => drawn.strokes_in(coverage)) <= min((memory - 21) / 13, 65_535) {
     every ride: Ride {
       if coverage.has(ride.cell) and @allows(ride) { controller_allows(result.bytes, ride) }
     }

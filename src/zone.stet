@@ -28,9 +28,15 @@ pub spec fn Zone.forbids(self, ride: Ride) -> Bool {
     and ride.speed > @speed
 }
 
+// How many strokes reach into `coverage`.
+pub spec fn Zone.strokes_in(self, coverage: Rect) -> Int {
+  @cells.count(cell => coverage.has(cell))
+    + @rectangles.count(area => area.overlap(coverage) is not none)
+}
+
 // A rule for the part of each stroke that's inside `coverage`.
 pub fn Zone.rules_in(self, coverage: Rect) -> List<Rule> {
-  claim result.size <= @stroke_count()
+  claim result.size == @strokes_in(coverage)
   claim every ride: Ride {
     any_forbids(result, ride) == (coverage.has(ride.cell) and @forbids(ride))
   }
