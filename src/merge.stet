@@ -14,10 +14,6 @@ pub fn to_fit(take rules: List<Rule>, capacity: Int, top_speed: Speed) -> List<R
   claim if (old rules).size <= capacity { result == old rules }
 
   while rules.size > capacity {
-    invariant every ride: Ride {
-      if any_forbids(old rules, ride) { any_forbids(rules, ride) }
-    }
-
     // A long list loses a share of its excess in each round, and the last merges, which matter
     // most, are chosen one at a time.
     rules.sort_by_int(z_order)

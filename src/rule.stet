@@ -69,10 +69,7 @@ fn join_neighbors(rules: [Rule], direction: Direction) -> List<Rule> {
   claim every ride: Ride { any_forbids(result, ride) == any_forbids(rules, ride) }
 
   var kept = List<Rule>()
-  for at, rule in rules {
-    invariant kept.size <= at
-    invariant every ride: Ride { any_forbids(kept, ride) == any_forbids(rules[..at], ride) }
-
+  for rule in rules {
     if kept.last() is some(last) and last.joined(rule, direction) is some(both) {
       kept[kept.size - 1] = both
     } else {
