@@ -20,3 +20,21 @@
 5. A scooter is never shown as up to date unless it has reported the pack that it should have now.
 6. The extra ground that I'm shown is exactly what the pack restricts beyond my zones.
 7. No other fleet sees or changes my zones and scooters, and a scooter can only check itself in.
+
+## Other rules
+- Coordinates run from 0 to 65,535, speeds from 0 to 255 km/h, and `reach` from 1 to 64.
+- The default speed can't be over the top speed.
+- Hours include `from` and not `until`, and may pass midnight. Equal times are refused, and a zone
+  with no hours applies all day.
+- Where zones overlap, the lowest speed applies. A zone at or over the top speed is kept, but is in
+  no pack.
+- A check-in with under 34 bytes of memory, too little for one rectangle, gets 400 and isn't saved.
+- A pack is outdated by a change to the fleet's speeds, to its coverage, or to the zones inside that
+  coverage, even if the merged rectangles come out the same. Renaming a zone doesn't outdate it.
+- A reported pack that we don't know, of up to 64 bytes, is replaced like any other old one.
+- In choosing merges, closing a cell counts ten times as much as the speed that it takes away.
+- A fleet may have 2,000 zones with 100,000 cells and rectangles in all, and 10,000 scooters, and
+  gets 409 beyond those. One zone may have 10,000 cells and rectangles, and a name 200 bytes.
+- A page of scooters ends once 1,000 have been examined, however few matched.
+- A scooter's key lasts until it's retired. To replace a key, retire the scooter and register it again.
+- Anyone who can reach the service may join. Deleting an account deletes its fleet and its keys.
