@@ -10,13 +10,17 @@
 - **Do controllers have a clock?** We assume one that's set to the city's time, so a pack carries
   each rectangle's hours. Hours are the same every day.
 - **What format do the controllers read?** SPEC.md gives none, so the pack's bytes are our own.
+- **Is 65,535 rectangles enough for one pack?** The format counts them in two bytes, but a fleet may
+  draw 100,000, all in one coverage. A scooter with over 852 KB would then get merges that it has
+  room to do without. We keep the format, and rule 4 states the limit.
 - **Do several managers share a fleet?** Here one account is one fleet, in one city.
 
 ## What must always hold
 1. Inside a pack's coverage, I can never ride faster than the zones allow, in any cell at any time.
 2. A pack always fits my scooter's memory.
 3. Outside the coverage, my scooter gets the fleet's default speed.
-4. If my scooter has room for everything that's drawn nearby, it's slowed nowhere else.
+4. If my scooter has room for everything that's drawn nearby, and that's at most the 65,535
+   rectangles that a pack can hold, it's slowed nowhere else.
 5. A scooter is never shown as up to date unless it has reported the pack that it should have now.
 6. The extra ground that I'm shown is exactly what the pack restricts beyond my zones.
 7. No other fleet sees or changes my zones and scooters, and a scooter can only check itself in.

@@ -49,6 +49,32 @@ test "a zone at the top speed takes no memory" {
   expect city.pack_for(here, 34).pack.rules.is_empty()
 }
 
+// Each cell is at one of two speeds, like a chessboard, so none can be joined to its neighbor. Once
+// a board is full, the next starts a minute later.
+fn city_of_separate_cells(count: Size) -> City {
+  var zones = List<Zone>()
+  for i in 0..count {
+    (x, y, board) = (i % 192, i / 192 % 192, i / (192 * 192))
+    active = hours.Hours { start: board, length: 1 }
+    zones.push(Zone {
+      name: "spot",
+      speed: (x + y) % 2,
+      hours: active.window(),
+      cells: [Cell { x, y }],
+    })
+  }
+
+  City { fleet: Fleet { ..fleet.initial, reach: 64 }, zones }
+}
+
+test "a pack holds 65,535 rectangles as drawn, and merges beyond that whatever the memory" {
+  set_time_limit(120s)
+  count = each(65_535, 65_536)
+  packed = city_of_separate_cells(count).pack_for(here, 2_000_000)
+  expect packed.bytes.be16(19) == 65_535 and packed.bytes.size == 21 + 13 * 65_535
+  expect Set.of(packed.pack.rules).has_all(Set.of(packed.plan.drawn)) == (count == 65_535)
+}
+
 test "a pack agrees with the plain model" (sketches: List<Sketch>, at: (Spot, Spot), spare: u8) {
   (city, memory) = (samples.city_of(sketches), 34 + Int(spare))
   stored = city.pack_for(Cell { x: at.0, y: at.1 }, memory).bytes
