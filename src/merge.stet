@@ -3,10 +3,12 @@
 import ./fleet { Speed }
 import ./rule { Ride, Rule, any_forbids }
 
-// Returns at most `capacity` rules that forbid all that `rules` do.
+// Returns at most `capacity` rules that forbid all that `rules` do. It merges no more than it must.
 pub fn to_fit(take rules: List<Rule>, capacity: Int, top_speed: Speed) -> List<Rule> {
   require capacity >= 1
-  claim result.size <= capacity
+  claim terminates
+  claim never panics
+  claim result.size == min((old rules).size, capacity)
   claim every ride: Ride {
     if any_forbids(old rules, ride) { any_forbids(result, ride) }
   }
@@ -14,6 +16,8 @@ pub fn to_fit(take rules: List<Rule>, capacity: Int, top_speed: Speed) -> List<R
   claim if (old rules).size <= capacity { result == old rules }
 
   while rules.size > capacity {
+    decreases rules.size
+
     // A long list loses a share of its excess in each round, and the last merges, which matter
     // most, are chosen one at a time.
     rules.sort_by_int(z_order)
@@ -59,11 +63,23 @@ fn z_order(placed: Rule) -> Int {
 // Two positions in a list of rules.
 data Pair { keeper: Size, absorbed: Size, cost: Int }
 
+// Whether the pair is of two different rules in this list, and has their cost.
+spec fn Pair.is_from(self, rules: [Rule], top_speed: Speed) -> Bool {
+  @keeper < rules.size
+    and @absorbed < rules.size
+    and @keeper != @absorbed
+    and @cost == cost(rules[@keeper], rules[@absorbed], top_speed)
+}
+
 // A rule's partner is sought among this many that follow it, so a short list is searched in full.
 const search_window = 48
 
 // Finds the cheapest partner for each rule, and returns the `count` cheapest of those pairs.
 fn cheapest_pairs(rules: [Rule], count: Size, top_speed: Speed) -> List<Pair> {
+  proved require rules.size >= 2
+  claim result.size == min(count, rules.size - 1)
+  claim every pair in result { pair.is_from(rules, top_speed) }
+
   var pairs = List<Pair>()
   for at in 0..rules.size - 1 {
     later = rules[at + 1..].first_items(search_window)
@@ -74,7 +90,7 @@ fn cheapest_pairs(rules: [Rule], count: Size, top_speed: Speed) -> List<Pair> {
     // The heavier rule keeps its place, so that it can absorb several others in one round.
     is_heavier = burden(rules[at], top_speed) >= burden(rules[partner], top_speed)
     (keeper, absorbed) = if is_heavier { (at, partner) } else { (partner, at) }
-    pairs.push(Pair { keeper, absorbed, cost: cost(rules[at], rules[partner], top_speed) })
+    pairs.push(Pair { keeper, absorbed, cost: cost(rules[keeper], rules[absorbed], top_speed) })
   }
 
   pairs.sort_by_int(pair => pair.cost)
@@ -84,12 +100,24 @@ fn cheapest_pairs(rules: [Rule], count: Size, top_speed: Speed) -> List<Pair> {
 
 // Merges each pair, unless an earlier merge has taken one of its rules or made it cost more.
 fn merge_pairs(rules: [Rule], pairs: [Pair], top_speed: Speed) -> List<Rule> {
+  proved require not pairs.is_empty() and every pair in pairs { pair.is_from(rules, top_speed) }
+
+  // Nothing comes before the first pair, so every round merges at least that one.
+  claim rules.size - pairs.size <= result.size < rules.size
   claim every ride: Ride {
     if any_forbids(rules, ride) { any_forbids(result, ride) }
   }
 
   var slots = rules.map(each => some(each))
-  for pair in pairs {
+  for done, pair in pairs {
+    invariant slots.size == rules.size
+    invariant if done == 0 {
+      every at in 0..rules.size { slots[at] == some(rules[at]) }
+    }
+
+    invariant rules.size - done
+      <= slots.count(slot => slot is not none)
+      <= rules.size - min(done, 1)
     invariant every ride: Ride {
       if any_forbids(rules, ride) {
         any slot in slots { slot is some(held) and held.forbids(ride) }

@@ -110,6 +110,10 @@ pub data Packed { plan: Plan, pack: Pack, bytes: List<u8> }
 pub fn City.pack_for(self, position: Cell, memory: Memory) -> Packed {
   spec coverage = coverage_at(position, @fleet.reach)
 
+  // There's always a pack.
+  claim terminates
+  claim never panics
+
   claim result.bytes.size <= memory
 
   // No restriction is lost inside the coverage, and outside it the default speed applies.
