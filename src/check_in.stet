@@ -6,7 +6,7 @@ import server/verbs { Verbs }
 import ./access
 import ./extra { Extra }
 import ./pack_view { PackView }
-import ./plan { City }
+import ./plan { City, Packed }
 import ./scooter { CheckIn, Report, Scooter }
 import ./state { database }
 
@@ -36,6 +36,23 @@ fn answer(city: City, report: Report, previous: CheckIn?) -> (Answer, Extra) {
 
   made = pack_view.of(city.pack_for(report.position, report.memory))
   (Answer { pack_id, pack: if has_it { none } else { made } }, made.extra)
+}
+
+// A scooter that's sent nothing has the very bytes that are due, unless the hash collides.
+pub proof fn unsent_means_due_bytes(
+  city: City,
+  report: Report,
+  previous: CheckIn?,
+  carried: Packed,
+) {
+  spec due = city.pack_for(report.position, report.memory)
+
+  require answer(city, report, previous).0.pack is none
+  require report.carries(carried) and not carried.plan.collides_with(due.plan)
+
+  claim carried.bytes == due.bytes
+
+  plan.same_id_same_pack(carried, due)
 }
 
 // The pack is made before the change, so that merging doesn't hold up other writers. If a zone is

@@ -17,7 +17,11 @@ pub type Memory = Int where it >= header_size + rule_size
 
 pub type PackId = u64
 
-pub fn id_text(id: PackId) -> Text { codec.hex(id.be_bytes()) }
+pub fn id_text(id: PackId) -> Text {
+  claim codec.hex_decoded(result) is some(digits) and digits.be64(0) == id
+
+  codec.hex(id.be_bytes())
+}
 
 pub data Pack {
   id: PackId,
@@ -54,9 +58,9 @@ spec fn stored_area_has(stored: [u8], at: Int, cell: Cell) -> Bool {
     and number_at(stored, at + 2) <= cell.y <= number_at(stored, at + 6)
 }
 
-spec fn byte_at(stored: [u8], at: Int) -> Int { stored.get(at) else 0 }
+pub spec fn byte_at(stored: [u8], at: Int) -> Int { stored.get(at) else 0 }
 
-spec fn number_at(stored: [u8], at: Int) -> Int {
+pub spec fn number_at(stored: [u8], at: Int) -> Int {
   byte_at(stored, at) * 256 + byte_at(stored, at + 1)
 }
 
@@ -89,14 +93,14 @@ pub fn Pack.encode(self) -> List<u8> {
   out
 }
 
-spec fn holds_area(stored: [u8], at: Int, area: Rect) -> Bool {
+pub spec fn holds_area(stored: [u8], at: Int, area: Rect) -> Bool {
   number_at(stored, at) == area.min_x
     and number_at(stored, at + 2) == area.min_y
     and number_at(stored, at + 4) == area.max_x
     and number_at(stored, at + 6) == area.max_y
 }
 
-spec fn holds_rule(stored: [u8], at: Int, held: Rule) -> Bool {
+pub spec fn holds_rule(stored: [u8], at: Int, held: Rule) -> Bool {
   holds_area(stored, at, held.area)
     and byte_at(stored, at + 8) == held.speed
     and number_at(stored, at + 9) == held.hours.start

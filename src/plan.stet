@@ -3,7 +3,9 @@ import sha256
 import ./fleet { Fleet, Reach }
 import ./grid { Cell, Coordinate, Rect }
 import ./merge
-import ./pack { Memory, Pack, PackId, controller_allows }
+import ./pack {
+  Memory, Pack, PackId, byte_at, controller_allows, holds_area, holds_rule, number_at,
+}
 import ./rule { Ride, Rule, any_forbids }
 import ./zone { Zone }
 
@@ -72,13 +74,36 @@ pub fn City.plan(self, position: Cell, memory: Memory) -> Plan {
 }
 
 // A hash of the plan, so a pack goes out of date just when something that it's made from changes.
-// Memory beyond what the strokes need makes no difference.
 pub fn Plan.pack_id(self) -> PackId {
+  sha256.sha256(@id_source()).be64(0) else panic("a digest has 32 bytes")
+}
+
+// Memory beyond what the strokes need makes no difference.
+fn Plan.id_source(self) -> List<u8> {
+  claim result.size == 12 + pack.rule_size * @drawn.size
+  claim byte_at(result, 0) == @fleet.top_speed and byte_at(result, 1) == @fleet.default_speed
+  claim number_at(result, 2) == min(@capacity, @drawn.size) and holds_area(result, 4, @coverage)
+  claim every i, stroke in @drawn { holds_rule(result, 12 + pack.rule_size * i, stroke) }
+
   var source: List<u8> = [u8(@fleet.top_speed), u8(@fleet.default_speed)]
   source.put_be16(u16(min(@capacity, @drawn.size)))
   pack.put_area(edit source, @coverage)
-  for stroke in @drawn { pack.put_rule(edit source, stroke) }
-  sha256.sha256(source).be64(0) else panic("a digest has 32 bytes")
+  spec header = source
+  for done, stroke in @drawn {
+    invariant source.size == 12 + pack.rule_size * done and source[..12] == header
+    invariant every i in 0..done { holds_rule(source, 12 + pack.rule_size * i, @drawn[i]) }
+
+    pack.put_rule(edit source, stroke)
+  }
+
+  source
+}
+
+// Whether two different inputs give digests that start with the same 64 bits. No proof can rule
+// that out, and its chance for two plans is 1 in 2^64.
+pub fn Plan.collides_with(self, other: Plan) -> Bool {
+  (mine, theirs) = (@id_source(), other.id_source())
+  mine != theirs and sha256.sha256(mine).be64(0) == sha256.sha256(theirs).be64(0)
 }
 
 fn Plan.pack(self) -> Pack {
@@ -103,7 +128,19 @@ fn Plan.pack(self) -> Pack {
 }
 
 // A pack, with what it was made from and the bytes to send.
-pub data Packed { plan: Plan, pack: Pack, bytes: List<u8> }
+pub type Packed { pub readonly plan: Plan, pub readonly pack: Pack, pub readonly bytes: List<u8> }
+  claim @pack == @plan.pack() and @bytes == @pack.encode()
+
+// Whatever zones, positions and memory two packs were made for, if they have one id then they have
+// the same bytes, and came from the same strokes.
+pub proof fn same_id_same_pack(a: Packed, b: Packed) {
+  require pack.id_text(a.pack.id) == pack.id_text(b.pack.id) and not a.plan.collides_with(b.plan)
+  claim a.bytes == b.bytes and a.pack == b.pack and a.plan.drawn == b.plan.drawn
+
+  prove a.plan.id_source() == b.plan.id_source()
+  prove a.plan.drawn.size == b.plan.drawn.size
+  prove every i in 0..a.plan.drawn.size { a.plan.drawn[i] == b.plan.drawn[i] }
+}
 
 // Every pack comes from here, so these claims reach from the zones as they were drawn to the bytes
 // that a controller reads.
@@ -114,6 +151,7 @@ pub fn City.pack_for(self, position: Cell, memory: Memory) -> Packed {
   claim terminates
   claim never panics
 
+  claim result.plan == @plan(position, memory)
   claim result.bytes.size <= memory
 
   // No restriction is lost inside the coverage, and outside it the default speed applies.

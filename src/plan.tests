@@ -1,4 +1,6 @@
-import ./samples { Sketch, Spot }
+import codec
+import random
+import ./samples { Pace, Sketch, Spot }
 import ./hours
 
 const here = Cell { x: 100, y: 100 }
@@ -41,6 +43,73 @@ test "a pack's id changes with anything that it's made from" {
   }
 
   expect changed.plan(here, 47).pack_id() != id
+}
+
+// One small difference between two check-ins.
+type Nudge =
+  | unchanged
+  | move_to(Spot, Spot)
+  | memory(u8)
+  | top_speed(Pace)
+  | default_speed(Pace)
+  | reach(Pace)
+  | add(Sketch)
+  | redraw_first(Sketch)
+  | reverse_zones
+
+test "two packs have the same id only if they have the same bytes" (
+  sketches: List<Sketch>,
+  at: (Spot, Spot),
+  spare: u8,
+  nudge: Nudge,
+) {
+  var city = samples.city_of(sketches), position = Cell { x: at.0, y: at.1 }
+  var memory: Memory = 34 + Int(spare)
+  before = city.pack_for(position, memory)
+  match nudge {
+    :unchanged => {}
+    :move_to(x, y) => position = Cell { x, y }
+    :memory(other) => memory = 34 + Int(other)
+    :top_speed(pace) => city.fleet.top_speed = 1 + pace
+    :default_speed(pace) => city.fleet.default_speed = min(pace, 3)
+    :reach(pace) => city.fleet.reach = 1 + pace
+    :add(sketch) => city.zones.push(samples.zone_of(sketch))
+    :redraw_first(sketch) => if not city.zones.is_empty() {
+      city.zones[0] = samples.zone_of(sketch)
+    }
+    :reverse_zones => city.zones.reverse()
+  }
+
+  after = city.pack_for(position, memory)
+  expect not before.plan.collides_with(after.plan)
+  if before.pack.id == after.pack.id { expect before.bytes == after.bytes }
+}
+
+// Scooters and saved check-ins outlive a release, and a proof only compares packs within one. If a
+// change to joining or merging fails this test, add a version to `Plan.id_source` before you update
+// it, so that the old ids don't come to name other packs.
+test "an id names the same pack as it did in earlier releases" {
+  var zones = List<Zone>(), rng = random.new(1)
+  for _ in 0..300 {
+    (x, y) = (60 + rng.below(100), 60 + rng.below(100))
+    area = Rect { min_x: x, min_y: y, max_x: x + rng.below(6), max_y: y + rng.below(6) }
+    active = hours.Hours { start: 360 * rng.below(4), length: 360 * (1 + rng.below(4)) }
+    zones.push(Zone {
+      name: "plot",
+      speed: 5 * rng.below(6),
+      hours: active.window(),
+      cells: [Cell { x, y: y - 1 }, Cell { x: x + 1, y: y - 1 }],
+      rectangles: [area],
+    })
+  }
+
+  (memory, id, digest) = each(
+    (64, "cb04d759022285f2", "b47679319eac1e77"),
+    (1_024, "b2d95727572ad1fa", "75a06b302101ed44"),
+    (65_536, "3e595b7748dd6ace", "9c4a02a11b31b180"),
+  )
+  packed = City { fleet: fleet.initial, zones }.pack_for(here, memory)
+  expect (pack.id_text(packed.pack.id), codec.hex(sha256.sha256(packed.bytes)[..8])) == (id, digest)
 }
 
 test "a zone at the top speed takes no memory" {

@@ -26,7 +26,7 @@ pub fn city_of(sketches: [Sketch]) -> City {
   City { fleet: Fleet { top_speed: 3, default_speed: 1, reach: 3 }, zones: sketches.map(zone_of) }
 }
 
-fn zone_of(sketch: Sketch) -> Zone {
+pub fn zone_of(sketch: Sketch) -> Zone {
   from = ClockTime { minute: sketch.from * period }
   until = ClockTime { minute: sketch.until * period }
   Zone {

@@ -3,7 +3,7 @@ import json { Json }
 import ./extra { Extra }
 import ./grid { Cell }
 import ./pack { Memory }
-import ./plan { City }
+import ./plan { City, Packed }
 
 // Such as its serial number.
 pub type Name = Text where 1 <= it.size <= 200
@@ -27,6 +27,10 @@ pub fn Report.due_pack(self, city: City) -> Text {
   pack.id_text(city.plan(@position, @memory).pack_id())
 }
 
+// Whether the scooter reported the id of this pack, which may have been made for other zones, or
+// for another place or memory.
+pub spec fn Report.carries(self, made: Packed) -> Bool { @pack == pack.id_text(made.pack.id) }
+
 pub type Status =
   | current   // it reported the pack that's due
   | sent      // it was sent that pack, but hasn't reported it yet
@@ -48,4 +52,16 @@ pub fn Scooter.status(self, city: City) -> Status {
   // then undone, the pack that it reported is due again, but it may no longer have it.
   if last.offered != last.report.due_pack(city) { return :outdated }
   if last.report.pack == last.offered { :current } else { :sent }
+}
+
+// A scooter that's shown as current has the very bytes that are due, unless the hash collides.
+pub proof fn current_means_due_bytes(known: Scooter, last: CheckIn, city: City, carried: Packed) {
+  spec due = city.pack_for(last.report.position, last.report.memory)
+
+  require known.last_check_in == last and last.report.carries(carried)
+  require known.status(city) == :current and not carried.plan.collides_with(due.plan)
+
+  claim carried.bytes == due.bytes
+
+  plan.same_id_same_pack(carried, due)
 }
