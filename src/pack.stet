@@ -2,6 +2,7 @@
 import codec
 import ./fleet { Speed }
 import ./grid { Cell, Rect }
+import ./hours { Minute }
 import ./rule { Ride, Rule, any_forbids }
 
 pub const header_size = 21
@@ -18,7 +19,7 @@ pub type Memory = Int where it >= header_size + rule_size
 pub type PackId = u64
 
 pub fn id_text(id: PackId) -> Text {
-  claim codec.hex_decoded(result) is some(digits) and digits.be64(0) == id
+  claim codec.hex_decoded(result) is some(digits) and digits == id.be_bytes()
 
   codec.hex(id.be_bytes())
 }
@@ -47,10 +48,14 @@ pub spec fn controller_allows(stored: [u8], ride: Ride) -> Bool {
 }
 
 spec fn stored_rule_forbids(stored: [u8], at: Int, ride: Ride) -> Bool {
-  (start, length) = (number_at(stored, at + 9), number_at(stored, at + 11))
   stored_area_has(stored, at, ride.cell)
-    and (ride.minute + 1_440 - start) % 1_440 < length
+    and stored_hours_have(stored, at + 9, ride.minute)
     and ride.speed > byte_at(stored, at + 8)
+}
+
+pub spec fn stored_hours_have(stored: [u8], at: Int, minute: Minute) -> Bool {
+  (start, length) = (number_at(stored, at), number_at(stored, at + 2))
+  (minute + 1_440 - start) % 1_440 < length
 }
 
 spec fn stored_area_has(stored: [u8], at: Int, cell: Cell) -> Bool {
@@ -73,7 +78,7 @@ pub fn capacity(memory: Memory) -> Int {
 }
 
 pub fn Pack.encode(self) -> List<u8> {
-  claim result.size == header_size + rule_size * @rules.size
+  claim @is_stored_in(result)
   claim every ride: Ride { controller_allows(result, ride) == @allows(ride) }
 
   var out: List<u8> = [format_version]
@@ -91,6 +96,18 @@ pub fn Pack.encode(self) -> List<u8> {
   }
 
   out
+}
+
+// Whether the bytes have each of this pack's fields at its offset, and nothing more.
+pub spec fn Pack.is_stored_in(self, stored: [u8]) -> Bool {
+  stored.size == 21 + 13 * @rules.size
+    and stored[0] == 1
+    and stored[1..9] == @id.be_bytes()
+    and holds_area(stored, 9, @coverage)
+    and byte_at(stored, 17) == @top_speed
+    and byte_at(stored, 18) == @default_speed
+    and number_at(stored, 19) == @rules.size
+    and every i, held in @rules { holds_rule(stored, 21 + 13 * i, held) }
 }
 
 pub spec fn holds_area(stored: [u8], at: Int, area: Rect) -> Bool {

@@ -1,14 +1,21 @@
 // How a pack is shown in JSON.
+import codec
 import json { Json }
 import ./extra { Extra }
 import ./fleet { Speed }
 import ./grid { Rect }
-import ./hours { Window }
-import ./pack
+import ./hours { Minute, Window }
+import ./pack { byte_at, holds_area, number_at }
 import ./plan { Packed }
 import ./rule { Rule }
 
 pub data RectangleView is Json { area: Rect, speed: Speed, hours: Window?, extra: Extra }
+
+spec fn RectangleView.is_stored_at(self, stored: [u8], at: Int) -> Bool {
+  holds_area(stored, at, @area) and byte_at(stored, at + 8) == @speed and every minute: Minute {
+    hours.is_during(@hours, minute) == pack.stored_hours_have(stored, at + 9, minute)
+  }
+}
 
 fn rectangle(shown: Rule, its_extra: Extra) -> RectangleView {
   RectangleView {
@@ -32,7 +39,16 @@ pub data PackView is Json {
 }
 
 pub fn of(packed: Packed) -> PackView {
-  claim result.bytes == packed.bytes
+  claim result.bytes == packed.bytes and result.size == result.bytes.size
+
+  // What a manager reads is what the controller does, at the offsets that README.md gives.
+  claim result.size == 21 + 13 * result.rectangles.size
+  claim codec.hex_decoded(result.id) == some(result.bytes[1..9])
+  claim holds_area(result.bytes, 9, result.coverage)
+  claim byte_at(result.bytes, 17) == result.top_speed
+    and byte_at(result.bytes, 18) == result.default_speed
+  claim number_at(result.bytes, 19) == result.rectangles.size
+  claim every i, shown in result.rectangles { shown.is_stored_at(result.bytes, 21 + 13 * i) }
 
   (rules, measured) = (packed.pack.rules, extra.measure(packed))
   PackView {
