@@ -3,12 +3,14 @@ import json { Json }
 import server/http { Request, Response, SignedIn }
 import server/private_rows { Private }
 import server/verbs { Verbs }
-import ./access
+import ./access { Viewer }
 import ./extra { Extra }
 import ./pack_view { PackView }
 import ./plan { City, Packed }
+import ./rule { Ride }
 import ./scooter { CheckIn, Report, Scooter }
-import ./state { database }
+import ./state { State, database }
+import ./pack
 
 pub fn add_routes(edit router: http.Router<Text>) {
   router.with(http.Options { caller_kinds: ["team_key"] }, group => {
@@ -23,9 +25,10 @@ data Answer is Json { pack_id: Text, pack: PackView? }
 // Also returns the pack's extra ground. Most check-ins change nothing, and those make no pack.
 fn answer(city: City, report: Report, previous: CheckIn?) -> (Answer, Extra) {
   claim result.0.pack_id == report.due_pack(city)
-  claim match result.0.pack {
-    none => report.pack == result.0.pack_id
-    some(sent) => sent.bytes == city.pack_for(report.position, report.memory).bytes
+  claim (result.0.pack is none) == (report.pack == result.0.pack_id)
+  claim if result.0.pack is some(sent) {
+    sent == pack_view.of(city.pack_for(report.position, report.memory))
+      and sent.id == result.0.pack_id
   }
 
   pack_id = report.due_pack(city)
@@ -59,15 +62,60 @@ pub proof fn unsent_means_due_bytes(
 // edited in between, the scooter is listed as outdated, just as if the edit had come a moment
 // later.
 fn check_in(caller: SignedIn<Text>, request: Request, report: Report) -> Response {
-  (viewer, id) = access.scooter_calling(database.members(), caller)
-  (reply, extra) = database.read(request, state => {
-    answer(viewer.city(state), report, viewer.scooter(state, id).last_check_in)
-  })
+  // It's answered from the rows of the fleet that its key belongs to, and saved in its own row.
+  claim before answer_from(_, viewer, id, asked) { asked == report and is_caller(viewer, id) }
+  claim before record(_, viewer, id, saved) {
+    is_caller(viewer, id) and saved.report == report and any answer_from returned made {
+      saved.offered == made.0.pack_id and saved.extra == made.1
+    }
+  }
 
+  claim before http.json_of<Answer>(_, sent) {
+    any answer_from returned made { sent == made.0 }
+  }
+
+  (viewer, id) = access.scooter_calling(database.members(), caller)
+  (reply, extra) = database.read(request, state => answer_from(state, viewer, id, report))
   database.write(request, caller, (state, tx) => {
-    last_check_in = CheckIn { at: tx.now, report, offered: reply.pack_id, extra }
-    updated = Scooter { ..viewer.scooter(state, id), last_check_in }
-    state.scooters.put((viewer.fleet_id(), id), Private(viewer.fleet_id(), updated))
+    record(edit state, viewer, id, CheckIn { at: tx.now, report, offered: reply.pack_id, extra })
     http.json_of(200, reply)
   })
+}
+
+spec fn is_caller(viewer: Viewer, id: Str) -> Bool {
+  any access.scooter_calling returned found {
+    found.0.fleet_id() == viewer.fleet_id() and found.1 == id
+  }
+}
+
+fn answer_from(state: State, viewer: Viewer, id: Str, report: Report) -> (Answer, Extra) {
+  claim if succeeds {
+    result == answer(viewer.city(state), report, viewer.scooter(state, id).last_check_in)
+  }
+
+  // The harm: a pack lets a scooter near a saved zone ride faster than that zone says.
+  claim if succeeds and result.0.pack is some(sent) {
+    every zone_id: Text {
+      every ride: Ride {
+        if viewer.saved_zone(state, zone_id) is some(drawn)
+            and drawn.forbids(ride)
+            and sent.coverage.has(ride.cell) {
+          not pack.controller_allows(sent.bytes, ride)
+        }
+      }
+    }
+  }
+
+  answer(viewer.city(state), report, viewer.scooter(state, id).last_check_in)
+}
+
+fn record(edit state: State, viewer: Viewer, id: Str, last_check_in: CheckIn) {
+  claim if succeeds {
+    viewer.scooter(state, id) == Scooter { ..viewer.scooter(old state, id), last_check_in }
+  }
+
+  claim state.scooters.differs_only_at(old state.scooters, (viewer.fleet_id(), id))
+
+  updated = Scooter { ..viewer.scooter(state, id), last_check_in }
+  state.scooters.put((viewer.fleet_id(), id), Private(viewer.fleet_id(), updated))
 }
