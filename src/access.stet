@@ -52,7 +52,7 @@ pub fn Viewer.fleet(self, state: State) -> Fleet {
 }
 
 // The zone that the viewer's fleet has saved under this id.
-pub spec fn Viewer.saved_zone(self, state: State, id: Text) -> Zone? {
+pub spec fn Viewer.saved_zone(self, state: State, id: Str) -> Zone? {
   (try state.zones.row((@reader.owner, id))).read(@reader)
 }
 
@@ -94,12 +94,15 @@ pub fn Viewer.city(self, state: State) -> City {
   City { fleet: @fleet(state), zones }
 }
 
+// The scooter that the viewer's fleet has saved under this id.
+pub spec fn Viewer.saved_scooter(self, state: State, id: Str) -> Scooter? {
+  (try state.scooters.row((@reader.owner, id))).read(@reader)
+}
+
 // Another fleet's scooter gets 404, as if it didn't exist.
 pub fn Viewer.scooter(self, state: State, id: Str) -> Scooter {
   claim fails == (state.scooters.row((@reader.owner, id)) is none)
-  claim if succeeds {
-    state.scooters.row((@reader.owner, id)) is some(stored) and stored.read(@reader) == result
-  }
+  claim if succeeds { @saved_scooter(state, id) == result }
 
   @open(error.found(state.scooters.get((@fleet_id(), id))))
 }

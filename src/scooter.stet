@@ -44,6 +44,8 @@ pub fn Scooter.status(self, city: City) -> Status {
   claim if @last_check_in is some(last) {
     due = pack.id_text(city.plan(last.report.position, last.report.memory).pack_id())
     (result == :current) == (last.report.pack == due and last.offered == due)
+      and (result == :sent) == (last.report.pack != due and last.offered == due)
+      and (result == :outdated) == (last.offered != due)
   }
 
   last = @last_check_in else return :never_seen

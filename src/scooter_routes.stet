@@ -1,4 +1,6 @@
 // The routes by which a manager keeps track of a fleet's scooters.
+part proofs/following_next
+
 import error
 import json { Json }
 import server/api_keys
@@ -8,6 +10,7 @@ import server/private_rows { Private }
 import server/verbs { Verbs }
 import ./access { Viewer }
 import ./paging { Paging }
+import ./plan { City }
 import ./scooter { CheckIn, Name, Scooter, Status }
 import ./state { database, State }
 
@@ -61,16 +64,94 @@ fn list(caller: SignedIn<Text>, request: Request, wanted: Paging, filter: Filter
   database.read(request, state => page_of(state, access.viewer_for(caller), wanted, filter))
 }
 
+// Whether this is how a scooter of the viewer's fleet should be shown now, and it passes the
+// filter.
+spec fn is_match(
+  shown: ScooterView,
+  state: State,
+  viewer: Viewer,
+  city: City,
+  filter: Filter,
+) -> Bool {
+  viewer.saved_scooter(state, shown.id) is some(known)
+    and shown.name == known.name
+    and shown.last_check_in == known.last_check_in
+    and shown.status == known.status(city)
+    and filter.keeps(shown.status)
+}
+
 // The cursor is the id of the last scooter that was examined.
 fn page_of(state: State, viewer: Viewer, wanted: Paging, filter: Filter) -> Scooters {
+  spec city_now = viewer.city(state)
+
+  // A page has just the matching scooters after `from`, up to and including `next`, in order.
+  claim every shown in result.scooters {
+    is_match(shown, state, viewer, city_now, filter)
+      and wanted.from < shown.id
+      and (result.next is not some(last) or shown.id <= last)
+  }
+
+  claim every id: Text {
+    if viewer.saved_scooter(state, id) is some(known)
+        and filter.keeps(known.status(city_now))
+        and wanted.from < id
+        and (result.next is not some(last) or id <= last) {
+      any shown in result.scooters { shown.id == id }
+    }
+  }
+
+  claim every j in 0..result.scooters.size {
+    every i in 0..j { result.scooters[i].id < result.scooters[j].id }
+  }
+
+  claim result.scooters.size <= wanted.limit
+
+  // Even an empty page moves on, by at least one scooter.
+  claim if result.next is some(last) {
+    wanted.from < last and viewer.saved_scooter(state, last) is not none
+  }
+
   (fleet_id, city) = (viewer.fleet_id(), viewer.city(state))
   var scooters = List<ScooterView>(), examined = 0, cursor = copy wanted.from
   for row in state.scooters.all().under(fleet_id).after((fleet_id, wanted.from)) {
+    invariant 0 <= scooters.size <= examined <= max_examined and scooters.size <= wanted.limit
+    invariant if examined == 0 {
+      cursor == wanted.from
+    } else {
+      wanted.from < cursor and viewer.saved_scooter(state, cursor) is not none
+    }
+
+    invariant every id: Text {
+      _rest.rows_left().has((fleet_id, id))
+        == (state.scooters.row((fleet_id, id)) is not none and cursor < id)
+    }
+
+    invariant every shown in scooters {
+      is_match(shown, state, viewer, city, filter) and wanted.from < shown.id and shown.id <= cursor
+    }
+
+    invariant every id: Text {
+      if viewer.saved_scooter(state, id) is some(known)
+          and filter.keeps(known.status(city))
+          and wanted.from < id
+          and id <= cursor {
+        any shown in scooters { shown.id == id }
+      }
+    }
+
+    invariant every j in 0..scooters.size {
+      every i in 0..j { scooters[i].id < scooters[j].id }
+    }
+
     if scooters.size == wanted.limit or examined == max_examined {
       return Scooters { scooters, next: cursor }
     }
 
     (id, known) = (row.key().1, copy viewer.open(row.value()))
+    prove row.key().0 == fleet_id
+    prove identical(state.scooters.row(row.key()), some(row.value()))
+    prove viewer.saved_scooter(state, id) == known
+    prove cursor < id
     status = known.status(city)
     if filter.keeps(status) { scooters.push(view(id, known, status)) }
     examined += 1
