@@ -20,6 +20,13 @@ pub fn Rect.has(self, cell: Cell) -> Bool {
   @min_x <= cell.x <= @max_x and @min_y <= cell.y <= @max_y
 }
 
+pub spec fn Rect.includes(self, other: Rect) -> Bool {
+  @min_x <= other.min_x
+    and other.max_x <= @max_x
+    and @min_y <= other.min_y
+    and other.max_y <= @max_y
+}
+
 pub fn Rect.width(self) -> Int { @max_x - @min_x + 1 }
 pub fn Rect.height(self) -> Int { @max_y - @min_y + 1 }
 pub fn Rect.cell_count(self) -> Int { @width() * @height() }

@@ -1,7 +1,7 @@
 // Merges rules until they fit. Any merge keeps every restriction, so the costs and the search here
 // only decide how much extra ground is restricted.
 import ./fleet { Speed }
-import ./rule { Ride, Rule, any_forbids }
+import ./rule { Bounds, Ride, Rule, any_forbids }
 
 // Returns at most `capacity` rules that forbid all that `rules` do. It merges no more than it must.
 pub fn to_fit(take rules: List<Rule>, capacity: Int, top_speed: Speed) -> List<Rule> {
@@ -14,6 +14,9 @@ pub fn to_fit(take rules: List<Rule>, capacity: Int, top_speed: Speed) -> List<R
   }
 
   claim if (old rules).size <= capacity { result == old rules }
+  claim every bounds: Bounds {
+    if bounds.admits_all(old rules) { bounds.admits_all(result) }
+  }
 
   while rules.size > capacity {
     decreases rules.size
@@ -104,6 +107,10 @@ fn merge_pairs(rules: [Rule], pairs: [Pair], top_speed: Speed) -> List<Rule> {
 
   // Nothing comes before the first pair, so every round merges at least that one.
   claim rules.size - pairs.size <= result.size < rules.size
+  claim every bounds: Bounds {
+    if bounds.admits_all(rules) { bounds.admits_all(result) }
+  }
+
   claim every ride: Ride {
     if any_forbids(rules, ride) { any_forbids(result, ride) }
   }
@@ -111,6 +118,12 @@ fn merge_pairs(rules: [Rule], pairs: [Pair], top_speed: Speed) -> List<Rule> {
   var slots = rules.map(each => some(each))
   for done, pair in pairs {
     invariant slots.size == rules.size
+    invariant every bounds: Bounds {
+      if bounds.admits_all(rules) {
+        every slot in slots { slot is not some(held) or bounds.admits(held) }
+      }
+    }
+
     invariant if done == 0 {
       every at in 0..rules.size { slots[at] == some(rules[at]) }
     }

@@ -6,7 +6,7 @@ import ./merge
 import ./pack {
   Memory, Pack, PackId, byte_at, controller_allows, holds_area, holds_rule, number_at,
 }
-import ./rule { Ride, Rule, any_forbids }
+import ./rule { Bounds, Ride, Rule, any_forbids }
 import ./zone { Zone }
 
 // All that a fleet's packs are made from.
@@ -44,6 +44,7 @@ pub type Plan {
   pub readonly drawn: List<Rule>,  // the zones' strokes, cut to the coverage
   pub readonly capacity: Int,
 } where capacity >= 1 and capacity <= pack.max_rules
+  claim Bounds { coverage: @coverage, top_speed: @fleet.top_speed }.admits_all(@drawn)
 
 pub fn City.plan(self, position: Cell, memory: Memory) -> Plan {
   claim result.fleet == @fleet and result.coverage == coverage_at(position, @fleet.reach)
@@ -58,6 +59,7 @@ pub fn City.plan(self, position: Cell, memory: Memory) -> Plan {
   coverage = coverage_at(position, @fleet.reach)
   var drawn = List<Rule>()
   for done, next in @zones {
+    invariant Bounds { coverage, top_speed: @fleet.top_speed }.admits_all(drawn)
     invariant drawn.size <= @zones[..done].sum(seen => seen.strokes_in(coverage))
     invariant every ride: Ride {
       if ride.speed <= @fleet.top_speed {
@@ -110,6 +112,7 @@ fn Plan.pack(self) -> Pack {
   claim result.id == @pack_id() and result.coverage == @coverage
   claim result.top_speed == @fleet.top_speed and result.default_speed == @fleet.default_speed
   claim result.rules.size <= @capacity
+  claim Bounds { coverage: @coverage, top_speed: @fleet.top_speed }.admits_all(result.rules)
   claim every ride: Ride {
     if any_forbids(@drawn, ride) { any_forbids(result.rules, ride) }
   }

@@ -16,6 +16,17 @@ pub spec fn any_forbids(rules: [Rule], ride: Ride) -> Bool {
   any rule in rules { rule.forbids(ride) }
 }
 
+// A pack's rules have to stay inside its coverage, and under its top speed.
+pub data Bounds { coverage: Rect, top_speed: Speed }
+
+pub spec fn Bounds.admits(self, rule: Rule) -> Bool {
+  @coverage.includes(rule.area) and rule.speed < @top_speed
+}
+
+pub spec fn Bounds.admits_all(self, rules: [Rule]) -> Bool {
+  every rule in rules { @admits(rule) }
+}
+
 // The mildest single rule that keeps both.
 pub fn Rule.merged(self, other: Rule) -> Rule {
   claim every ride: Ride {
@@ -54,6 +65,9 @@ fn Rule.joined(self, other: Rule, direction: Direction) -> Rule? {
 pub fn join_all(take rules: List<Rule>) -> List<Rule> {
   claim result.size <= (old rules).size
   claim every ride: Ride { any_forbids(result, ride) == any_forbids(old rules, ride) }
+  claim every bounds: Bounds {
+    if bounds.admits_all(old rules) { bounds.admits_all(result) }
+  }
 
   rules.sort_by(rule => (rule.kind(), rule.area.min_y, rule.area.max_y, rule.area.min_x))
   var rows = join_neighbors(rules, :across)
@@ -67,6 +81,9 @@ fn Rule.kind(self) -> (Int, Int, Int) { (@speed, @hours.start, @hours.length) }
 fn join_neighbors(rules: [Rule], direction: Direction) -> List<Rule> {
   claim result.size <= rules.size
   claim every ride: Ride { any_forbids(result, ride) == any_forbids(rules, ride) }
+  claim every bounds: Bounds {
+    if bounds.admits_all(rules) { bounds.admits_all(result) }
+  }
 
   var kept = List<Rule>()
   for rule in rules {

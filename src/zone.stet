@@ -37,6 +37,7 @@ pub spec fn Zone.strokes_in(self, coverage: Rect) -> Int {
 // A rule for the part of each stroke that's inside `coverage`.
 pub fn Zone.rules_in(self, coverage: Rect) -> List<Rule> {
   claim result.size == @strokes_in(coverage)
+  claim every rule in result { coverage.includes(rule.area) and rule.speed == @speed }
   claim every ride: Ride {
     any_forbids(result, ride) == (coverage.has(ride.cell) and @forbids(ride))
   }
