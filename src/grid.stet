@@ -31,6 +31,24 @@ pub fn Rect.width(self) -> Int { @max_x - @min_x + 1 }
 pub fn Rect.height(self) -> Int { @max_y - @min_y + 1 }
 pub fn Rect.cell_count(self) -> Int { @width() * @height() }
 
+// Each of its cells once, row by row.
+pub spec fn Rect.cells(self) -> [Cell] {
+  opaque
+
+  claim result.size == @cell_count()
+  claim every at, cell in result { @has(cell) and @position_of(cell) == at }
+  claim every cell: Cell {
+    if @has(cell) { result.get(@position_of(cell)) == cell }
+  }
+
+  range_list(0, @cell_count())
+    .map(at => Cell { x: @min_x + at % @width(), y: @min_y + at / @width() })
+}
+
+pub spec fn Rect.position_of(self, cell: Cell) -> Int {
+  (cell.y - @min_y) * @width() + (cell.x - @min_x)
+}
+
 // The smallest rectangle around both.
 pub fn Rect.around(self, other: Rect) -> Rect {
   claim every cell: Cell {
