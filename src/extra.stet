@@ -1,5 +1,6 @@
 // Measures the ground that a pack restricts beyond the zones that it was made from.
 import json { Json }
+import ./day { Day }
 import ./fleet { Speed }
 import ./grid { Rect }
 import ./hours { Hours }
@@ -14,35 +15,19 @@ pub data Extra is Json { cells: Int, closed_cells: Int }
 // `by_rule` is in the order of the pack's rules. They may overlap, and `total` counts a cell once.
 pub data Measured { total: Extra, by_rule: List<Extra> }
 
-const words_per_day = (hours.minutes_per_day + 63) / 64
-
-// A bit for each minute.
-type Day = [u64; words_per_day]
-
-fn day_of(active: Hours) -> Day {
-  var day: Day = [0; words_per_day]
-  for minute in 0..hours.minutes_per_day {
-    if active.has(minute) { day[minute / 64] |= u64(1) << (minute % 64) }
-  }
-
-  day
-}
-
 // Goes through the speeds from the slowest up. A rule restricts a cell more than the zones do if
 // it has a minute in which no zone that's as slow applies there.
 pub fn measure(packed: Packed) -> Measured {
   (coverage, rules) = (packed.pack.coverage, packed.pack.rules)
   strokes = by_kind(packed.plan.drawn)
   var strokes_done = 0
-  var zoned = List<Day>.filled(coverage.cell_count(), [0; words_per_day])
+  var zoned = List.filled(coverage.cell_count(), day.empty())
   var is_slowed = List.filled(zoned.size, false), is_closed = List.filled(zoned.size, false)
   var by_rule = List.filled(rules.size, Extra { cells: 0, closed_cells: 0 })
   for group in by_kind(rules) {
     while strokes.get(strokes_done) is some(next) and next.speed <= group.speed {
       for cell, is_under in tally.cells_under(coverage, next.areas) {
-        if is_under {
-          for word in 0..words_per_day { zoned[cell][word] |= next.day[word] }
-        }
+        if is_under { zoned[cell].add(next.day) }
       }
 
       strokes_done += 1
@@ -50,7 +35,7 @@ pub fn measure(packed: Packed) -> Measured {
 
     var is_extra = tally.cells_under(coverage, group.areas)
     for cell in 0..zoned.size {
-      is_extra[cell] = is_extra[cell] and has_more(group.day, zoned[cell])
+      is_extra[cell] = is_extra[cell] and group.day.exceeds(zoned[cell])
       if is_extra[cell] { is_slowed[cell] = true }
       if is_extra[cell] and group.speed == 0 { is_closed[cell] = true }
     }
@@ -72,13 +57,6 @@ pub fn measure(packed: Packed) -> Measured {
   }
 }
 
-// Whether `day` has a minute that `other` lacks.
-fn has_more(day: Day, other: Day) -> Bool {
-  var more: u64 = 0
-  for word in 0..words_per_day { more |= day[word] & ~other[word] }
-  more != 0
-}
-
 // Rules with the same speed and hours, and their positions in the list that they came from.
 data Group { speed: Speed, day: Day, areas: List<Rect>, positions: List<Size> }
 
@@ -87,7 +65,7 @@ fn by_kind(rules: [Rule]) -> List<Group> {
   var groups = Map<(Speed, Hours), Group>()
   for at, next in rules {
     edit group = groups.get_or_insert_by((next.speed, next.hours), () => {
-      Group { speed: next.speed, day: day_of(next.hours), areas: [], positions: [] }
+      Group { speed: next.speed, day: day.of(next.hours), areas: [], positions: [] }
     })
 
     group.areas.push(next.area)
