@@ -2,8 +2,8 @@
 import json { Json }
 import ./day { Day }
 import ./fleet { Speed }
-import ./grid { Rect }
-import ./hours { Hours }
+import ./grid { Cell, Rect }
+import ./hours { Hours, Minute }
 import ./plan { Packed }
 import ./rule { Rule }
 import ./tally
@@ -15,39 +15,86 @@ pub data Extra is Json { cells: Int, closed_cells: Int }
 // `by_rule` is in the order of the pack's rules. They may overlap, and `total` counts a cell once.
 pub data Measured { total: Extra, by_rule: List<Extra> }
 
-// Goes through the speeds from the slowest up. A rule restricts a cell more than the zones do if
-// it has a minute in which no zone that's as slow applies there.
+// Whether a stroke holds the cell to `speed` or less in that minute.
+pub spec fn is_zoned(drawn: [Rule], speed: Speed, cell: Cell, minute: Minute) -> Bool {
+  any stroke in drawn {
+    stroke.speed <= speed and stroke.area.has(cell) and stroke.hours.has(minute)
+  }
+}
+
+// A rule restricts a cell more than the zones do if it has a minute in which no stroke that's as
+// slow applies there.
+pub spec fn adds_to(imposed: Rule, drawn: [Rule], cell: Cell) -> Bool {
+  imposed.area.has(cell) and any minute: Minute {
+    imposed.hours.has(minute) and not is_zoned(drawn, imposed.speed, cell, minute)
+  }
+}
+
+pub spec fn Extra.is_of(self, rules: [Rule], drawn: [Rule], coverage: Rect) -> Bool {
+  @cells == coverage.cells().count(cell => any rule in rules { adds_to(rule, drawn, cell) })
+    and @closed_cells == coverage.cells()
+      .count(cell => any rule in rules { rule.speed == 0 and adds_to(rule, drawn, cell) })
+}
+
+// Goes through the speeds from the slowest up, keeping the minutes in which each cell is zoned to
+// that speed or less.
 pub fn measure(packed: Packed) -> Measured {
+  spec drawn = packed.plan.drawn
+  claim terminates
+  claim never panics
+  claim result.total.is_of(packed.pack.rules, drawn, packed.pack.coverage)
+  claim result.by_rule.size == packed.pack.rules.size
+  claim every at, rule in packed.pack.rules {
+    result.by_rule[at].is_of([rule], drawn, packed.pack.coverage)
+  }
+
   (coverage, rules) = (packed.pack.coverage, packed.pack.rules)
-  strokes = by_kind(packed.plan.drawn)
+  spec cells = coverage.cells()
+  (groups, strokes) = (by_kind(rules), by_kind(packed.plan.drawn))
   var strokes_done = 0
   var zoned = List.filled(coverage.cell_count(), day.empty())
   var is_slowed = List.filled(zoned.size, false), is_closed = List.filled(zoned.size, false)
   var by_rule = List.filled(rules.size, Extra { cells: 0, closed_cells: 0 })
-  for group in by_kind(rules) {
-    while strokes.get(strokes_done) is some(next) and next.speed <= group.speed {
-      for cell, is_under in tally.cells_under(coverage, next.areas) {
-        if is_under { zoned[cell].add(next.day) }
-      }
+  for done, group in groups {
+    invariant zoned.size == cells.size
+      and is_slowed.size == cells.size
+      and is_closed.size == cells.size
+      and by_rule.size == rules.size
+    invariant 0 <= strokes_done <= strokes.size
+      and holds_minutes(zoned, strokes[..strokes_done], coverage)
+    invariant every i in 0..strokes_done { done > 0 and strokes[i].speed <= groups[done - 1].speed }
+    invariant every at, cell in cells {
+      is_slowed[at] == any seen in groups[..done] { seen.adds_to(drawn, cell) }
+    }
 
+    invariant every at, cell in cells {
+      is_closed[at] == any seen in groups[..done] { seen.speed == 0 and seen.adds_to(drawn, cell) }
+    }
+
+    invariant every seen in groups[..done] {
+      every at in seen.positions { by_rule[at].is_of([rules[at]], drawn, coverage) }
+    }
+
+    while strokes.get(strokes_done) is some(next) and next.speed <= group.speed {
+      invariant 0 <= strokes_done <= strokes.size
+        and holds_minutes(zoned, strokes[..strokes_done], coverage)
+      invariant every i in 0..strokes_done { strokes[i].speed <= group.speed }
+
+      add_minutes(edit zoned, next, coverage)
       strokes_done += 1
     }
 
-    var is_extra = tally.cells_under(coverage, group.areas)
-    for cell in 0..zoned.size {
-      is_extra[cell] = is_extra[cell] and group.day.exceeds(zoned[cell])
-      if is_extra[cell] { is_slowed[cell] = true }
-      if is_extra[cell] and group.speed == 0 { is_closed[cell] = true }
-    }
-
-    for at, cells in tally.marked_in(coverage, is_extra, group.areas) {
-      by_rule[group.positions[at]] = Extra {
-        cells,
-        closed_cells: if group.speed == 0 { cells } else { 0 },
-      }
-    }
+    proof zoned_so_far(zoned, strokes, strokes_done, drawn, group.speed, coverage)
+    is_extra = group.extra_cells(zoned, coverage, proof_only(drawn))
+    mark_all(edit is_slowed, is_extra)
+    if group.speed == 0 { mark_all(edit is_closed, is_extra) }
+    group.count_each(edit by_rule, is_extra, coverage, proof_only(rules), proof_only(drawn))
   }
 
+  proof groups_add_the_same(groups, rules, drawn)
+  prove is_slowed == cells.map(cell => any rule in rules { adds_to(rule, drawn, cell) })
+  prove is_closed
+    == cells.map(cell => any rule in rules { rule.speed == 0 and adds_to(rule, drawn, cell) })
   Measured {
     total: Extra {
       cells: is_slowed.count(is_marked => is_marked),
@@ -57,13 +104,175 @@ pub fn measure(packed: Packed) -> Measured {
   }
 }
 
+// Whether each cell has just the minutes in which one of these groups applies there.
+spec fn holds_minutes(zoned: [Day], groups: [Group], coverage: Rect) -> Bool {
+  zoned.size == coverage.cells().size and every at, cell in coverage.cells() {
+    every minute: Minute {
+      zoned[at].has(minute) == any group in groups { group.applies(cell, minute) }
+    }
+  }
+}
+
+spec fn holds_zoned(zoned: [Day], drawn: [Rule], speed: Speed, coverage: Rect) -> Bool {
+  zoned.size == coverage.cells().size and every at, cell in coverage.cells() {
+    every minute: Minute {
+      zoned[at].has(minute) == is_zoned(drawn, speed, cell, minute)
+    }
+  }
+}
+
+proof fn zoned_so_far(
+  zoned: [Day],
+  strokes: [Group],
+  done: Int,
+  drawn: [Rule],
+  speed: Speed,
+  coverage: Rect,
+) {
+  require 0 <= done <= strokes.size and holds_minutes(zoned, strokes[..done], coverage)
+  require are_groups_of(strokes, drawn)
+  require every i, group in strokes { (i < done) == (group.speed <= speed) }
+  claim holds_zoned(zoned, drawn, speed, coverage)
+}
+
+fn add_minutes(edit zoned: List<Day>, group: Group, coverage: Rect) {
+  proved require zoned.size == coverage.cells().size
+  proved require every area in group.areas { coverage.includes(area) }
+  claim never panics
+  claim zoned.size == (old zoned).size
+  claim every at, cell in coverage.cells() {
+    every minute: Minute {
+      zoned[at].has(minute) == ((old zoned)[at].has(minute) or group.applies(cell, minute))
+    }
+  }
+
+  for at, is_under in tally.cells_under(coverage, group.areas) {
+    invariant zoned.size == (old zoned).size
+    invariant every i, cell in coverage.cells() {
+      every minute: Minute {
+        zoned[i].has(minute)
+          == ((old zoned)[i].has(minute) or (i < at and group.applies(cell, minute)))
+      }
+    }
+
+    if is_under { zoned[at].add(group.day) }
+  }
+}
+
+fn Group.extra_cells(
+  self,
+  zoned: [Day],
+  coverage: Rect,
+  drawn: ProofOnly<List<Rule>>,
+) -> List<Bool> {
+  proved require holds_zoned(zoned, drawn, @speed, coverage)
+  proved require every area in @areas { coverage.includes(area) }
+  claim never panics
+  claim result.size == coverage.cells().size
+  claim every at, cell in coverage.cells() { result[at] == @adds_to(drawn, cell) }
+
+  var is_extra = tally.cells_under(coverage, @areas)
+  for at in 0..zoned.size { is_extra[at] = is_extra[at] and @day.exceeds(zoned[at]) }
+  is_extra
+}
+
+fn mark_all(edit marks: List<Bool>, more: [Bool]) {
+  require marks.size == more.size
+  claim marks.size == more.size
+  claim every at in 0..more.size { marks[at] == ((old marks)[at] or more[at]) }
+
+  for at, is_marked in more {
+    if is_marked { marks[at] = true }
+  }
+}
+
+// Fills in the extra ground of each of the group's rules.
+fn Group.count_each(
+  self,
+  edit by_rule: List<Extra>,
+  is_extra: [Bool],
+  coverage: Rect,
+  rules: ProofOnly<List<Rule>>,
+  drawn: ProofOnly<List<Rule>>,
+) {
+  proved require @is_from(rules) and by_rule.size == rules.size
+  proved require every area in @areas { coverage.includes(area) }
+  proved require is_extra.size == coverage.cells().size
+    and every at, cell in coverage.cells() { is_extra[at] == @adds_to(drawn, cell) }
+  claim never panics
+  claim by_rule.size == rules.size
+  claim every at, rule in rules {
+    if @positions.has(at) {
+      by_rule[at].is_of([rule], drawn, coverage)
+    } else {
+      by_rule[at] == (old by_rule)[at]
+    }
+  }
+
+  for done, cells in tally.marked_in(coverage, is_extra, @areas) {
+    invariant by_rule.size == rules.size
+    invariant every at, rule in rules {
+      if @positions[..done].has(at) {
+        by_rule[at].is_of([rule], drawn, coverage)
+      } else {
+        by_rule[at] == (old by_rule)[at]
+      }
+    }
+
+    spec rule = rules[@positions[done]]
+    prove every cell in coverage.cells() {
+      (@areas[done].has(cell) and tally.has_mark(coverage, is_extra, cell))
+        == adds_to(rule, drawn, cell)
+    }
+
+    by_rule[@positions[done]] = Extra { cells, closed_cells: if @speed == 0 { cells } else { 0 } }
+    prove by_rule[@positions[done]].is_of([rule], drawn, coverage)
+  }
+}
+
 // Rules with the same speed and hours, and their positions in the list that they came from.
 data Group { speed: Speed, day: Day, areas: List<Rect>, positions: List<Size> }
 
+spec fn Group.applies(self, cell: Cell, minute: Minute) -> Bool {
+  @day.has(minute) and any area in @areas { area.has(cell) }
+}
+
+spec fn Group.adds_to(self, drawn: [Rule], cell: Cell) -> Bool {
+  (any area in @areas { area.has(cell) }) and any minute: Minute {
+    @day.has(minute) and not is_zoned(drawn, @speed, cell, minute)
+  }
+}
+
+spec fn Group.is_like(self, speed: Speed, active: Hours) -> Bool {
+  @speed == speed and every minute: Minute { @day.has(minute) == active.has(minute) }
+}
+
+spec fn Group.is_from(self, rules: [Rule]) -> Bool {
+  @areas.size == @positions.size and every i, at in @positions {
+    at < rules.size and rules[at].area == @areas[i] and @is_like(rules[at].speed, rules[at].hours)
+  }
+}
+
+spec fn are_groups_of(groups: [Group], rules: [Rule]) -> Bool {
+  (every group in groups { group.is_from(rules) }) and every at in 0..rules.size {
+    any group in groups { group.positions.has(at) }
+  }
+}
+
 // Slowest first.
 fn by_kind(rules: [Rule]) -> List<Group> {
+  claim are_groups_of(result, rules)
+  claim every j in 0..result.size {
+    every i in 0..j { result[i].speed <= result[j].speed }
+  }
+
   var groups = Map<(Speed, Hours), Group>()
   for at, next in rules {
+    invariant every kind, group in groups { group.is_like(kind.0, kind.1) and group.is_from(rules) }
+    invariant every i in 0..at {
+      groups.get((rules[i].speed, rules[i].hours)) is some(group) and group.positions.has(i)
+    }
+
     edit group = groups.get_or_insert_by((next.speed, next.hours), () => {
       Group { speed: next.speed, day: day.of(next.hours), areas: [], positions: [] }
     })
@@ -73,4 +282,23 @@ fn by_kind(rules: [Rule]) -> List<Group> {
   }
 
   groups.values().sorted_by(group => group.speed)
+}
+
+proof fn groups_add_the_same(groups: [Group], rules: [Rule], drawn: [Rule]) {
+  require are_groups_of(groups, rules)
+  claim every cell: Cell {
+    (any group in groups { group.adds_to(drawn, cell) })
+      == (any rule in rules { adds_to(rule, drawn, cell) })
+  }
+
+  claim every cell: Cell {
+    (any group in groups { group.speed == 0 and group.adds_to(drawn, cell) })
+      == (any rule in rules { rule.speed == 0 and adds_to(rule, drawn, cell) })
+  }
+
+  prove every cell: Cell {
+    every group in groups {
+      group.adds_to(drawn, cell) == any at in group.positions { adds_to(rules[at], drawn, cell) }
+    }
+  }
 }
