@@ -24,6 +24,8 @@ data Answer is Json { pack_id: Text, pack: PackView? }
 
 // Also returns the pack's extra ground. Most check-ins change nothing, and those make no pack.
 fn answer(city: City, report: Report, previous: CheckIn?) -> (Answer, Extra) {
+  claim terminates
+  claim never panics
   claim result.0.pack_id == report.due_pack(city)
   claim (result.0.pack is none) == (report.pack == result.0.pack_id)
   claim if result.0.pack is some(sent) {
@@ -56,6 +58,28 @@ pub proof fn unsent_means_due_bytes(
   claim carried.bytes == due.bytes
 
   plan.same_id_same_pack(carried, due)
+}
+
+// Whether a check-in was saved with this pack's id and its extra ground.
+spec fn is_record_of(offered: Str, saved: Extra, made: Packed) -> Bool {
+  offered == pack.id_text(made.pack.id) and saved == extra.measure(made).total
+}
+
+// A first check-in is saved with the extra ground of the pack that's due. So is each one after it,
+// even if that figure is reused, unless the hash collides.
+pub proof fn saved_extra_is_exact(city: City, report: Report, previous: CheckIn?, earlier: Packed) {
+  spec due = city.pack_for(report.position, report.memory)
+  spec answered = answer(city, report, previous)
+
+  require previous is not some(last)
+    or (is_record_of(last.offered, last.extra, earlier)
+      and not earlier.plan.collides_with(due.plan))
+
+  claim is_record_of(answered.0.pack_id, answered.1, due)
+
+  if previous is some(last) and last.offered == answered.0.pack_id {
+    plan.same_id_same_pack(earlier, due)
+  }
 }
 
 // The pack is made before the change, so that merging doesn't hold up other writers. If a zone is

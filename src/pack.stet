@@ -47,7 +47,7 @@ pub spec fn controller_allows(stored: [u8], ride: Ride) -> Bool {
     and not (any i in 0..number_at(stored, 19) { stored_rule_forbids(stored, 21 + 13 * i, ride) })
 }
 
-spec fn stored_rule_forbids(stored: [u8], at: Int, ride: Ride) -> Bool {
+pub spec fn stored_rule_forbids(stored: [u8], at: Int, ride: Ride) -> Bool {
   stored_area_has(stored, at, ride.cell)
     and stored_hours_have(stored, at + 9, ride.minute)
     and ride.speed > byte_at(stored, at + 8)

@@ -1,13 +1,15 @@
 // How a pack is shown in JSON.
+part proofs/extra_ground
+
 import codec
 import json { Json }
 import ./extra { Extra }
 import ./fleet { Speed }
-import ./grid { Rect }
+import ./grid { Cell, Rect }
 import ./hours { Minute, Window }
 import ./pack { byte_at, holds_area, number_at }
-import ./plan { Packed }
-import ./rule { Rule }
+import ./plan { City, Packed }
+import ./rule { Ride, Rule, any_forbids }
 
 pub data RectangleView is Json { area: Rect, speed: Speed, hours: Window?, extra: Extra }
 
@@ -39,6 +41,10 @@ pub data PackView is Json {
 }
 
 pub fn of(packed: Packed) -> PackView {
+  claim terminates
+  claim never panics
+  claim result.extra == extra.measure(packed).total
+  claim every i, shown in result.rectangles { extra.measure(packed).by_rule.get(i) == shown.extra }
   claim result.bytes == packed.bytes and result.size == result.bytes.size
 
   // What a manager reads is what the controller does, at the offsets that README.md gives.
