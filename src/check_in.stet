@@ -9,7 +9,7 @@ import ./pack_view { PackView }
 import ./plan { City, Packed }
 import ./rule { Ride }
 import ./scooter { CheckIn, Report, Scooter }
-import ./state { State, database }
+import ./state { State, database, key_prefix }
 import ./pack
 
 pub fn add_routes(edit router: http.Router<Text>) {
@@ -101,6 +101,7 @@ fn check_in(caller: SignedIn<Text>, request: Request, report: Report) -> Respons
   (viewer, id) = access.scooter_calling(database.members(), caller)
   (reply, extra) = database.read(request, state => answer_from(state, viewer, id, report))
   database.write(request, caller, (state, tx) => {
+    if tx.user_id != "{key_prefix}{id}" { panic("a change is made for its caller") }
     record(edit state, viewer, id, CheckIn { at: tx.now, report, offered: reply.pack_id, extra })
     http.json_of(200, reply)
   })

@@ -49,20 +49,24 @@ pub State is saved_state.Stored {
       fleet_id == tx.user_id and is_owned_by(row, fleet_id)
     })
 
-    tx.guard_rule("only its manager changes a fleet's settings", own_settings)
+    kept_own_settings = tx.keeps_rule("only its manager changes a fleet's settings", own_settings)
+    proved require kept_own_settings
 
     own_zones = zones.all_changes(before.zones, ((fleet_id, _), _, row) => {
       fleet_id == tx.user_id and is_owned_by(row, fleet_id)
     })
 
-    tx.guard_rule("only its manager changes a fleet's zones", own_zones)
+    kept_own_zones = tx.keeps_rule("only its manager changes a fleet's zones", own_zones)
+    proved require kept_own_zones
 
     own_scooters = scooters.all_changes(before.scooters, ((fleet_id, id), old_row, row) => {
       is_check_in = tx.user_id == "{key_prefix}{id}" and old_row is not none and row is not none
       (fleet_id == tx.user_id or is_check_in) and is_owned_by(row, fleet_id)
     })
 
-    tx.guard_rule("a scooter is changed only by its manager or itself", own_scooters)
+    kept_own_scooters =
+      tx.keeps_rule("a scooter is changed only by its manager or itself", own_scooters)
+    proved require kept_own_scooters
 
     // Every check-in looks through its fleet's strokes, so these bound its work too.
     tx.guard_rule(
