@@ -56,6 +56,18 @@ pub spec fn Viewer.saved_zone(self, state: State, id: Str) -> Zone? {
   (try state.zones.row((@reader.owner, id))).read(@reader)
 }
 
+// The ids of the fleet's zones, in order.
+pub spec fn Viewer.zone_ids(self, state: State) -> [Text] {
+  opaque
+
+  claim result.strictly_sorted((a, b) => a < b)
+  claim every id: Text {
+    result.has(id) == (state.zones.row((@reader.owner, id)) is not none)
+  }
+
+  state.zones.entries().filter(entry => entry.0.0 == @reader.owner).map(entry => entry.0.1)
+}
+
 // The zones are in the order of their ids, so the same zones always give the same pack.
 pub fn Viewer.city(self, state: State) -> City {
   claim result.fleet == @fleet(state)
@@ -71,27 +83,42 @@ pub fn Viewer.city(self, state: State) -> City {
     any id: Text { @saved_zone(state, id) == drawn }
   }
 
+  claim result.zones.size == @zone_ids(state).size
+  claim every i, id in @zone_ids(state) { @saved_zone(state, id) == result.zones[i] }
+
   var zones = List<Zone>()
+  spec var ids = List<Text>()
   for row in state.zones.all().under(@fleet_id()) {
     invariant every id: Text {
-      if state.zones.row((@reader.owner, id)) is not none
-          and not _rest.rows_left().has((@reader.owner, id)) {
-        @saved_zone(state, id) is some(drawn) and zones.has(drawn)
+      ids.has(id)
+        == (state.zones.row((@reader.owner, id)) is not none
+          and not _rest.rows_left().has((@reader.owner, id)))
+    }
+
+    invariant every seen in ids {
+      every id: Text {
+        if _rest.rows_left().has((@reader.owner, id)) { seen < id }
       }
     }
 
-    invariant every drawn in zones {
-      any id: Text { @saved_zone(state, id) == drawn }
-    }
+    invariant ids.strictly_sorted((a, b) => a < b)
+    invariant zones.size == ids.size and every i, id in ids { @saved_zone(state, id) == zones[i] }
 
     drawn = @open(row.value())
     prove row.key().0 == @reader.owner
     prove identical(state.zones.row(row.key()), some(row.value()))
     prove @saved_zone(state, row.key().1) == drawn
     zones.push(drawn)
+    spec ids = ids + [row.key().1]
   }
 
+  proof same_members_sorted(ids, @zone_ids(state), (a, b) => a < b)
   City { fleet: @fleet(state), zones }
+}
+
+// Another fleet's zone gets 404, as if it didn't exist.
+pub fn Viewer.zone(self, state: State, id: Str) -> Zone {
+  copy @open(error.found(state.zones.get((@fleet_id(), id))))
 }
 
 // The scooter that the viewer's fleet has saved under this id.

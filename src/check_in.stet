@@ -20,7 +20,7 @@ pub fn add_routes(edit router: http.Router<Text>) {
 }
 
 // `pack` is left out if the scooter already has the pack that `pack_id` names.
-data Answer is Json { pack_id: Text, pack: PackView? }
+pub data Answer is Json { pack_id: Text, pack: PackView? }
 
 // Also returns the pack's extra ground. Most check-ins change nothing, and those make no pack.
 fn answer(city: City, report: Report, previous: CheckIn?) -> (Answer, Extra) {
@@ -113,7 +113,7 @@ spec fn is_caller(viewer: Viewer, id: Str) -> Bool {
   }
 }
 
-fn answer_from(state: State, viewer: Viewer, id: Str, report: Report) -> (Answer, Extra) {
+pub fn answer_from(state: State, viewer: Viewer, id: Str, report: Report) -> (Answer, Extra) {
   claim if succeeds {
     result == answer(viewer.city(state), report, viewer.scooter(state, id).last_check_in)
   }

@@ -15,6 +15,7 @@ import ./accounts
 import ./check_in
 import ./fleet_routes
 import ./pack_routes
+import ./proofs/privacy
 import ./scooter_routes
 import ./state { database }
 import ./zone_routes

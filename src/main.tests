@@ -4,6 +4,7 @@ import tasks
 import server/access_test { Customer }
 import server/request_search
 import server/scenarios { Reply, TestClient, anonymous, as_user, day, kill, start, wait }
+import server/two_worlds
 
 fn with_server(scenario: fn()) { scenarios.run(main, scenario) }
 
@@ -385,5 +386,30 @@ test "a scooter that already has the pack that's due isn't sent it, but it's sti
     second = register(ann, "SN-2")
     expect second.check_in(34, id).body == json.object().put("pack_id", id).finish()
     expect ann.get(second.path).int_at("last_check_in.extra.closed_cells") == 8
+  })
+}
+
+test "a fleet can't tell that another has zones, scooters or settings" with scenarios {
+  set_time_limit(5m)
+  two_worlds.run(with_server, worlds => {
+    (ann, bo) = (sign_up("ann"), sign_up("bo"))
+    (hers, his) = (register(ann, "SN-1"), register(bo, "SN-1"))
+    _ = draw(bo, school)
+    outsiders = [bo, his.client]
+    hidden = worlds.secretly(owner: ann, outsiders, () => ann.post("/zones", market))
+    _ = worlds.secretly(owner: ann, outsiders, () => ann.post("/scooters", `{"name":"SN-2"}`))
+    _ = worlds.secretly(owner: ann, outsiders, () => hers.check_in(34))
+    _ = worlds.secretly(
+      owner: ann,
+      outsiders,
+      () => ann.put("/fleet", `{"top_speed":20,"default_speed":5,"reach":8}`),
+    )
+
+    _ = (register(bo, "SN-2"), his.update(34))
+    for client in outsiders { _ = client.put("/zones/{hidden.text_at("id")}", school) }
+    _ = bo.put(draw(bo, school), market)
+    worlds.also_get([
+      "/preview?x=102&y=100&memory=34", "/zones?limit=1", "/scooters?limit=1&outdated=true",
+    ])
   })
 }

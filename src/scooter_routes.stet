@@ -24,7 +24,7 @@ pub fn add_routes(edit router: http.Router<Text>) {
 }
 
 data NewScooter is Json { name: Name }
-data ScooterView is Json { id: Text, name: Text, status: Status, last_check_in: CheckIn? }
+pub data ScooterView is Json { id: Text, name: Text, status: Status, last_check_in: CheckIn? }
 
 fn view(id: Str, known: Scooter, status: Status) -> ScooterView {
   ScooterView { id, name: known.name, status, last_check_in: known.last_check_in }
@@ -162,11 +162,16 @@ fn page_of(state: State, viewer: Viewer, wanted: Paging, filter: Filter) -> Scoo
 }
 
 fn show(caller: SignedIn<Text>, request: Request, id: Str) -> ScooterView {
-  database.read(request, state => {
-    viewer = access.viewer_for(caller)
-    known = viewer.scooter(state, id)
-    view(id, known, known.status(viewer.city(state)))
-  })
+  database.read(request, state => view_of(state, access.viewer_for(caller), id))
+}
+
+pub fn view_of(state: State, viewer: Viewer, id: Str) -> ScooterView {
+  claim if succeeds {
+    result.id == id and is_match(result, state, viewer, viewer.city(state), Filter {})
+  }
+
+  known = viewer.scooter(state, id)
+  view(id, known, known.status(viewer.city(state)))
 }
 
 fn retire(caller: SignedIn<Text>, request: Request, id: Str) -> Response {

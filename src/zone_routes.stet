@@ -51,10 +51,7 @@ fn list(caller: SignedIn<Text>, request: Request, wanted: Paging) -> Zones {
 }
 
 fn show(caller: SignedIn<Text>, request: Request, id: Str) -> Zone {
-  database.read(request, state => {
-    viewer = access.viewer_for(caller)
-    copy viewer.open(error.found(state.zones.get((viewer.fleet_id(), id))))
-  })
+  database.read(request, state => access.viewer_for(caller).zone(state, id))
 }
 
 fn create(caller: SignedIn<Text>, request: Request, drawn: Zone) -> Response {
