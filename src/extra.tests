@@ -27,26 +27,6 @@ test "one extra minute counts, and hours that zones fill between them don't" {
   expect total_when_merged([evening, spot(0, 0, Hours { start: 0, length: 60 })]).cells == 1
 }
 
-// Compares a pack's bytes with the zones, in every cell and period of a sample city.
-fn counted_plainly(city: City, stored: [u8]) -> Extra {
-  var total = Extra { cells: 0, closed_cells: 0 }
-  for x in 0..samples.side {
-    for y in 0..samples.side {
-      if not samples.is_covered(stored, x, y) { continue }
-      var lowered_to = List<Int>()
-      for minute in 0..1_440 by samples.period {
-        given = samples.speed_by_pack(stored, x, y, minute)
-        if given < samples.speed_by_zones(city, x, y, minute) { lowered_to.push(given) }
-      }
-
-      if not lowered_to.is_empty() { total.cells += 1 }
-      if lowered_to.has(0) { total.closed_cells += 1 }
-    }
-  }
-
-  total
-}
-
 test "the extra ground agrees with a plain count" (
   sketches: List<Sketch>,
   at: (Spot, Spot),
@@ -55,11 +35,11 @@ test "the extra ground agrees with a plain count" (
   city = samples.city_of(sketches)
   packed = city.pack_for(Cell { x: at.0, y: at.1 }, 34 + spare % 52)
   measured = measure(packed)
-  expect measured.total == counted_plainly(city, packed.bytes)
+  expect measured.total == samples.extra_ground(city, packed.bytes)
 
   expect measured.by_rule.size == packed.pack.rules.size
   for position, one in packed.pack.rules {
     alone = pack.Pack { ..packed.pack, rules: [one] }
-    expect measured.by_rule[position] == counted_plainly(city, alone.encode())
+    expect measured.by_rule[position] == samples.extra_ground(city, alone.encode())
   }
 }

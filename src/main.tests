@@ -1,10 +1,15 @@
 // These tests run the real server on a simulated network, disk and clock.
+import codec
 import json
 import tasks
 import server/access_test { Customer }
 import server/request_search
 import server/scenarios { Reply, TestClient, anonymous, as_user, day, kill, start, wait }
 import server/two_worlds
+import ./fleet { Fleet }
+import ./grid { Cell }
+import ./plan { City }
+import ./samples { Pace, Sketch, Spot }
 
 fn with_server(scenario: fn()) { scenarios.run(main, scenario) }
 
@@ -411,5 +416,148 @@ test "a fleet can't tell that another has zones, scooters or settings" with scen
     worlds.also_get([
       "/preview?x=102&y=100&memory=34", "/zones?limit=1", "/scooters?limit=1&outdated=true",
     ])
+  })
+}
+
+test "a scooter that checks in twice at once is saved with all of one check-in" with scenarios {
+  with_server(() => {
+    ann = sign_up("ann")
+    _ = (draw(ann, school), draw(ann, market))
+    registered = register(ann, "SN-1")
+    memories = [34, 47]
+    replies = simulate(only: [], () => tasks.map_index(2, i => registered.check_in(memories[i])))
+
+    saved = ann.get(registered.path)
+    reply = replies[if saved.int_at("last_check_in.report.memory") == 34 { 0 } else { 1 }]
+    expect saved.text_at("last_check_in.offered") == reply.text_at("pack_id")
+    expect saved.json_at("last_check_in.extra") == reply.json_at("pack.extra")
+    expect replies.all(each => each.status() == 200) and saved.text_at("status") == "sent"
+  })
+}
+
+type Room = Int where 1 <= it <= 4  // in rectangles
+
+// A Bool says whether it's the second of the fleet's two scooters.
+type Step =
+  | draw(Sketch)
+  | redraw_first(Sketch)
+  | delete_last
+  | settings(Pace, Pace)
+  | travel(Bool, Spot, Spot, Room)
+  | check_in(Bool)
+  | install_and_check_in(Bool)
+  | crash
+
+type Steps = List<Step> where it.size <= 12
+
+// A scooter as it really is. `offered` is the pack that it was last told to carry, and `reported`
+// the one that it had then.
+data ModelScooter {
+  registered: Registered,
+  position: Cell = Cell { x: 4, y: 4 },
+  memory: Int = 34,
+  installed: List<u8>? = none,
+  reported: List<u8>? = none,
+  offered: List<u8>? = none,
+}
+
+fn bytes_at(reply: Reply, path: Str) -> List<u8> {
+  codec.from_base64(reply.text_at(path)) else panic("a pack's bytes are in base64")
+}
+
+// Whether or not it's sent a pack, the one that it's to carry has to be right for the fleet's
+// zones.
+fn ModelScooter.check_in(edit self, manager: TestClient, city: City) {
+  carried = @installed.map(stored => codec.hex(stored[1..9]))
+  report = json.object().put("position", @position).put("memory", @memory).put("pack", carried)
+  reply = @registered.client.post("/check-in", report.finish())
+  stored = if reply.contains(`"bytes"`) {
+    bytes_at(reply, "pack.bytes")
+  } else {
+    copy @installed else panic("it has no pack, and was sent none")
+  }
+
+  expect stored.size <= @memory and samples.is_covered(stored, @position.x, @position.y)
+  expect samples.is_safe(city, stored) and stored[17] == city.fleet.top_speed
+  expect manager.get(@registered.path).json_at("last_check_in.extra")
+    == json.encode(samples.extra_ground(city, stored))
+  (@reported, @offered) = (copy @installed, stored)
+}
+
+// Worked out from whole packs, where the server compares ids.
+fn ModelScooter.status(self, manager: TestClient) -> Text {
+  offered = @offered else return "never_seen"
+  due = bytes_at(manager.get("/preview?x={@position.x}&y={@position.y}&memory={@memory}"), "bytes")
+  expect bytes_at(manager.get("{@registered.path}/pack"), "bytes") == due
+  if offered != due { "outdated" } else if @reported == due { "current" } else { "sent" }
+}
+
+// Follows `next`, a scooter at a time.
+fn outdated_paths(manager: TestClient) -> List<Text> {
+  var paths = List<Text>(), from = ""
+  loop {
+    page = json.parse(manager.get("/scooters?outdated=true&limit=1&from={from}").body)
+    for listed in page.at("scooters").items() { paths.push("/scooters/{listed.at("id").text()}") }
+    from = page.at("next").opt_text() else return paths
+  }
+}
+
+test "the server agrees with a plain model of a fleet" (sketch: Sketch, steps: Steps)
+    with scenarios {
+  with_server(() => {
+    // Bo's closed area would show in any pack of Ann's that it leaked into.
+    _ = draw(sign_up("bo"), market.replace("104", "0").replace("100", "0"))
+
+    ann = sign_up("ann")
+    var city = samples.city_of([sketch])
+    var zone_paths: List<Text> = [draw(ann, json.encode(city.zones[0]))]
+    var scooters = ["SN-1", "SN-2"].map(name => ModelScooter { registered: register(ann, name) })
+    expect ann.put("/fleet", json.encode(city.fleet)).status() == 200
+
+    // The first scooter starts out current, so that few steps are needed to outdate it.
+    for step in [Step.check_in(false), :install_and_check_in(false)] + steps {
+      match step {
+        :draw(drawn) => {
+          city.zones.push(samples.zone_of(drawn))
+          zone_paths.push(draw(ann, json.encode(samples.zone_of(drawn))))
+        }
+        :redraw_first(drawn) => if zone_paths.first() is some(path) {
+          city.zones[0] = samples.zone_of(drawn)
+          expect ann.put(path, json.encode(city.zones[0])).status() == 200
+        }
+        :delete_last => if zone_paths.pop() is some(path) {
+          _ = city.zones.pop()
+          expect ann.delete(path).status() == 204
+        }
+        :settings(a, b) => {
+          city.fleet = Fleet { top_speed: max(a, b), default_speed: min(a, b), reach: 1 + b }
+          expect ann.put("/fleet", json.encode(city.fleet)).status() == 200
+        }
+        :travel(is_second, x, y, room) => {
+          edit moved = scooters[Int(is_second)]
+          (moved.position, moved.memory) = (Cell { x, y }, 21 + 13 * room)
+          moved.check_in(ann, city)
+        }
+        :check_in(is_second) => scooters[Int(is_second)].check_in(ann, city)
+        :install_and_check_in(is_second) => {
+          edit updated = scooters[Int(is_second)]
+          updated.installed = copy updated.offered
+          updated.check_in(ann, city)
+        }
+        :crash => {
+          kill()
+          start([])
+        }
+      }
+
+      var not_current = List<Text>()
+      for modeled in scooters {
+        status = modeled.status(ann)
+        expect ann.get(modeled.registered.path).text_at("status") == status
+        if status != "current" { not_current.push(modeled.registered.path) }
+      }
+
+      expect outdated_paths(ann) == not_current
+    }
   })
 }

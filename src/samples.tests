@@ -1,5 +1,6 @@
 // Small generated cities, and a plain model of what zones and packs mean, which is written from
 // SPEC.md and README.md and calls none of the program's functions.
+import ./extra { Extra }
 import ./fleet { Fleet }
 import ./grid { Cell, Rect }
 import ./hours { ClockTime, Window }
@@ -77,4 +78,44 @@ pub fn speed_by_pack(stored: [u8], x: Int, y: Int, minute: Int) -> Int {
   }
 
   speed
+}
+
+// Compares a pack's bytes with the zones, in every cell and period of a sample city.
+pub fn extra_ground(city: City, stored: [u8]) -> Extra {
+  var total = Extra { cells: 0, closed_cells: 0 }
+  for x in 0..side {
+    for y in 0..side {
+      if not is_covered(stored, x, y) { continue }
+      var lowered_to = List<Int>()
+      for minute in 0..1_440 by period {
+        given = speed_by_pack(stored, x, y, minute)
+        if given < speed_by_zones(city, x, y, minute) { lowered_to.push(given) }
+      }
+
+      if not lowered_to.is_empty() { total.cells += 1 }
+      if lowered_to.has(0) { total.closed_cells += 1 }
+    }
+  }
+
+  total
+}
+
+// Whether the bytes keep every restriction inside their coverage, and give the default outside it.
+pub fn is_safe(city: City, stored: [u8]) -> Bool {
+  for x in 0..side {
+    for y in 0..side {
+      for minute in 0..1_440 by period {
+        given = speed_by_pack(stored, x, y, minute)
+        is_right = if is_covered(stored, x, y) {
+          given <= speed_by_zones(city, x, y, minute)
+        } else {
+          given == city.fleet.default_speed
+        }
+
+        if not is_right { return false }
+      }
+    }
+  }
+
+  true
 }
