@@ -108,6 +108,10 @@ fn main() {
     auth: web.bearer_from_secret(copy key, url),
   }
 
+  // There are more strokes than a pack can count, so this is the largest pack.
+  largest = check_in(scooter, 2_000_000, none).pack else panic("no pack was sent")
+  if largest.bytes.size != 21 + 13 * 65_535 { panic("the largest pack isn't full") }
+
   var carried = ""
   for memory in [34, 4_096, 128] {
     answer = check_in(scooter, memory, none)
