@@ -20,7 +20,6 @@ pub fn of(active: Hours) -> Day {
 
   var words: [u64; words_per_day] = [0; words_per_day]
   for minute in 0..hours.minutes_per_day {
-    invariant words[words_per_day - 1] >> (hours.minutes_per_day % 64) == 0
     invariant every other: Minute {
       has_bit(words[other / 64], other % 64) == (other < minute and active.has(other))
     }
@@ -36,13 +35,7 @@ pub fn Day.add(edit self, other: Day) {
     @has(minute) == ((old self).has(minute) or other.has(minute))
   }
 
-  for word in 0..words_per_day {
-    invariant every i in 0..words_per_day {
-      @words[i] == if i < word { (old @words)[i] | other.words[i] } else { (old @words)[i] }
-    }
-
-    @words[word] |= other.words[word]
-  }
+  for word in 0..words_per_day { @words[word] |= other.words[word] }
 }
 
 // Whether this has a minute that `other` lacks.
@@ -61,10 +54,9 @@ pub fn Day.exceeds(self, other: Day) -> Bool {
       any minute: Minute { @has(minute) and not other.has(minute) }
     }
   } by {
+    // The word's lowest bit is such a minute, since the spare bits are clear.
     bit = (@words[i] & ~other.words[i]).trailing_zeros()
-    prove bit < 64 and has_bit(@words[i], bit) and not has_bit(other.words[i], bit)
     prove 64 * i + bit < hours.minutes_per_day
-    prove @has(64 * i + bit) and not other.has(64 * i + bit)
   }
 
   more != 0

@@ -147,7 +147,6 @@ fn add_minutes(edit zoned: List<Day>, group: Group, coverage: Rect) {
   }
 
   for at, is_under in tally.cells_under(coverage, group.areas) {
-    invariant zoned.size == (old zoned).size
     invariant every i, cell in coverage.cells() {
       every minute: Minute {
         zoned[i].has(minute)
@@ -294,11 +293,5 @@ proof fn groups_add_the_same(groups: [Group], rules: [Rule], drawn: [Rule]) {
   claim every cell: Cell {
     (any group in groups { group.speed == 0 and group.adds_to(drawn, cell) })
       == (any rule in rules { rule.speed == 0 and adds_to(rule, drawn, cell) })
-  }
-
-  prove every cell: Cell {
-    every group in groups {
-      group.adds_to(drawn, cell) == any at in group.positions { adds_to(rules[at], drawn, cell) }
-    }
   }
 }

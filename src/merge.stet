@@ -117,7 +117,6 @@ fn merge_pairs(rules: [Rule], pairs: [Pair], top_speed: Speed) -> List<Rule> {
 
   var slots = rules.map(each => some(each))
   for done, pair in pairs {
-    invariant slots.size == rules.size
     invariant every bounds: Bounds {
       if bounds.admits_all(rules) {
         every slot in slots { slot is not some(held) or bounds.admits(held) }

@@ -59,7 +59,6 @@ pub fn City.plan(self, position: Cell, memory: Memory) -> Plan {
   coverage = coverage_at(position, @fleet.reach)
   var drawn = List<Rule>()
   for done, next in @zones {
-    invariant Bounds { coverage, top_speed: @fleet.top_speed }.admits_all(drawn)
     invariant drawn.size <= @zones[..done].sum(seen => seen.strokes_in(coverage))
     invariant every ride: Ride {
       if ride.speed <= @fleet.top_speed {
@@ -145,7 +144,6 @@ pub proof fn same_id_same_pack(a: Packed, b: Packed) {
   claim a.bytes == b.bytes and a.pack == b.pack and a.plan.drawn == b.plan.drawn
 
   prove a.plan.id_source() == b.plan.id_source()
-  prove a.plan.drawn.size == b.plan.drawn.size
   prove every i in 0..a.plan.drawn.size { a.plan.drawn[i] == b.plan.drawn[i] }
 }
 

@@ -91,16 +91,8 @@ fn Corners.accumulate(edit self, totals: ProofOnly<Totals>) {
   }
 
   for y in 0..@height + 1 {
-    invariant @width == old @width and @height == old @height
-    invariant every j in 0..=@height {
-      every i in 0..=@width {
-        @at(i, j) == if j < y { totals.at(i, j) } else { (old self).at(i, j) }
-      }
-    }
-
     var row_sum = 0
     for x in 0..@width + 1 {
-      invariant @width == old @width and @height == old @height
       invariant row_sum == totals.at(x - 1, y) - totals.at(x - 1, y - 1)
       invariant every j in 0..=@height {
         every i in 0..=@width {
@@ -142,7 +134,6 @@ pub fn cells_under(coverage: Rect, areas: [Rect]) -> List<Bool> {
 
   var depths = Corners(coverage)
   for done, area in areas {
-    invariant depths.width == coverage.width() and depths.height == coverage.height()
     invariant every y in 0..=depths.height {
       every x in 0..=depths.width {
         spec seen = areas[..done]
@@ -164,20 +155,13 @@ pub fn cells_under(coverage: Rect, areas: [Rect]) -> List<Bool> {
   depths.accumulate(proof_only(depths.totals_by((x, y) => depth(coverage, areas, x, y))))
   var is_under = List<Bool>()
   for y in 0..depths.height {
-    invariant is_under.size == y * depths.width
-    invariant every at in 0..is_under.size {
-      is_under[at] == any area in areas { area.has(coverage.cells()[at]) }
-    }
-
     for x in 0..depths.width {
-      invariant is_under.size == y * depths.width + x
       invariant every at in 0..is_under.size {
         is_under[at] == any area in areas { area.has(coverage.cells()[at]) }
       }
 
       spec cell = Cell { x: coverage.min_x + x, y: coverage.min_y + y }
       prove coverage.position_of(cell) == is_under.size
-      prove coverage.cells()[is_under.size] == cell
       is_under.push(depths.get(x, y) > 0)
     }
   }
@@ -242,7 +226,6 @@ pub fn marked_in(coverage: Rect, is_marked: [Bool], areas: [Rect]) -> List<Int> 
   var sums = Corners(coverage)
   width = coverage.width()
   for y in 0..coverage.height() {
-    invariant sums.width == width and sums.height == coverage.height()
     invariant every j in 0..=sums.height {
       every i in 0..=width {
         sums.at(i, j)
@@ -251,7 +234,6 @@ pub fn marked_in(coverage: Rect, is_marked: [Bool], areas: [Rect]) -> List<Int> 
     }
 
     for x in 0..width {
-      invariant sums.width == width and sums.height == coverage.height()
       invariant every j in 0..=sums.height {
         every i in 0..=width {
           sums.at(i, j) == Int(

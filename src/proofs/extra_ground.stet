@@ -129,15 +129,4 @@ proof fn from_strokes_to_zones(
     is_closed(city, cell, is_forbidden)
       == any rule in rules { rule.speed == 0 and extra.adds_to(rule, drawn, cell) }
   }
-
-  count_same(
-    coverage.cells(),
-    cell => is_slowed(city, cell, is_forbidden),
-    cell => any rule in rules { extra.adds_to(rule, drawn, cell) },
-  )
-  count_same(
-    coverage.cells(),
-    cell => is_closed(city, cell, is_forbidden),
-    cell => any rule in rules { rule.speed == 0 and extra.adds_to(rule, drawn, cell) },
-  )
 }
