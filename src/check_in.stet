@@ -114,6 +114,7 @@ spec fn is_caller(viewer: Viewer, id: Str) -> Bool {
 }
 
 pub fn answer_from(state: State, viewer: Viewer, id: Str, report: Report) -> (Answer, Extra) {
+  claim fails == not state.scooters.has((viewer.fleet_id(), id))
   claim if succeeds {
     result == answer(viewer.city(state), report, viewer.scooter(state, id).last_check_in)
   }
@@ -135,6 +136,7 @@ pub fn answer_from(state: State, viewer: Viewer, id: Str, report: Report) -> (An
 }
 
 fn record(edit state: State, viewer: Viewer, id: Str, last_check_in: CheckIn) {
+  claim fails == not (old state).scooters.has((viewer.fleet_id(), id))
   claim if succeeds {
     viewer.scooter(state, id) == Scooter { ..viewer.scooter(old state, id), last_check_in }
   }

@@ -166,6 +166,7 @@ fn show(caller: SignedIn<Text>, request: Request, id: Str) -> ScooterView {
 }
 
 pub fn view_of(state: State, viewer: Viewer, id: Str) -> ScooterView {
+  claim fails == not state.scooters.has((viewer.fleet_id(), id))
   claim if succeeds {
     result.id == id and is_match(result, state, viewer, viewer.city(state), Filter {})
   }
