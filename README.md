@@ -70,23 +70,63 @@ the speeds of the rectangles that have that cell and minute.
 
 ## What's proved, and what's tested
 
-Proved for every pack that's made, from the zones as drawn to the bytes as read above
-(`City.pack_for` in src/plan.stet):
+### Proved
+
+**Packs,** from the zones as drawn to the bytes as read above (`City.pack_for` in src/plan.stet):
 - Inside its coverage, a pack never allows more speed than the zones do, in any cell or minute. The
   coverage extends at least `reach` cells on each side of the scooter, or to the grid's edge.
 - A pack is never larger than the memory that the scooter reported.
 - Outside its coverage, the limit is exactly the fleet's default speed.
 - With room for a rectangle for every cell and rectangle that's drawn nearby, up to 65,535, a pack
   restricts nothing extra.
+- Merging and measuring always end, without a panic.
 
-It's also proved that a scooter's status is `current` just when it last reported, and was last told
-to carry, the id that's due now, and that a fleet's rows are only opened for its manager or its keys.
+**What's shown of a pack** (src/pack_view.stet and src/proofs/extra_ground.stet):
+- Its id, coverage, speeds, rectangles, hours and size are those in its `bytes`.
+- Its extra ground, and each rectangle's, is exactly the count of covered cells in which the bytes
+  forbid a ride that the zones allow. For closed cells, that's a ride at 1 km/h.
 
-Checked on every write: only a manager changes a fleet's data, and a scooter only its own row.
+**Check-ins** (src/check_in.stet and `Viewer.city` in src/access.stet):
+- A check-in is answered from the settings of its key's fleet, and from all of that fleet's zones
+  and no others. It's sent the pack unless it reported that pack's id.
+- Two packs with one id have the same bytes, whatever zones, place and memory each was made for. So
+  a scooter that's sent nothing, or is shown as `current`, has the very bytes that are due. †
+- A check-in is saved in the scooter's own row, with its report and the id and extra ground of the
+  pack that's due. That holds of a figure that's reused too, if the check-in before it was right. †
 
-Only tested:
-- That merging finishes, without a panic, and picks cheap merges. It's greedy, and not always best.
-- The counts of extra ground, against a plain count of cells.
-- That a pack's id, a 64-bit hash, changes when nearby zones or the settings do.
-- The routes: that they load all of a fleet's zones and send the pack unchanged, keep fleets apart,
-  and survive crashes and requests that race. test/run.stet tries the largest fleet.
+**Status** (src/scooter.stet, `page_of` and src/proofs/following_next.stet):
+- A scooter that has checked in is `outdated` just when the id that it was last offered isn't due
+  now. Otherwise it's `current` if it reported that id, and `sent` if it didn't.
+- While nothing changes, following `next` through `?outdated=true` ends, and gives each scooter that
+  isn't `current` exactly once, and no other.
+
+**Fleets** (src/state.stet, src/main.stet and src/proofs/privacy.stet):
+- No route lets anyone but its manager change a fleet's rows, except that a scooter's key may edit
+  that scooter's row. This is also checked on every write.
+- A fleet's rows are only opened for its manager or its keys.
+- Other fleets' rows make no difference to the answer or the refusal for a fleet's settings, a zone,
+  a scooter, its pack, a preview or a check-in.
+
+### Where the proofs stop
+- † An id is 64 bits of SHA-256, and these assume that two different plans don't share one, which
+  has a chance of 1 in 2^64 for any pair. They also compare packs within one release.
+- They take a scooter's word for its position, its memory and its pack.
+- They take the server library's word for its tables, for who is signed in and whose a key is, and
+  that a scooter's id isn't empty. They end at the values that it writes as JSON.
+- They say nothing of how long a pack takes, or of running out of time or memory.
+
+### Checked at run time
+- A fleet's quotas of zones, strokes and scooters, and the range of every input.
+- That a check-in's change is made for the key that sent it.
+
+### Only tested
+- That merges are cheap. The search is greedy, and not always best. Also that cells in a row are
+  joined, and that an id stays the same after a change that doesn't matter, such as a renaming.
+- That an id names the same pack as in earlier releases, for three pinned packs.
+- That a pack's JSON text, with its times of day, matches its bytes.
+- That the managers' routes save what was sent, and pass the caller and the inputs on to the proved
+  functions. Generated runs of the whole server are compared with a plain model of a fleet.
+- That the two lists and the writes give away nothing about other fleets. How long a reply takes
+  isn't tested, and nor is what the time at the start of an id shows.
+- That the server survives crashes and requests that race. test/run.stet tries the largest fleet
+  and the largest pack.
