@@ -247,6 +247,23 @@ test "a pack is sent again only once something nearby has changed, even after a 
   })
 }
 
+fn Registered.with_idempotency_key(self, key: Str) -> Registered {
+  Registered { ..self, client: @client.with_header("idempotency-key", key) }
+}
+
+test "a check-in that's retried under its idempotency key gets the zones as they are now"
+    with scenarios {
+  with_server(() => {
+    ann = sign_up("ann")
+    retrying = register(ann, "SN-1").with_idempotency_key("first-check-in")
+    expect retrying.check_in(34).int_at("pack.rectangles.size") == 0
+
+    _ = draw(ann, market)
+    expect retrying.check_in(34).int_at("pack.rectangles.size") == 1
+    expect ann.get(retrying.path).text_at("status") == "sent"
+  })
+}
+
 test "only a scooter that's still in a fleet can check in" with scenarios {
   with_server(() => {
     ann = sign_up("ann")
