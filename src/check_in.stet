@@ -98,6 +98,11 @@ fn check_in(caller: SignedIn<Text>, request: Request, report: Report) -> Respons
     any answer_from returned made { sent == made.0 }
   }
 
+  // The scooter gets that very answer, and only if its check-in was recorded.
+  claim if succeeds {
+    record returned _ and any http.json_of<Answer> returned made { identical(made, result) }
+  }
+
   (viewer, id) = access.scooter_calling(database.members(), caller)
   (reply, extra) = database.read(request, state => answer_from(state, viewer, id, report))
   database.write(request, caller, (state, tx) => {
