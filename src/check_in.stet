@@ -105,11 +105,15 @@ fn check_in(caller: SignedIn<Text>, request: Request, report: Report) -> Respons
 
   (viewer, id) = access.scooter_calling(database.members(), caller)
   (reply, extra) = database.read(request, state => answer_from(state, viewer, id, report))
-  database.write(request, caller, (state, tx) => {
+
+  // `database.write` would give a retry the first answer, which may lack a zone that's been drawn
+  // since. It does no harm to save a check-in twice.
+  database.change(caller, (state, tx) => {
     if tx.user_id != "{key_prefix}{id}" { panic("a change is made for its caller") }
     record(edit state, viewer, id, CheckIn { at: tx.now, report, offered: reply.pack_id, extra })
-    http.json_of(200, reply)
   })
+
+  http.json_of(200, reply)
 }
 
 spec fn is_caller(viewer: Viewer, id: Str) -> Bool {
