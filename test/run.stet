@@ -6,6 +6,7 @@ import exec
 import json { Json }
 import random
 import settings
+import tasks
 import unix
 import web
 
@@ -16,7 +17,9 @@ data Window is Json { from: Text, until: Text }
 data Rect is Json { min_x: Int, min_y: Int, max_x: Int, max_y: Int }
 data Zone is Json { name: Text, speed: Int, hours: Window, rectangles: List<Rect> }
 data Saved is Json { id: Text }
-data Registered is Json { key: Text }
+data Registered is Json { id: Text, key: Text }
+data CheckIn is Json { offered: Text }
+data Scooter is Json { last_check_in: CheckIn }
 data Pack is Json { bytes: List<u8> }
 data Answer is Json { pack_id: Text, pack: Pack? }
 data Scooters is Json { scooters: List<Saved>, next: Text? }
@@ -65,19 +68,21 @@ fn draw_largest_city(manager: web.Client) {
   expect_full(manager, "/zones", random_zone(edit rng, 1))
 }
 
-// Returns the last one's key.
-fn register_largest_fleet(manager: web.Client) -> Text {
-  var key = ""
-  for _ in 0..10_000 {
-    key = manager.post_json<Registered>("/scooters", `{"name":"SN"}`).key
-  }
-
-  expect_full(manager, "/scooters", `{"name":"SN"}`)
-  key
+fn register(manager: web.Client) -> Registered {
+  manager.post_json<Registered>("/scooters", `{"name":"SN"}`)
 }
 
-fn check_in(scooter: web.Client, memory: Int, carried: Str?) -> Answer {
-  position = json.object().put("x", 100).put("y", 100)
+// Returns the last one.
+fn register_largest_fleet(manager: web.Client) -> Registered {
+  for _ in 0..9_999 { _ = register(manager) }
+  last = register(manager)
+  expect_full(manager, "/scooters", `{"name":"SN"}`)
+  last
+}
+
+// The zones are all around x = 100.
+fn check_in(scooter: web.Client, memory: Int, carried: Str?, x: Int = 100) -> Answer {
+  position = json.object().put("x", x).put("y", 100)
   report = json.object().object("position", position).put("memory", memory).put("pack", carried)
   scooter.post_json<Answer>("/check-in", report.finish())
 }
@@ -101,16 +106,28 @@ fn main() {
   manager.auth = web.bearer_from_secret(copy token, url)
 
   draw_largest_city(manager)
-  key = register_largest_fleet(manager)
+  Registered { id, key } = register_largest_fleet(manager)
   scooter = web.Client {
     site: web.site(url),
     timeout: 60s,
     auth: web.bearer_from_secret(copy key, url),
   }
 
-  // There are more strokes than a pack can count, so this is the largest pack.
-  largest = check_in(scooter, 2_000_000, none).pack else panic("no pack was sent")
+  // There are more strokes than a pack can count, so this is the largest pack. It takes seconds to
+  // make, and meanwhile the scooter checks in from open country.
+  (slow, later) = tasks.all(
+    () => check_in(scooter, 2_000_000, none),
+    () => {
+      _ = tasks.sleep(1s)
+      check_in(scooter, 2_000_000, none, x: 5_000)
+    },
+  )
+
+  largest = slow.pack else panic("no pack was sent")
   if largest.bytes.size != 21 + 13 * 65_535 { panic("the largest pack isn't full") }
+  if manager.get_json<Scooter>("/scooters/{id}").last_check_in.offered != later.pack_id {
+    panic("a slow check-in replaced a later one")
+  }
 
   var carried = ""
   for memory in [34, 4_096, 128] {
