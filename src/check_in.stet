@@ -88,7 +88,7 @@ pub proof fn saved_extra_is_exact(city: City, report: Report, previous: CheckIn?
 fn check_in(caller: SignedIn<Text>, request: Request, report: Report) -> Response {
   // It's answered from the rows of the fleet that its key belongs to, and saved in its own row.
   claim before answer_from(_, viewer, id, asked) { asked == report and is_caller(viewer, id) }
-  claim before record(_, viewer, id, saved) {
+  claim before record(_, viewer, id, saved, _) {
     is_caller(viewer, id) and saved.report == report and any answer_from returned made {
       saved.offered == made.0.pack_id and saved.extra == made.1
     }
@@ -110,7 +110,8 @@ fn check_in(caller: SignedIn<Text>, request: Request, report: Report) -> Respons
   // since. It does no harm to save a check-in twice.
   database.change(caller, (state, tx) => {
     if tx.user_id != "{key_prefix}{id}" { panic("a change is made for its caller") }
-    record(edit state, viewer, id, CheckIn { at: tx.now, report, offered: reply.pack_id, extra })
+    made = CheckIn { at: tx.now, report, offered: reply.pack_id, extra }
+    record(edit state, viewer, id, made, tx.now)
   })
 
   http.json_of(200, reply)
@@ -144,10 +145,18 @@ pub fn answer_from(state: State, viewer: Viewer, id: Str, report: Report) -> (An
   answer(viewer.city(state), report, viewer.scooter(state, id).last_check_in)
 }
 
-fn record(edit state: State, viewer: Viewer, id: Str, last_check_in: CheckIn) {
+fn record(edit state: State, viewer: Viewer, id: Str, last_check_in: CheckIn, now: Moment) {
   claim fails == not (old state).scooters.has((viewer.fleet_id(), id))
   claim if succeeds {
-    viewer.scooter(state, id) == Scooter { ..viewer.scooter(old state, id), last_check_in }
+    (was, kept) = (viewer.scooter(old state, id), viewer.scooter(state, id))
+
+    // It's saved unless a later one has been. A time that's still to come isn't a later one's, but
+    // is from before the clock was set back.
+    if was.last_check_in is some(other) and last_check_in.at < other.at <= now {
+      kept == was
+    } else {
+      kept == Scooter { ..was, last_check_in }
+    }
   }
 
   claim state.scooters.differs_only_at(old state.scooters, (viewer.fleet_id(), id))
