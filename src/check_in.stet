@@ -103,6 +103,8 @@ fn check_in(caller: SignedIn<Text>, request: Request, report: Report) -> Respons
     record returned _ and any http.json_of<Answer> returned made { identical(made, result) }
   }
 
+  // A quick check-in can overtake a slow one, so they're put in order by when they arrived.
+  arrived = Clock.now()
   (viewer, id) = access.scooter_calling(database.members(), caller)
   (reply, extra) = database.read(request, state => answer_from(state, viewer, id, report))
 
@@ -110,8 +112,10 @@ fn check_in(caller: SignedIn<Text>, request: Request, report: Report) -> Respons
   // since. It does no harm to save a check-in twice.
   database.change(caller, (state, tx) => {
     if tx.user_id != "{key_prefix}{id}" { panic("a change is made for its caller") }
-    made = CheckIn { at: tx.now, report, offered: reply.pack_id, extra }
-    record(edit state, viewer, id, made, tx.now)
+    made = CheckIn { at: arrived, report, offered: reply.pack_id, extra }
+
+    // `tx.now` won't do, since it stands still when the clock is set back a little.
+    record(edit state, viewer, id, made, Clock.now())
   })
 
   http.json_of(200, reply)
@@ -161,6 +165,8 @@ fn record(edit state: State, viewer: Viewer, id: Str, last_check_in: CheckIn, no
 
   claim state.scooters.differs_only_at(old state.scooters, (viewer.fleet_id(), id))
 
-  updated = Scooter { ..viewer.scooter(state, id), last_check_in }
+  known = viewer.scooter(state, id)
+  if known.last_check_in is some(other) and last_check_in.at < other.at <= now { return }
+  updated = Scooter { ..known, last_check_in }
   state.scooters.put((viewer.fleet_id(), id), Private(viewer.fleet_id(), updated))
 }

@@ -452,6 +452,17 @@ test "a scooter that checks in twice at once is saved with all of one check-in" 
   })
 }
 
+test "a check-in is saved even if the clock has been set back since the one before" with scenarios {
+  with_server(() => {
+    ann = sign_up("ann")
+    registered = register(ann, "SN-1")
+    _ = registered.check_in(34)
+    scenarios.move_clock(each(-30s, -1h))
+    _ = registered.check_in(47)
+    expect ann.get(registered.path).int_at("last_check_in.report.memory") == 47
+  })
+}
+
 type Room = Int where 1 <= it <= 4  // in rectangles
 
 // A Bool says whether it's the second of the fleet's two scooters.

@@ -15,8 +15,8 @@ pub type ReportedPack = Text where it.size <= 64
 pub data Report { position: Cell, memory: Memory, pack: ReportedPack? = none }
 pub Report is Json
 
-// `offered` is the id of the pack that the scooter was told to carry, and `extra` is how much
-// that pack restricts beyond the zones.
+// `at` is when it arrived, `offered` is the id of the pack that the scooter was told to carry, and
+// `extra` is how much that pack restricts beyond the zones.
 pub data CheckIn { at: Moment, report: Report, offered: Text, extra: Extra }
 pub CheckIn is Json
 
