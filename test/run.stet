@@ -72,19 +72,44 @@ fn register(manager: web.Client) -> Registered {
   manager.post_json<Registered>("/scooters", `{"name":"SN"}`)
 }
 
-// Returns the last one.
-fn register_largest_fleet(manager: web.Client) -> Registered {
-  for _ in 0..9_999 { _ = register(manager) }
-  last = register(manager)
+// The last one is also the last to be listed.
+fn register_largest_fleet(manager: web.Client) -> List<Registered> {
+  var fleet = tasks.map_index(9_999, max_tasks: 8, _ => register(manager))
+  fleet.push(register(manager))
   expect_full(manager, "/scooters", `{"name":"SN"}`)
-  last
+  fleet
 }
 
 // The zones are all around x = 100.
-fn check_in(scooter: web.Client, memory: Int, carried: Str?, x: Int = 100) -> Answer {
+fn report(memory: Int, carried: Str?, x: Int = 100) -> Text {
   position = json.object().put("x", x).put("y", 100)
-  report = json.object().object("position", position).put("memory", memory).put("pack", carried)
-  scooter.post_json<Answer>("/check-in", report.finish())
+  json.object().object("position", position).put("memory", memory).put("pack", carried).finish()
+}
+
+fn check_in(scooter: web.Client, memory: Int, carried: Str?, x: Int = 100) -> Answer {
+  scooter.post_json<Answer>("/check-in", report(memory, carried, x))
+}
+
+// They all check in at once. Returns the statuses of those that are answered before the server is
+// killed.
+fn flood(url: Url, scooters: [Registered]) -> List<Int> {
+  body = report(128, none)
+  sent = tasks.map_index(scooters.size, i => {
+    signed_in(url, scooters[i].key)
+      .send("/check-in", web.Request { method: "POST", body: :json(body) })
+  })
+
+  sent.filter_map(outcome => if outcome is :response(reply) { Int(reply.status) } else { none })
+}
+
+// A new scooter checks in each second.
+fn keep_checking_in(url: Url, manager: web.Client, span: Duration) {
+  until = Clock.monotonic() + span
+  while Clock.monotonic() < until and tasks.sleep(1s) is :woke {
+    (scooter, began) = (signed_in(url, register(manager).key), Clock.monotonic())
+    _ = check_in(scooter, 128, none)
+    if Clock.monotonic() - began > 5s { panic("another fleet held up a check-in") }
+  }
 }
 
 // Returns how many scooters are listed, and on how many pages.
@@ -98,20 +123,23 @@ fn count_listed(manager: web.Client, is_outdated: Bool) -> (Int, Int) {
   }
 }
 
+fn signed_in(url: Url, token: Str) -> web.Client {
+  web.Client { site: web.site(url), timeout: 60s, auth: web.bearer_from_secret(copy token, url) }
+}
+
+fn join(url: Url, name: Str) -> web.Client {
+  login = json.encode(Login { name, password: "a long password" })
+  signed_in(url, web.Client { site: web.site(url) }.post_json<Joined>("/join", login).token)
+}
+
 fn main() {
   url = settings.url("URL") else panic("URL isn't set")
-  var manager = web.Client { site: web.site(url), timeout: 60s }, server = start()
-  login = Login { name: "ann", password: "a long password" }
-  token = manager.post_json<Joined>("/join", json.encode(login)).token
-  manager.auth = web.bearer_from_secret(copy token, url)
-
+  var server = start()
+  manager = join(url, "ann")
   draw_largest_city(manager)
-  Registered { id, key } = register_largest_fleet(manager)
-  scooter = web.Client {
-    site: web.site(url),
-    timeout: 60s,
-    auth: web.bearer_from_secret(copy key, url),
-  }
+  fleet = register_largest_fleet(manager)
+  Registered { id, key } = fleet[9_999]
+  scooter = signed_in(url, key)
 
   // There are more strokes than a pack can count, so this is the largest pack. It takes seconds to
   // make, and meanwhile the scooter checks in from open country.
@@ -137,7 +165,22 @@ fn main() {
     carried = answer.pack_id
   }
 
-  _ = exec.stop(server, :kill, 0s)
+  // A fleet that asks for too much is told to wait, and its neighbor isn't held up.
+  neighbor = join(url, "bo")
+  var rng = random.new(2)
+  _ = neighbor.post_json<Saved>("/zones", random_zone(edit rng, 10_000))
+  (_, statuses) = tasks.all(
+    () => {
+      keep_checking_in(url, neighbor, 13s)
+      _ = exec.stop(server, :kill, 0s)
+    },
+    () => flood(url, fleet[..300]),
+  )
+
+  if not statuses.has(429) or statuses.any(status => status is not 200 | 429) {
+    panic("a flood wasn't answered with packs and 429s")
+  }
+
   server = start()
   if check_in(scooter, 128, carried).pack is not none { panic("a restart changed the pack") }
   if count_listed(manager, is_outdated: true) != (9_999, 50) { panic("a scooter isn't listed") }
