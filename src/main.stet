@@ -18,10 +18,14 @@ import ./pack_routes
 import ./proofs/privacy
 import ./scooter_routes
 import ./state { database }
+import ./turns
 import ./zone_routes
 
 // A fleet's rows can only be read through a Viewer, and each of these says whom it makes one for.
 claim never uses private_rows.read_as except [access.viewer_for, access.scooter_calling]
+
+// Whatever goes through all of a fleet's zones waits for that fleet's turn.
+claim before access.Viewer.city(_, _) inside turns.read { true }
 
 fn add_routes(edit router: http.Router<Text>) {
   accounts.add_routes(edit router)

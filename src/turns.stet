@@ -1,0 +1,24 @@
+// Shares the processor among fleets. A pack or a page of statuses can take seconds to work out, and
+// without turns, one fleet that asked for many would hold up every other's check-ins.
+import error
+import server/http { Request }
+import server/slots
+import ./state { State, database }
+
+const max_at_once = 16
+const max_per_fleet = 4  // for its scooters, and as many again for its manager
+const max_wait = 10s
+
+// For the routes that take turns. With a time limit of its own, a request that's waiting doesn't
+// hold one of the server's few slots for quick ones, and long work isn't stopped when it's busy.
+pub const options = http.Options { time_limit: 30s }
+
+// Like `database.read`, once it's the caller's turn. A turn that comes free goes to the fleet that
+// has the fewest.
+pub fn read<T: Copy + Owned>(request: Request, work: pure fn(State) -> T fails error.Error) -> T {
+  done = slots.run_when_free("turns", () => max_at_once, max_wait, max_per_fleet, () => {
+    database.read(request, work)
+  })
+
+  done else fail error.with_retry_after(error.new(429, code: "busy"), max_wait)
+}
