@@ -11,6 +11,7 @@ import ./rule { Ride }
 import ./scooter { CheckIn, Report, Scooter }
 import ./state { State, database, key_prefix }
 import ./pack
+import ./turns
 
 pub fn add_routes(edit router: http.Router<Text>) {
   router.with(http.Options { caller_kinds: ["team_key"] }, group => {
@@ -106,7 +107,7 @@ fn check_in(caller: SignedIn<Text>, request: Request, report: Report) -> Respons
   // A quick check-in can overtake a slow one, so they're put in order by when they arrived.
   arrived = Clock.now()
   (viewer, id) = access.scooter_calling(database.members(), caller)
-  (reply, extra) = database.read(request, state => answer_from(state, viewer, id, report))
+  (reply, extra) = turns.read(request, state => answer_from(state, viewer, id, report))
 
   // `database.write` would give a retry the first answer, which may lack a zone that's been drawn
   // since. It does no harm to save a check-in twice.

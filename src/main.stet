@@ -31,9 +31,12 @@ fn add_routes(edit router: http.Router<Text>) {
   accounts.add_routes(edit router)
   fleet_routes.add_routes(edit router)
   zone_routes.add_routes(edit router)
-  scooter_routes.add_routes(edit router)
-  pack_routes.add_routes(edit router)
-  check_in.add_routes(edit router)
+  router.with(turns.options, group => {
+    scooter_routes.add_routes(edit group)
+    pack_routes.add_routes(edit group)
+    check_in.add_routes(edit group)
+  })
+
   router.health("/healthz", () => true)
 }
 

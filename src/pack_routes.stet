@@ -7,6 +7,7 @@ import ./grid { Cell, Coordinate }
 import ./pack { Memory }
 import ./pack_view { PackView }
 import ./state { database, State }
+import ./turns
 
 pub fn add_routes(edit router: http.Router<Text>) {
   router.read("GET /preview", preview)
@@ -16,7 +17,7 @@ pub fn add_routes(edit router: http.Router<Text>) {
 pub data Trial is http.Query { x: Coordinate, y: Coordinate, memory: Memory }
 
 fn preview(caller: SignedIn<Text>, request: Request, trial: Trial) -> PackView {
-  database.read(request, state => trial_pack(state, access.viewer_for(caller), trial))
+  turns.read(request, state => trial_pack(state, access.viewer_for(caller), trial))
 }
 
 // The pack that a scooter would get here, with this much memory.
@@ -25,7 +26,7 @@ pub fn trial_pack(state: State, viewer: Viewer, trial: Trial) -> PackView {
 }
 
 fn show_due(caller: SignedIn<Text>, request: Request, id: Str) -> PackView {
-  database.read(request, state => due_pack(state, access.viewer_for(caller), id))
+  turns.read(request, state => due_pack(state, access.viewer_for(caller), id))
 }
 
 // The pack that a scooter should carry now, which isn't the one that it has if it's outdated.

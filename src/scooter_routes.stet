@@ -13,6 +13,7 @@ import ./paging { Paging }
 import ./plan { City }
 import ./scooter { CheckIn, Name, Scooter, Status }
 import ./state { database, State }
+import ./turns
 
 const max_scooters = 10_000
 
@@ -61,7 +62,7 @@ fn Filter.keeps(self, status: Status) -> Bool {
 const max_examined = 1_000
 
 fn list(caller: SignedIn<Text>, request: Request, wanted: Paging, filter: Filter) -> Scooters {
-  database.read(request, state => page_of(state, access.viewer_for(caller), wanted, filter))
+  turns.read(request, state => page_of(state, access.viewer_for(caller), wanted, filter))
 }
 
 // Whether this is how a scooter of the viewer's fleet should be shown now, and it passes the
@@ -162,7 +163,7 @@ fn page_of(state: State, viewer: Viewer, wanted: Paging, filter: Filter) -> Scoo
 }
 
 fn show(caller: SignedIn<Text>, request: Request, id: Str) -> ScooterView {
-  database.read(request, state => view_of(state, access.viewer_for(caller), id))
+  turns.read(request, state => view_of(state, access.viewer_for(caller), id))
 }
 
 pub fn view_of(state: State, viewer: Viewer, id: Str) -> ScooterView {
