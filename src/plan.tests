@@ -118,6 +118,23 @@ test "a zone at the top speed takes no memory" {
   expect city.pack_for(here, 34).pack.rules.is_empty()
 }
 
+test "zones that a stricter one hides don't get a street closed for want of room" {
+  downtown = Rect { min_x: 64, min_y: 64, max_x: 140, max_y: 140 }
+  zones: List<Zone> = [
+    Zone { name: "downtown", speed: 8, rectangles: [downtown] },
+    Zone {
+      name: "crossings",
+      speed: 15,
+      cells: List.filled_by(6, i => Cell { x: 110 + 6 * i, y: 110 + 6 * i }),
+    },
+    Zone { name: "plazas", speed: 0, cells: [Cell { x: 150, y: 150 }, Cell { x: 152, y: 150 }] },
+  ]
+
+  // Three rectangles are enough: downtown and the two plazas.
+  city = City { fleet: fleet.initial, zones }
+  expect samples.speed_by_pack(city.pack_for(here, 21 + 13 * 3).bytes, 151, 150, 0) == 25
+}
+
 // Each cell is at one of two speeds, like a chessboard, so none can be joined to its neighbor. Once
 // a board is full, the next starts a minute later.
 fn city_of_separate_cells(count: Size) -> City {
