@@ -1,5 +1,6 @@
 import codec
 import random
+import ./extra
 import ./samples { Pace, Sketch, Spot }
 import ./hours
 
@@ -133,6 +134,48 @@ test "zones that a stricter one hides don't get a street closed for want of room
   // Three rectangles are enough: downtown and the two plazas.
   city = City { fleet: fleet.initial, zones }
   expect samples.speed_by_pack(city.pack_for(here, 21 + 13 * 3).bytes, 151, 150, 0) == 25
+}
+
+// Up to 8 cells a side.
+fn plot_inside(edit rng: random.Rng, outer: Rect) -> Rect {
+  (x, y) = (outer.min_x + rng.below(outer.width()), outer.min_y + rng.below(outer.height()))
+  (max_x, max_y) = (min(x + rng.below(8), outer.max_x), min(y + rng.below(8), outer.max_y))
+  Rect { min_x: x, min_y: y, max_x, max_y }
+}
+
+fn hours_inside(edit rng: random.Rng, outer: hours.Hours) -> hours.Hours {
+  late = rng.below(outer.length)
+  hours.Hours { start: (outer.start + late) % 1_440, length: 1 + rng.below(outer.length - late) }
+}
+
+test "with room for the zones that no other hides, a pack restricts nothing extra" (
+  seed: u32,
+  shown: u8,
+  hidden: u8,
+  district_hours: hours.Hours,
+) {
+  var rng = random.new(seed)
+  district = Rect { min_x: 70, min_y: 70, max_x: 140, max_y: 140 }
+  var zones: List<Zone> = [
+    Zone { name: "district", speed: 8, hours: district_hours.window(), rectangles: [district] },
+  ]
+
+  for _ in 0..shown {
+    active = hours_inside(edit rng, hours.all_day).window()
+    plot = plot_inside(edit rng, coverage_at(here, fleet.initial.reach))
+    zones.push(Zone { name: "shown", speed: rng.below(8), hours: active, rectangles: [plot] })
+  }
+
+  memory = 21 + 13 * zones.size
+  for _ in 0..hidden {
+    active = hours_inside(edit rng, district_hours).window()
+    plot = plot_inside(edit rng, district)
+    zones.push(Zone { name: "hidden", speed: 8 + rng.below(17), hours: active, rectangles: [plot] })
+  }
+
+  rng.shuffle(edit zones)
+  packed = City { fleet: fleet.initial, zones }.pack_for(here, memory)
+  expect extra.measure(packed).total.cells == 0
 }
 
 // Each cell is at one of two speeds, like a chessboard, so none can be joined to its neighbor. Once
