@@ -20,7 +20,7 @@ pub fn Rect.has(self, cell: Cell) -> Bool {
   @min_x <= cell.x <= @max_x and @min_y <= cell.y <= @max_y
 }
 
-pub spec fn Rect.includes(self, other: Rect) -> Bool {
+pub fn Rect.includes(self, other: Rect) -> Bool {
   @min_x <= other.min_x
     and other.max_x <= @max_x
     and @min_y <= other.min_y

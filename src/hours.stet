@@ -25,6 +25,10 @@ pub fn Hours.has(self, minute: Minute) -> Bool {
   wait_between(@start, minute) < @length
 }
 
+pub fn Hours.includes(self, other: Hours) -> Bool {
+  @length == minutes_per_day or @length_to_include(other) == @length
+}
+
 // The shortest hours that include both.
 pub fn Hours.around(self, other: Hours) -> Hours {
   claim every minute: Minute {

@@ -33,6 +33,10 @@ test "the overlap is the number of minutes in both" (a: Hours, b: Hours) {
   expect a.overlap(b) == minutes_where(minute => a.has(minute) and b.has(minute))
 }
 
+test "hours include others just when they have all of their minutes" (a: Hours, b: Hours) {
+  expect a.includes(b) == (minutes_where(minute => a.has(minute) and b.has(minute)) == b.length)
+}
+
 test "every time reads back as it's written" (time_of_day: ClockTime) {
   expect ClockTime.read("{time_of_day}") == time_of_day
 }

@@ -79,20 +79,24 @@ pub fn Plan.pack_id(self) -> PackId {
   sha256.sha256(@id_source()).be64(0) else panic("a digest has 32 bytes")
 }
 
+// Add one to this whenever a plan comes to give other bytes, so that an old id names no new pack.
+const id_version = 1
+
 // Memory beyond what the strokes need makes no difference.
 fn Plan.id_source(self) -> List<u8> {
-  claim result.size == 12 + pack.rule_size * @drawn.size
+  claim result.size == 13 + pack.rule_size * @drawn.size
   claim byte_at(result, 0) == @fleet.top_speed and byte_at(result, 1) == @fleet.default_speed
   claim number_at(result, 2) == min(@capacity, @drawn.size) and holds_area(result, 4, @coverage)
-  claim every i, stroke in @drawn { holds_rule(result, 12 + pack.rule_size * i, stroke) }
+  claim every i, stroke in @drawn { holds_rule(result, 13 + pack.rule_size * i, stroke) }
 
   var source: List<u8> = [u8(@fleet.top_speed), u8(@fleet.default_speed)]
   source.put_be16(u16(min(@capacity, @drawn.size)))
   pack.put_area(edit source, @coverage)
+  source.push(id_version)
   spec header = source
   for done, stroke in @drawn {
-    invariant source.size == 12 + pack.rule_size * done and source[..12] == header
-    invariant every i in 0..done { holds_rule(source, 12 + pack.rule_size * i, @drawn[i]) }
+    invariant source.size == 13 + pack.rule_size * done and source[..13] == header
+    invariant every i in 0..done { holds_rule(source, 13 + pack.rule_size * i, @drawn[i]) }
 
     pack.put_rule(edit source, stroke)
   }
@@ -120,12 +124,13 @@ fn Plan.pack(self) -> Pack {
     every ride: Ride { any_forbids(result.rules, ride) == any_forbids(@drawn, ride) }
   }
 
+  needed = rule.without_hidden(rule.join_all(@drawn))
   Pack {
     id: @pack_id(),
     coverage: @coverage,
     top_speed: @fleet.top_speed,
     default_speed: @fleet.default_speed,
-    rules: merge.to_fit(rule.join_all(@drawn), @capacity, @fleet.top_speed),
+    rules: merge.to_fit(needed, @capacity, @fleet.top_speed),
   }
 }
 

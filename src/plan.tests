@@ -87,8 +87,8 @@ test "two packs have the same id only if they have the same bytes" (
 }
 
 // Scooters and saved check-ins outlive a release, and a proof only compares packs within one. If a
-// change to joining or merging fails this test, add a version to `Plan.id_source` before you update
-// it, so that the old ids don't come to name other packs.
+// change to joining or merging fails this test, raise `id_version` before you update it, so that
+// the old ids don't come to name other packs.
 test "an id names the same pack as it did in earlier releases" {
   var zones = List<Zone>(), rng = random.new(1)
   for _ in 0..300 {
@@ -105,9 +105,9 @@ test "an id names the same pack as it did in earlier releases" {
   }
 
   (memory, id, digest) = each(
-    (64, "cb04d759022285f2", "b47679319eac1e77"),
-    (1_024, "b2d95727572ad1fa", "75a06b302101ed44"),
-    (65_536, "3e595b7748dd6ace", "9c4a02a11b31b180"),
+    (64, "6226780ab1b7e3b4", "dc6117d3464da991"),
+    (1_024, "c7f8f412ba5b7d4c", "c916d1ff98108e97"),
+    (65_536, "51852a0b74650e65", "76151e6645d74eb1"),
   )
   packed = City { fleet: fleet.initial, zones }.pack_for(here, memory)
   expect (pack.id_text(packed.pack.id), codec.hex(sha256.sha256(packed.bytes)[..8])) == (id, digest)

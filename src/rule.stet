@@ -96,3 +96,37 @@ fn join_neighbors(rules: [Rule], direction: Direction) -> List<Rule> {
 
   kept
 }
+
+// Whether this rule forbids all that `other` does.
+fn Rule.hides(self, other: Rule) -> Bool {
+  claim if result {
+    every ride: Ride {
+      if other.forbids(ride) { @forbids(ride) }
+    }
+  }
+
+  @area.includes(other.area) and @speed <= other.speed and @hours.includes(other.hours)
+}
+
+// A rule is compared with at most this many, which keeps a pack of 100,000 strokes quick.
+const max_hiders = 256
+
+// Leaves out each rule that one of the largest hides, which changes no speed anywhere.
+pub fn without_hidden(take rules: List<Rule>) -> List<Rule> {
+  claim result.size <= (old rules).size
+  claim every ride: Ride { any_forbids(result, ride) == any_forbids(old rules, ride) }
+  claim every bounds: Bounds {
+    if bounds.admits_all(old rules) { bounds.admits_all(result) }
+  }
+
+  // A rule comes before those that it hides.
+  rules.sort_by(rule => (-rule.area.cell_count(), rule.speed, -rule.hours.length))
+  var kept = List<Rule>()
+  for done, rule in rules {
+    invariant every ride: Ride { any_forbids(kept, ride) == any_forbids(rules[..done], ride) }
+
+    if not kept.first_items(max_hiders).any(larger => larger.hides(rule)) { kept.push(rule) }
+  }
+
+  kept
+}
