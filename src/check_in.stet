@@ -1,4 +1,5 @@
 // The one route that scooters call.
+import error
 import json { Json }
 import server/http { Request, Response, SignedIn }
 import server/private_rows { Private }
@@ -130,6 +131,7 @@ spec fn is_caller(viewer: Viewer, id: Str) -> Bool {
 
 pub fn answer_from(state: State, viewer: Viewer, id: Str, report: Report) -> (Answer, Extra) {
   claim fails == not state.scooters.has((viewer.fleet_id(), id))
+  claim if fails { fails error.Error { status: 401, .. } }
   claim if succeeds {
     result == answer(viewer.city(state), report, viewer.scooter(state, id).last_check_in)
   }
