@@ -22,12 +22,14 @@ pub fn viewer_for(caller: http.SignedIn<Text>) -> Viewer {
   Viewer { reader: private_rows.read_as(caller.id) }
 }
 
+pub fn key_revoked() -> error.Error { error.new(401, code: "key_revoked") }
+
 // Returns a Viewer for the fleet of the scooter whose key was sent, and that scooter's id.
 pub fn scooter_calling(all: members.Members, caller: http.SignedIn<Text>) -> (Viewer, Text) {
   claim if succeeds { api_keys.team_of(all, caller) == result.0.reader.owner }
   claim if succeeds { caller.id == key_prefix + result.1 }
 
-  fleet_id = api_keys.team_of(all, caller) else fail error.new(401, code: "key_revoked")
+  fleet_id = api_keys.team_of(all, caller) else fail key_revoked()
   id = caller.id.strip_prefix(key_prefix) else panic("a team's key signs in as a key")
   (Viewer { reader: private_rows.read_as(fleet_id) }, id)
 }

@@ -149,6 +149,8 @@ pub fn answer_from(state: State, viewer: Viewer, id: Str, report: Report) -> (An
     }
   }
 
+  // It may have been retired since its key was checked.
+  if not state.scooters.has((viewer.fleet_id(), id)) { fail access.key_revoked() }
   answer(viewer.city(state), report, viewer.scooter(state, id).last_check_in)
 }
 
