@@ -13,6 +13,14 @@
 - **Is 65,535 rectangles enough for one pack?** The format counts them in two bytes, but a fleet may
   draw 100,000, all in one coverage. A scooter with over 852 KB would then get merges that it has
   room to do without. We keep the format, and rule 4 states the limit.
+- **Should a check-in that's refused change a scooter's status?** Today it doesn't, so a `current`
+  scooter that then reports too little memory, or a position off the grid, stays `current`. We could
+  save the refusal, and list that scooter as outdated.
+- **Can controllers number their check-ins?** We order them by when they arrive, so one that the
+  network holds up replaces a newer one, until the scooter next checks in.
+- **Should anyone be able to join?** Quotas and turns are for each account, so someone with many
+  accounts can fill the server's memory, or slow every fleet's check-ins by seconds. Joining could
+  need an invitation.
 - **Do several managers share a fleet?** Here one account is one fleet, in one city.
 
 ## What must always hold
@@ -34,11 +42,16 @@
   no pack.
 - A check-in with under 34 bytes of memory, too little for one rectangle, gets 400 and isn't saved.
 - A pack is outdated by a change to the fleet's speeds, to its coverage, or to the zones inside that
-  coverage, even if the merged rectangles come out the same. Renaming a zone doesn't outdate it.
+  coverage, even if the merged rectangles come out the same. Renaming a zone doesn't outdate it. A
+  release that changes how packs are made outdates them all.
 - A reported pack that we don't know, of up to 64 bytes, is replaced like any other old one.
+- A rectangle is left out of a pack if one of the 256 largest has all of its ground and hours, at
+  its speed or less. One that's only hidden by several together still takes room.
 - In choosing merges, closing a cell counts ten times as much as the speed that it takes away.
 - A fleet may have 2,000 zones with 100,000 cells and rectangles in all, and 10,000 scooters, and
   gets 409 beyond those. One zone may have 10,000 cells and rectangles, and a name 200 bytes.
+- The server works on 16 check-ins, packs or statuses at once. At most 4 are for one fleet's
+  scooters, and 4 for its manager.
 - A page of scooters ends once 1,000 have been examined, however few matched.
 - A scooter's key lasts until it's retired. To replace a key, retire the scooter and register it again.
 - Anyone who can reach the service may join. Deleting an account deletes its fleet and its keys.

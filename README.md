@@ -46,6 +46,10 @@ Lists take `limit` and `from`. **A filtered page can be short or empty,** so pas
 
 - **Coverage.** The grid is cut into tiles of `reach` cells a side, and a pack covers the scooter's
   tile and the eight around it. A scooter should check in again before it leaves those.
+- **Retries.** A check-in is always answered afresh, whatever its `idempotency-key`. If two overlap,
+  the one that arrived last is kept, so a scooter should ignore an answer once it has asked again.
+- **Turns.** Fleets take turns at check-ins, packs and statuses. A request that has waited 10 s gets
+  429 `busy` with a `Retry-After`, and isn't saved.
 - **Status** is `current` (it reported the pack that's due), `sent` (it hasn't reported that one
   yet), `outdated` or `never_seen`. So a scooter should also check in once it has installed a pack.
 - **Extra ground.** `extra.cells` are slower than their zones ask in at least one minute of the day.
@@ -91,8 +95,11 @@ the speeds of the rectangles that have that cell and minute.
   and no others. It's sent the pack unless it reported that pack's id.
 - Two packs with one id have the same bytes, whatever zones, place and memory each was made for. So
   a scooter that's sent nothing, or is shown as `current`, has the very bytes that are due. †
-- A check-in is saved in the scooter's own row, with its report and the id and extra ground of the
-  pack that's due. That holds of a figure that's reused too, if the check-in before it was right. †
+- The answer that's sent is the one that was made for that request, and never a stored one.
+- An answered check-in is saved in the scooter's own row, unless that has one with a later time, and
+  that time isn't in the future.
+- It's saved with its report and the id and extra ground of the pack that's due. That holds of a
+  figure that's reused too, if the check-in before it was right. †
 
 **Status** (src/scooter.stet, `page_of` and src/proofs/following_next.stet):
 - A scooter that has checked in is `outdated` just when the id that it was last offered isn't due
@@ -104,6 +111,7 @@ the speeds of the rectangles that have that cell and minute.
 - No route lets anyone but its manager change a fleet's rows, except that a scooter's key may edit
   that scooter's row. This is also checked on every write.
 - A fleet's rows are only opened for its manager or its keys.
+- Every pack and status is worked out inside `turns.read`. That it's fair is only tested.
 - Other fleets' rows make no difference to the answer or the refusal for a fleet's settings, a zone,
   a scooter, its pack, a preview or a check-in.
 
@@ -121,12 +129,14 @@ the speeds of the rectangles that have that cell and minute.
 
 ### Only tested
 - That merges are cheap. The search is greedy, and not always best. Also that cells in a row are
-  joined, and that an id stays the same after a change that doesn't matter, such as a renaming.
+  joined, that a rectangle inside a stricter one takes no room, and that an id stays the same after
+  a change that doesn't matter, such as a renaming.
+- That a check-in reads the zones as they are now, and that its time is when it arrived.
 - That an id names the same pack as in earlier releases, for three pinned packs.
 - That a pack's JSON text, with its times of day, matches its bytes.
 - That the managers' routes save what was sent, and pass the caller and the inputs on to the proved
   functions. Generated runs of the whole server are compared with a plain model of a fleet.
 - That the two lists and the writes give away nothing about other fleets. How long a reply takes
   isn't tested, and nor is what the time at the start of an id shows.
-- That the server survives crashes and requests that race. test/run.stet tries the largest fleet
-  and the largest pack.
+- That the server survives crashes and requests that race. test/run.stet tries the largest fleet,
+  the largest pack, and that a flood of one fleet's check-ins doesn't hold up another's.
