@@ -111,7 +111,8 @@ the speeds of the rectangles that have that cell and minute.
 - No route lets anyone but its manager change a fleet's rows, except that a scooter's key may edit
   that scooter's row. This is also checked on every write.
 - A fleet's rows are only opened for its manager or its keys.
-- Every pack and status is worked out inside `turns.read`. That it's fair is only tested.
+- The zones for a pack or a status are only fetched inside `turns.read`. That the work is done there
+  too, and that turns are fair, is only tested.
 - Other fleets' rows make no difference to the answer or the refusal for a fleet's settings, a zone,
   a scooter, its pack, a preview or a check-in.
 
@@ -131,7 +132,7 @@ the speeds of the rectangles that have that cell and minute.
 - That merges are cheap. The search is greedy, and not always best. Also that cells in a row are
   joined, that a rectangle inside a stricter one takes no room, and that an id stays the same after
   a change that doesn't matter, such as a renaming.
-- That a check-in reads the zones as they are now, and that its time is when it arrived.
+- That a check-in reads the zones as they are now, and passes the right times to `record`.
 - That an id names the same pack as in earlier releases, for three pinned packs.
 - That a pack's JSON text, with its times of day, matches its bytes.
 - That the managers' routes save what was sent, and pass the caller and the inputs on to the proved
