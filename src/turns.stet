@@ -11,7 +11,8 @@ const max_wait = 10s
 
 // For the routes that take turns. With a time limit of its own, a request that's waiting doesn't
 // hold one of the server's few slots for quick ones, and long work isn't stopped when it's busy.
-pub const options = http.Options { time_limit: 30s }
+// That work may use 40 times `cpu` in all, which has to outlast the time limit.
+pub const options = http.Options { time_limit: 30s, cpu: 1s }
 
 // Like `database.read`, once it's the caller's turn. A turn that comes free goes to the fleet that
 // has the fewest.
