@@ -55,6 +55,17 @@ Lists take `limit` and `from`. **A filtered page can be short or empty,** so pas
 - **Extra ground.** `extra.cells` are slower than their zones ask in at least one minute of the day.
   `extra.closed_cells` are those of them that are closed when their zones don't close them.
 
+## Limits
+
+- A closed area outside a pack's coverage gets the default speed, like any other cell there.
+- Controllers need a clock on city time, and have to read the format below. It holds at most 65,535
+  rectangles, however much memory they have.
+- Controllers can't number their check-ins, so one that the network holds up replaces a newer one,
+  until the scooter next checks in.
+- A refused check-in changes nothing, so a `current` scooter stays `current`.
+- Anyone may join, and one account is one fleet. Quotas and turns are for each account, so someone
+  with many accounts can fill the server's memory, or slow other fleets' check-ins.
+
 ## A pack's bytes
 
 `pack.bytes` is base64 of what the controller stores. Numbers are big-endian, and an area is
