@@ -31,7 +31,7 @@ fn answer(city: City, report: Report, previous: CheckIn?) -> (Answer, Extra) {
   claim result.0.pack_id == report.due_pack(city)
   claim (result.0.pack is none) == (report.pack == result.0.pack_id)
   claim if result.0.pack is some(sent) {
-    sent == pack_view.of(city.pack_for(report.position, report.memory))
+    sent == pack_view.of(city.pack_for(report.position, report.memory, city.fleet.reach))
       and sent.id == result.0.pack_id
   }
 
@@ -41,7 +41,7 @@ fn answer(city: City, report: Report, previous: CheckIn?) -> (Answer, Extra) {
     return (Answer { pack_id, pack: none }, last.extra)
   }
 
-  made = pack_view.of(city.pack_for(report.position, report.memory))
+  made = pack_view.of(city.pack_for(report.position, report.memory, city.fleet.reach))
   (Answer { pack_id, pack: if has_it { none } else { made } }, made.extra)
 }
 
@@ -52,7 +52,7 @@ pub proof fn unsent_means_due_bytes(
   previous: CheckIn?,
   carried: Packed,
 ) {
-  spec due = city.pack_for(report.position, report.memory)
+  spec due = city.pack_for(report.position, report.memory, city.fleet.reach)
 
   require answer(city, report, previous).0.pack is none
   require report.carries(carried) and not carried.plan.collides_with(due.plan)
@@ -70,7 +70,7 @@ spec fn is_record_of(offered: Str, saved: Extra, made: Packed) -> Bool {
 // A first check-in is saved with the extra ground of the pack that's due. So is each one after it,
 // even if that figure is reused, unless the hash collides.
 pub proof fn saved_extra_is_exact(city: City, report: Report, previous: CheckIn?, earlier: Packed) {
-  spec due = city.pack_for(report.position, report.memory)
+  spec due = city.pack_for(report.position, report.memory, city.fleet.reach)
   spec answered = answer(city, report, previous)
 
   require previous is not some(last)

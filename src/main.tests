@@ -382,6 +382,7 @@ test "a manager sees the extra ground of the pack that a scooter was sent" with 
     sent = registered.check_in(34).json_at("pack")
     expect ann.get("{registered.path}/pack").body == sent
     expect ann.get("/preview?x=102&y=100&memory=34").body == sent
+    expect ann.get("{registered.path}/pack").int_at("reach") == 32
 
     // The list goes on showing what was sent, while the pack that's due follows the zones.
     _ = registered.update(34)

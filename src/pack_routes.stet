@@ -22,7 +22,8 @@ fn preview(caller: SignedIn<Text>, request: Request, trial: Trial) -> PackView {
 
 // The pack that a scooter would get here, with this much memory.
 pub fn trial_pack(state: State, viewer: Viewer, trial: Trial) -> PackView {
-  pack_view.of(viewer.city(state).pack_for(Cell { x: trial.x, y: trial.y }, trial.memory))
+  city = viewer.city(state)
+  pack_view.of(city.pack_for(Cell { x: trial.x, y: trial.y }, trial.memory, city.fleet.reach))
 }
 
 fn show_due(caller: SignedIn<Text>, request: Request, id: Str) -> PackView {
@@ -34,5 +35,6 @@ pub fn due_pack(state: State, viewer: Viewer, id: Str) -> PackView {
   last = viewer.scooter(state, id).last_check_in
     else fail error.conflict("this scooter hasn't checked in yet", code: "never_seen")
 
-  pack_view.of(viewer.city(state).pack_for(last.report.position, last.report.memory))
+  city = viewer.city(state)
+  pack_view.of(city.pack_for(last.report.position, last.report.memory, city.fleet.reach))
 }

@@ -4,7 +4,7 @@ part proofs/extra_ground
 import codec
 import json { Json }
 import ./extra { Extra }
-import ./fleet { Speed }
+import ./fleet { Reach, Speed }
 import ./grid { Cell, Rect }
 import ./hours { Minute, Window }
 import ./pack { byte_at, holds_area, number_at }
@@ -28,9 +28,10 @@ fn rectangle(shown: Rule, its_extra: Extra) -> RectangleView {
   }
 }
 
-// `bytes` is what the controller stores, and the other fields say what's in it.
+// `bytes` is what the controller stores, and the other fields describe it.
 pub data PackView is Json {
   id: Text,
+  reach: Reach,
   coverage: Rect,
   top_speed: Speed,
   default_speed: Speed,
@@ -43,6 +44,7 @@ pub data PackView is Json {
 pub fn of(packed: Packed) -> PackView {
   claim terminates
   claim never panics
+  claim result.reach == packed.plan.reach
   claim result.extra == extra.measure(packed).total
   claim every i, shown in result.rectangles { extra.measure(packed).by_rule.get(i) == shown.extra }
   claim result.bytes == packed.bytes and result.size == result.bytes.size
@@ -59,6 +61,7 @@ pub fn of(packed: Packed) -> PackView {
   (rules, measured) = (packed.pack.rules, extra.measure(packed))
   PackView {
     id: pack.id_text(packed.pack.id),
+    reach: packed.plan.reach,
     coverage: packed.pack.coverage,
     top_speed: packed.pack.top_speed,
     default_speed: packed.pack.default_speed,

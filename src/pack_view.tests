@@ -16,7 +16,8 @@ test "a pack's bytes can be rebuilt from the rest of its JSON" (
   at: (Spot, Spot),
   spare: u8,
 ) {
-  packed = samples.city_of(sketches).pack_for(Cell { x: at.0, y: at.1 }, 34 + Int(spare))
+  city = samples.city_of(sketches)
+  packed = city.pack_for(Cell { x: at.0, y: at.1 }, 34 + Int(spare), city.fleet.reach)
   shown = json.parse(json.encode(of(packed)))
 
   var rebuilt: List<u8> = [1]

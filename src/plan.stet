@@ -40,14 +40,16 @@ fn three_tiles(at: Coordinate, reach: Reach) -> (Coordinate, Coordinate) {
 // All that one pack is made from. It's quick to work out, and gives the pack's id with no merging.
 pub type Plan {
   pub readonly fleet: Fleet,
+  pub readonly reach: Reach,
   pub readonly coverage: Rect,
   pub readonly drawn: List<Rule>,  // the zones' strokes, cut to the coverage
   pub readonly capacity: Int,
 } where capacity >= 1 and capacity <= pack.max_rules
   claim Bounds { coverage: @coverage, top_speed: @fleet.top_speed }.admits_all(@drawn)
 
-pub fn City.plan(self, position: Cell, memory: Memory) -> Plan {
-  claim result.fleet == @fleet and result.coverage == coverage_at(position, @fleet.reach)
+pub fn City.plan(self, position: Cell, memory: Memory, reach: Reach) -> Plan {
+  claim result.fleet == @fleet and result.reach == reach
+  claim result.coverage == coverage_at(position, reach)
   claim result.capacity == pack.capacity(memory)
   claim result.drawn.size <= @zones.sum(drawn => drawn.strokes_in(result.coverage))
   claim every ride: Ride {
@@ -56,7 +58,7 @@ pub fn City.plan(self, position: Cell, memory: Memory) -> Plan {
     }
   }
 
-  coverage = coverage_at(position, @fleet.reach)
+  coverage = coverage_at(position, reach)
   var drawn = List<Rule>()
   for done, next in @zones {
     invariant drawn.size <= @zones[..done].sum(seen => seen.strokes_in(coverage))
@@ -71,7 +73,7 @@ pub fn City.plan(self, position: Cell, memory: Memory) -> Plan {
     if next.speed < @fleet.top_speed { drawn.append(next.rules_in(coverage)) }
   }
 
-  Plan { fleet: @fleet, coverage, drawn, capacity: pack.capacity(memory) }
+  Plan { fleet: @fleet, reach, coverage, drawn, capacity: pack.capacity(memory) }
 }
 
 // A hash of the plan, so a pack goes out of date just when something that it's made from changes.
@@ -154,14 +156,14 @@ pub proof fn same_id_same_pack(a: Packed, b: Packed) {
 
 // Every pack comes from here, so these claims reach from the zones as they were drawn to the bytes
 // that a controller reads.
-pub fn City.pack_for(self, position: Cell, memory: Memory) -> Packed {
-  spec coverage = coverage_at(position, @fleet.reach)
+pub fn City.pack_for(self, position: Cell, memory: Memory, reach: Reach) -> Packed {
+  spec coverage = coverage_at(position, reach)
 
   // There's always a pack.
   claim terminates
   claim never panics
 
-  claim result.plan == @plan(position, memory)
+  claim result.plan == @plan(position, memory, reach)
   claim result.bytes.size <= memory
 
   // No restriction is lost inside the coverage, and outside it the default speed applies.
@@ -191,15 +193,15 @@ pub fn City.pack_for(self, position: Cell, memory: Memory) -> Packed {
       if drawn.speed == 0
           and drawn.hours is none
           and drawn.cells.has(ride.cell)
-          and (ride.cell.x - position.x).abs() <= @fleet.reach
-          and (ride.cell.y - position.y).abs() <= @fleet.reach
+          and (ride.cell.x - position.x).abs() <= reach
+          and (ride.cell.y - position.y).abs() <= reach
           and ride.speed > 0 {
         not controller_allows(result.bytes, ride)
       }
     }
   }
 
-  planned = @plan(position, memory)
+  planned = @plan(position, memory, reach)
   made = planned.pack()
   Packed { plan: planned, pack: made, bytes: made.encode() }
 }

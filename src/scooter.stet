@@ -24,7 +24,7 @@ pub data Scooter { name: Name, last_check_in: CheckIn? = none }
 
 // The id of the pack that a scooter should carry now, given where it is and its memory.
 pub fn Report.due_pack(self, city: City) -> Text {
-  pack.id_text(city.plan(@position, @memory).pack_id())
+  pack.id_text(city.plan(@position, @memory, city.fleet.reach).pack_id())
 }
 
 // Whether the scooter reported the id of this pack, which may have been made for other zones, or
@@ -42,7 +42,9 @@ pub Status is Json
 pub fn Scooter.status(self, city: City) -> Status {
   claim (result == :never_seen) == (@last_check_in is none)
   claim if @last_check_in is some(last) {
-    due = pack.id_text(city.plan(last.report.position, last.report.memory).pack_id())
+    due = pack.id_text(
+      city.plan(last.report.position, last.report.memory, city.fleet.reach).pack_id()
+    )
     (result == :current) == (last.report.pack == due and last.offered == due)
       and (result == :sent) == (last.report.pack != due and last.offered == due)
       and (result == :outdated) == (last.offered != due)
@@ -58,7 +60,7 @@ pub fn Scooter.status(self, city: City) -> Status {
 
 // A scooter that's shown as current has the very bytes that are due, unless the hash collides.
 pub proof fn current_means_due_bytes(known: Scooter, last: CheckIn, city: City, carried: Packed) {
-  spec due = city.pack_for(last.report.position, last.report.memory)
+  spec due = city.pack_for(last.report.position, last.report.memory, city.fleet.reach)
 
   require known.last_check_in == last and last.report.carries(carried)
   require known.status(city) == :current and not carried.plan.collides_with(due.plan)

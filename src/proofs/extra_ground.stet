@@ -29,9 +29,10 @@ pub proof fn extra_ground_is_exact(
   city: City,
   position: Cell,
   memory: pack.Memory,
+  reach: Reach,
   shown: PackView,
 ) {
-  require shown == of(city.pack_for(position, memory))
+  require shown == of(city.pack_for(position, memory, reach))
   claim is_exact(
     shown.extra,
     city,
@@ -47,7 +48,7 @@ pub proof fn extra_ground_is_exact(
     )
   }
 
-  packed = city.pack_for(position, memory)
+  packed = city.pack_for(position, memory, reach)
   (rules, drawn) = (packed.pack.rules, packed.plan.drawn)
   prove every ride: Ride {
     if shown.coverage.has(ride.cell) and city.allows(ride) {
