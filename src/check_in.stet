@@ -31,8 +31,10 @@ fn answer(city: City, report: Report, previous: CheckIn?) -> (Answer, Extra) {
   claim result.0.pack_id == report.due_pack(city)
   claim (result.0.pack is none) == (report.pack == result.0.pack_id)
   claim if result.0.pack is some(sent) {
-    sent == pack_view.of(city.pack_for(report.position, report.memory, city.fleet.reach))
-      and sent.id == result.0.pack_id
+    sent == pack_view.of(
+      city.pack_for(report.position, report.memory, city.fleet.reach),
+      report.position,
+    ) and sent.id == result.0.pack_id
   }
 
   pack_id = report.due_pack(city)
@@ -41,7 +43,8 @@ fn answer(city: City, report: Report, previous: CheckIn?) -> (Answer, Extra) {
     return (Answer { pack_id, pack: none }, last.extra)
   }
 
-  made = pack_view.of(city.pack_for(report.position, report.memory, city.fleet.reach))
+  made =
+    pack_view.of(city.pack_for(report.position, report.memory, city.fleet.reach), report.position)
   (Answer { pack_id, pack: if has_it { none } else { made } }, made.extra)
 }
 

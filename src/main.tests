@@ -110,6 +110,29 @@ test "a default speed over the top speed, or a reach out of range, is refused" w
   })
 }
 
+// Sets a top speed of 25 and a default speed of 6, with these other settings.
+fn choose(manager: TestClient, others: Str) -> Reply {
+  manager.put("/fleet", `{"top_speed":25,"default_speed":6,` + others + `}`)
+}
+
+test "an optional setting is kept until a PUT leaves it out or gives null" with scenarios {
+  with_server(() => {
+    ann = sign_up("ann")
+    unset = ann.get("/fleet").body
+    chosen = choose(ann, `"reach":32,"max_extra_percent":0`).body
+    expect chosen == unset.replace(`}`, `,"max_extra_percent":0}`)
+    for percent in ["101", "2.5", "-1", `"7"`] {
+      expect choose(ann, `"reach":32,"max_extra_percent":` + percent).status() == 400
+    }
+
+    kill()
+    start([])
+    expect ann.get("/fleet").body == chosen
+    expect choose(ann, each(`"reach":32`, `"reach":32,"max_extra_percent":null`)).body == unset
+    expect ann.get("/fleet").body == unset
+  })
+}
+
 test "a manager draws, lists, redraws and deletes zones" with scenarios {
   with_server(() => {
     ann = sign_up("ann")
@@ -389,6 +412,24 @@ test "a manager sees the extra ground of the pack that a scooter was sent" with 
     expect ann.delete(zone_path).status() == 204
     expect ann.get("/scooters").int_at("scooters.0.last_check_in.extra.cells") == 8
     expect ann.get("{registered.path}/pack").int_at("extra.cells") == 0
+  })
+}
+
+fn draw_cell(manager: TestClient, x: Int, y: Int, speed: Int) -> Text {
+  draw(manager, json.encode(samples.one_cell(x, y, speed)))
+}
+
+test "a preview says whether a pack is over the fleet's limit" with scenarios {
+  with_server(() => {
+    ann = sign_up("ann")
+    _ = choose(ann, `"reach":10,"max_extra_percent":1`)
+    _ = draw_cell(ann, 100, 100, speed: 10)
+    second = draw_cell(ann, 110, 100, speed: 10)
+    shown = ann.get("/preview?x=105&y=105&memory=34")
+    expect shown.text_at("fit") == "good" and shown.int_at("extra.cells") == 9
+
+    _ = ann.put(second, json.encode(samples.one_cell(111, 100, speed: 10)))
+    expect ann.get("/preview?x=105&y=105&memory=34").text_at("fit") == "over_limit"
   })
 }
 

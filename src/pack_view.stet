@@ -4,6 +4,7 @@ part proofs/extra_ground
 import codec
 import json { Json }
 import ./extra { Extra }
+import ./fit { Fit }
 import ./fleet { Reach, Speed }
 import ./grid { Cell, Rect }
 import ./hours { Minute, Window }
@@ -32,6 +33,7 @@ fn rectangle(shown: Rule, its_extra: Extra) -> RectangleView {
 pub data PackView is Json {
   id: Text,
   reach: Reach,
+  fit: Fit,
   coverage: Rect,
   top_speed: Speed,
   default_speed: Speed,
@@ -41,7 +43,8 @@ pub data PackView is Json {
   bytes: List<u8>,
 }
 
-pub fn of(packed: Packed) -> PackView {
+// How the pack is shown for a scooter at `position`.
+pub fn of(packed: Packed, position: Cell) -> PackView {
   claim terminates
   claim never panics
   claim result.reach == packed.plan.reach
@@ -62,6 +65,7 @@ pub fn of(packed: Packed) -> PackView {
   PackView {
     id: pack.id_text(packed.pack.id),
     reach: packed.plan.reach,
+    fit: fit.of(packed, measured.total, position),
     coverage: packed.pack.coverage,
     top_speed: packed.pack.top_speed,
     default_speed: packed.pack.default_speed,

@@ -16,9 +16,9 @@ test "a pack's bytes can be rebuilt from the rest of its JSON" (
   at: (Spot, Spot),
   spare: u8,
 ) {
-  city = samples.city_of(sketches)
-  packed = city.pack_for(Cell { x: at.0, y: at.1 }, 34 + Int(spare), city.fleet.reach)
-  shown = json.parse(json.encode(of(packed)))
+  (city, position) = (samples.city_of(sketches), Cell { x: at.0, y: at.1 })
+  packed = city.pack_for(position, 34 + Int(spare), city.fleet.reach)
+  shown = json.parse(json.encode(of(packed, position)))
 
   var rebuilt: List<u8> = [1]
   rebuilt.append(codec.from_hex(shown.at("id").text()) else panic("the id isn't hex"))

@@ -41,6 +41,10 @@ pub fn zone_of(sketch: Sketch) -> Zone {
   }
 }
 
+pub fn one_cell(x: Int, y: Int, speed: Int) -> Zone {
+  Zone { name: "cell", speed, cells: [Cell { x, y }] }
+}
+
 pub fn speed_by_zones(city: City, x: Int, y: Int, minute: Int) -> Int {
   var speed: Int = city.fleet.top_speed
   for drawn in city.zones {
@@ -98,6 +102,24 @@ pub fn extra_ground(city: City, stored: [u8]) -> Extra {
   }
 
   total
+}
+
+fn covered_cells(stored: [u8]) -> Int {
+  (number(stored, 13) - number(stored, 9) + 1) * (number(stored, 15) - number(stored, 11) + 1)
+}
+
+pub fn fit_of(city: City, stored: [u8], at: Cell) -> Text {
+  for minute in 0..1_440 by period {
+    is_open = speed_by_zones(city, at.x, at.y, minute) > 0
+    if is_open and speed_by_pack(stored, at.x, at.y, minute) == 0 { return "stranded" }
+  }
+
+  percent = (100 * extra_ground(city, stored).cells).ceil_div(covered_cells(stored))
+  if city.fleet.max_extra_percent is some(limit) and percent > limit {
+    "over_limit"
+  } else {
+    "good"
+  }
 }
 
 // Whether the bytes keep every restriction inside their coverage, and give the default outside it.

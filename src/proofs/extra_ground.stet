@@ -32,7 +32,7 @@ pub proof fn extra_ground_is_exact(
   reach: Reach,
   shown: PackView,
 ) {
-  require shown == of(city.pack_for(position, memory, reach))
+  require shown == of(city.pack_for(position, memory, reach), position)
   claim is_exact(
     shown.extra,
     city,
