@@ -87,14 +87,7 @@ pub fn Pack.encode(self) -> List<u8> {
   out.push(u8(@top_speed))
   out.push(u8(@default_speed))
   out.put_be16(u16(@rules.size))
-  spec header = out
-  for done, next in @rules {
-    invariant out.size == header_size + rule_size * done and out[..header_size] == header
-    invariant every i in 0..done { holds_rule(out, header_size + rule_size * i, @rules[i]) }
-
-    put_rule(edit out, next)
-  }
-
+  put_rules(edit out, @rules)
   out
 }
 
@@ -124,7 +117,20 @@ pub spec fn holds_rule(stored: [u8], at: Int, held: Rule) -> Bool {
     and number_at(stored, at + 11) == held.hours.length
 }
 
-pub fn put_rule(edit out: List<u8>, next: Rule) {
+pub fn put_rules(edit out: List<u8>, rules: [Rule]) {
+  spec start = (old out).size
+  claim out.size == start + rule_size * rules.size and out[..start] == old out
+  claim every i, held in rules { holds_rule(out, start + rule_size * i, held) }
+
+  for done, next in rules {
+    invariant out.size == start + rule_size * done and out[..start] == old out
+    invariant every i in 0..done { holds_rule(out, start + rule_size * i, rules[i]) }
+
+    put_rule(edit out, next)
+  }
+}
+
+fn put_rule(edit out: List<u8>, next: Rule) {
   claim out.size == (old out).size + rule_size and out[..(old out).size] == old out
   claim holds_rule(out, (old out).size, next)
 

@@ -59,6 +59,20 @@ pub fn City.plan(self, position: Cell, memory: Memory, reach: Reach) -> Plan {
   }
 
   coverage = coverage_at(position, reach)
+  drawn = @rules_in(coverage)
+  Plan { fleet: @fleet, reach, coverage, drawn, capacity: pack.capacity(memory) }
+}
+
+// A rule for the part of each stroke that's inside `coverage`.
+pub fn City.rules_in(self, coverage: Rect) -> List<Rule> {
+  claim Bounds { coverage, top_speed: @fleet.top_speed }.admits_all(result)
+  claim result.size <= @zones.sum(drawn => drawn.strokes_in(coverage))
+  claim every ride: Ride {
+    if ride.speed <= @fleet.top_speed {
+      any_forbids(result, ride) == (coverage.has(ride.cell) and not @allows(ride))
+    }
+  }
+
   var drawn = List<Rule>()
   for done, next in @zones {
     invariant drawn.size <= @zones[..done].sum(seen => seen.strokes_in(coverage))
@@ -73,7 +87,7 @@ pub fn City.plan(self, position: Cell, memory: Memory, reach: Reach) -> Plan {
     if next.speed < @fleet.top_speed { drawn.append(next.rules_in(coverage)) }
   }
 
-  Plan { fleet: @fleet, reach, coverage, drawn, capacity: pack.capacity(memory) }
+  drawn
 }
 
 // A hash of the plan, so a pack goes out of date just when something that it's made from changes.
@@ -82,7 +96,7 @@ pub fn Plan.pack_id(self) -> PackId {
 }
 
 // Add one to this whenever a plan comes to give other bytes, so that an old id names no new pack.
-const id_version = 1
+pub const id_version = 1
 
 // Memory beyond what the strokes need makes no difference.
 fn Plan.id_source(self) -> List<u8> {
@@ -95,14 +109,7 @@ fn Plan.id_source(self) -> List<u8> {
   source.put_be16(u16(min(@capacity, @drawn.size)))
   pack.put_area(edit source, @coverage)
   source.push(id_version)
-  spec header = source
-  for done, stroke in @drawn {
-    invariant source.size == 13 + pack.rule_size * done and source[..13] == header
-    invariant every i in 0..done { holds_rule(source, 13 + pack.rule_size * i, @drawn[i]) }
-
-    pack.put_rule(edit source, stroke)
-  }
-
+  pack.put_rules(edit source, @drawn)
   source
 }
 
