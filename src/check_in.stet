@@ -5,7 +5,8 @@ import server/http { Request, Response, SignedIn }
 import server/private_rows { Private }
 import server/verbs { Verbs }
 import ./access { Viewer }
-import ./extra { Extra }
+import ./fit { Fit }
+import ./fleet { Reach }
 import ./pack_view { PackView }
 import ./plan { City, Packed }
 import ./rule { Ride }
@@ -22,30 +23,75 @@ pub fn add_routes(edit router: http.Router<Text>) {
 }
 
 // `pack` is left out if the scooter already has the pack that `pack_id` names.
-pub data Answer is Json { pack_id: Text, pack: PackView? }
+pub data Answer is Json { pack_id: Text, reach: Reach, fit: Fit, pack: PackView? }
 
-// Also returns the pack's extra ground. Most check-ins change nothing, and those make no pack.
-fn answer(city: City, report: Report, previous: CheckIn?) -> (Answer, Extra) {
+fn pack_at(city: City, report: Report, reach: Reach) -> PackView {
+  pack_view.of(city.pack_for(report.position, report.memory, reach), report.position)
+}
+
+// Also returns what's to be saved. A check-in that changes nothing makes no pack, unless it needs
+// one.
+fn answer(city: City, report: Report, previous: CheckIn?, at: Moment) -> (Answer, CheckIn) {
   claim terminates
   claim never panics
-  claim result.0.pack_id == report.due_pack(city)
+  claim result.1.at == at and result.1.report == report
+  claim result.1.offered == result.0.pack_id
+    and result.1.reach == result.0.reach
+    and result.1.fit == result.0.fit
   claim (result.0.pack is none) == (report.pack == result.0.pack_id)
   claim if result.0.pack is some(sent) {
-    sent == pack_view.of(
-      city.pack_for(report.position, report.memory, city.fleet.reach),
-      report.position,
-    ) and sent.id == result.0.pack_id
+    sent == pack_at(city, report, result.0.reach)
+      and sent.id == result.0.pack_id
+      and sent.fit == result.0.fit
   }
 
-  pack_id = report.due_pack(city)
-  has_it = report.pack == pack_id
-  if has_it and previous is some(last) and last.offered == pack_id {
-    return (Answer { pack_id, pack: none }, last.extra)
+  digest = report.basis(city).digest()
+  if previous is some(last)
+      and last.basis == digest
+      and (last.reach, last.fit) is (some(reach), some(fit))
+      and report.pack == last.offered {
+    return (
+      Answer { pack_id: last.offered, reach, fit, pack: none },
+      CheckIn { ..last, at, report },
+    )
   }
 
-  made =
-    pack_view.of(city.pack_for(report.position, report.memory, city.fleet.reach), report.position)
-  (Answer { pack_id, pack: if has_it { none } else { made } }, made.extra)
+  made = pack_at(city, report, city.fleet.reach)
+  (id, reach, fit) = (copy made.id, made.reach, made.fit)
+  saved = CheckIn { at, report, offered: id, extra: made.extra, reach, fit, basis: digest }
+  (Answer { pack_id: id, reach, fit, pack: if report.pack == id { none } else { made } }, saved)
+}
+
+// Whether a check-in has the basis of its report in this city, and all that's shown of the pack
+// that was due there.
+spec fn is_record_of(saved: CheckIn, city: City, due: PackView) -> Bool {
+  saved.basis == saved.report.basis(city).digest()
+    and saved.offered == due.id
+    and saved.extra == due.extra
+    and saved.reach == due.reach
+    and saved.fit == due.fit
+}
+
+// A first check-in is saved with the id, extra ground, reach and fit of the pack that's due. So is
+// each one after it, even if those are reused, unless the hash collides. `earlier` is the city as
+// it was at the one before.
+pub proof fn saved_is_exact(
+  city: City,
+  report: Report,
+  previous: CheckIn?,
+  at: Moment,
+  earlier: City,
+) {
+  require if previous is some(last) and last.basis is not none {
+    is_record_of(last, earlier, pack_at(earlier, last.report, earlier.fleet.reach))
+      and not last.report.basis(earlier).collides_with(report.basis(city))
+  }
+
+  claim is_record_of(
+    answer(city, report, previous, at).1,
+    city,
+    pack_at(city, report, city.fleet.reach),
+  )
 }
 
 // A scooter that's sent nothing has the very bytes that are due, unless the hash collides.
@@ -53,11 +99,14 @@ pub proof fn unsent_means_due_bytes(
   city: City,
   report: Report,
   previous: CheckIn?,
+  at: Moment,
   carried: Packed,
 ) {
   spec due = city.pack_for(report.position, report.memory, city.fleet.reach)
+  spec answered = answer(city, report, previous, at)
 
-  require answer(city, report, previous).0.pack is none
+  require answered.0.pack is none
+    and is_record_of(answered.1, city, pack_view.of(due, report.position))
   require report.carries(carried) and not carried.plan.collides_with(due.plan)
 
   claim carried.bytes == due.bytes
@@ -65,38 +114,16 @@ pub proof fn unsent_means_due_bytes(
   plan.same_id_same_pack(carried, due)
 }
 
-// Whether a check-in was saved with this pack's id and its extra ground.
-spec fn is_record_of(offered: Str, saved: Extra, made: Packed) -> Bool {
-  offered == pack.id_text(made.pack.id) and saved == extra.measure(made).total
-}
-
-// A first check-in is saved with the extra ground of the pack that's due. So is each one after it,
-// even if that figure is reused, unless the hash collides.
-pub proof fn saved_extra_is_exact(city: City, report: Report, previous: CheckIn?, earlier: Packed) {
-  spec due = city.pack_for(report.position, report.memory, city.fleet.reach)
-  spec answered = answer(city, report, previous)
-
-  require previous is not some(last)
-    or (is_record_of(last.offered, last.extra, earlier)
-      and not earlier.plan.collides_with(due.plan))
-
-  claim is_record_of(answered.0.pack_id, answered.1, due)
-
-  if previous is some(last) and last.offered == answered.0.pack_id {
-    plan.same_id_same_pack(earlier, due)
-  }
-}
-
 // The pack is made before the change, so that merging doesn't hold up other writers. If a zone is
 // edited in between, the scooter is listed as outdated, just as if the edit had come a moment
 // later.
 fn check_in(caller: SignedIn<Text>, request: Request, report: Report) -> Response {
   // It's answered from the rows of the fleet that its key belongs to, and saved in its own row.
-  claim before answer_from(_, viewer, id, asked) { asked == report and is_caller(viewer, id) }
+  claim before answer_from(_, viewer, id, asked, _) { asked == report and is_caller(viewer, id) }
   claim before record(_, viewer, id, saved, _) {
-    is_caller(viewer, id) and saved.report == report and any answer_from returned made {
-      saved.offered == made.0.pack_id and saved.extra == made.1
-    }
+    is_caller(viewer, id)
+      and saved.report == report
+      and any answer_from returned made { saved == made.1 }
   }
 
   claim before http.json_of<Answer>(_, sent) {
@@ -111,13 +138,12 @@ fn check_in(caller: SignedIn<Text>, request: Request, report: Report) -> Respons
   // A quick check-in can overtake a slow one, so they're put in order by when they arrived.
   arrived = Clock.now()
   (viewer, id) = access.scooter_calling(database.members(), caller)
-  (reply, extra) = turns.read(request, state => answer_from(state, viewer, id, report))
+  (reply, made) = turns.read(request, state => answer_from(state, viewer, id, report, arrived))
 
   // `database.write` would give a retry the first answer, which may lack a zone that's been drawn
   // since. It does no harm to save a check-in twice.
   database.change(caller, (state, tx) => {
     if tx.user_id != "{key_prefix}{id}" { panic("a change is made for its caller") }
-    made = CheckIn { at: arrived, report, offered: reply.pack_id, extra }
 
     // `tx.now` won't do, since it stands still when the clock is set back a little.
     record(edit state, viewer, id, made, Clock.now())
@@ -132,11 +158,17 @@ spec fn is_caller(viewer: Viewer, id: Str) -> Bool {
   }
 }
 
-pub fn answer_from(state: State, viewer: Viewer, id: Str, report: Report) -> (Answer, Extra) {
+pub fn answer_from(
+  state: State,
+  viewer: Viewer,
+  id: Str,
+  report: Report,
+  at: Moment,
+) -> (Answer, CheckIn) {
   claim fails == not state.scooters.has((viewer.fleet_id(), id))
   claim if fails { fails error.Error { status: 401, .. } }
   claim if succeeds {
-    result == answer(viewer.city(state), report, viewer.scooter(state, id).last_check_in)
+    result == answer(viewer.city(state), report, viewer.scooter(state, id).last_check_in, at)
   }
 
   // The harm: a pack lets a scooter near a saved zone ride faster than that zone says.
@@ -154,7 +186,7 @@ pub fn answer_from(state: State, viewer: Viewer, id: Str, report: Report) -> (An
 
   // It may have been retired since its key was checked.
   if not state.scooters.has((viewer.fleet_id(), id)) { fail access.key_revoked() }
-  answer(viewer.city(state), report, viewer.scooter(state, id).last_check_in)
+  answer(viewer.city(state), report, viewer.scooter(state, id).last_check_in, at)
 }
 
 fn record(edit state: State, viewer: Viewer, id: Str, last_check_in: CheckIn, now: Moment) {

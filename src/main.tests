@@ -45,9 +45,17 @@ fn register(manager: TestClient, name: Str) -> Registered {
 
 // Checks in from between the school and the market.
 fn Registered.check_in(self, memory: Int, carried: Str? = none) -> Reply {
-  position = json.object().put("x", 102).put("y", 100)
+  @check_in_at(102, 100, memory, carried)
+}
+
+fn Registered.check_in_at(self, x: Int, y: Int, memory: Int = 34, carried: Str? = none) -> Reply {
+  position = json.object().put("x", x).put("y", y)
   report = json.object().object("position", position).put("memory", memory).put("pack", carried)
   @client.post("/check-in", report.finish())
+}
+
+fn answer_without_pack(id: Str, reach: Int, fit: Str) -> Text {
+  json.object().put("pack_id", id).put("reach", reach).put("fit", fit).finish()
 }
 
 // Fetches a pack and then reports it, as a scooter does once it has installed one.
@@ -263,7 +271,7 @@ test "a pack is sent again only once something nearby has changed, even after a 
     _ = draw(sign_up("bo"), market)
     kill()
     start([])
-    expect registered.check_in(100, id).body == json.object().put("pack_id", id).finish()
+    expect registered.check_in(100, id).body == answer_without_pack(id, 32, "good")
 
     expect ann.delete(zone_path).status() == 204
     expect registered.check_in(100, id).int_at("pack.rectangles.size") == 0
@@ -433,6 +441,54 @@ test "a preview says whether a pack is over the fleet's limit" with scenarios {
   })
 }
 
+// With room for one rectangle, these two become one, which closes the street between them. Returns
+// their paths.
+fn close_two_cells(manager: TestClient) -> (Text, Text) {
+  (draw_cell(manager, 100, 100, speed: 0), draw_cell(manager, 120, 100, speed: 0))
+}
+
+// The reach and the fit, such as "8 good", in a reply or under `prefix`.
+fn choice_in(reply: Reply, prefix: Str = "") -> Text {
+  "{reply.int_at("{prefix}reach")} {reply.text_at("{prefix}fit")}"
+}
+
+test "a scooter that steps off a closed street keeps its pack, and gets a new fit" with scenarios {
+  with_server(() => {
+    ann = sign_up("ann")
+    _ = close_two_cells(ann)
+    registered = register(ann, "SN-1")
+    first = registered.check_in_at(110, 100)
+    id = first.text_at("pack_id")
+    expect choice_in(first) == "32 stranded" and first.int_at("pack.extra.cells") == 19
+
+    kill()
+    start([])
+    expect choice_in(ann.get(registered.path), "last_check_in.") == "32 stranded"
+    expect registered.check_in_at(110, 101, carried: id).body == answer_without_pack(id, 32, "good")
+
+    shown = ann.get(registered.path)
+    expect shown.text_at("status") == "current" and choice_in(shown, "last_check_in.") == "32 good"
+    expect not shown.contains("basis")
+  })
+}
+
+test "a new limit leaves a scooter current, and changes the fit of its next check-in"
+    with scenarios {
+  with_server(() => {
+    ann = sign_up("ann")
+    _ = close_two_cells(ann)
+    registered = register(ann, "SN-1")
+    id = registered.check_in_at(110, 101).text_at("pack_id")
+    expect registered.check_in_at(110, 101, carried: id).text_at("fit") == "good"
+
+    _ = choose(ann, `"reach":32,"max_extra_percent":0`)
+    expect ann.get(registered.path).text_at("status") == "current"
+    expect choice_in(ann.get("{registered.path}/pack")) == "32 over_limit"
+    expect registered.check_in_at(110, 101, carried: id).body
+      == answer_without_pack(id, 32, "over_limit")
+  })
+}
+
 // A pack has no names in it, so the access test can't recognize one that leaks.
 test "a preview shows none of another fleet's zones" with scenarios {
   with_server(() => {
@@ -448,7 +504,7 @@ test "a scooter that already has the pack that's due isn't sent it, but it's sti
     _ = (draw(ann, school), draw(ann, market))
     id = register(ann, "SN-1").update(34)
     second = register(ann, "SN-2")
-    expect second.check_in(34, id).body == json.object().put("pack_id", id).finish()
+    expect second.check_in(34, id).body == answer_without_pack(id, 32, "stranded")
     expect ann.get(second.path).int_at("last_check_in.extra.closed_cells") == 8
   })
 }

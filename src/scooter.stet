@@ -1,6 +1,10 @@
 // What's known of each scooter.
 import json { Json }
+import server/store
+import ./basis { Basis, Digest }
 import ./extra { Extra }
+import ./fit { Fit }
+import ./fleet { Reach }
 import ./grid { Cell }
 import ./pack { Memory }
 import ./plan { City, Packed }
@@ -15,12 +19,24 @@ pub type ReportedPack = Text where it.size <= 64
 pub data Report { position: Cell, memory: Memory, pack: ReportedPack? = none }
 pub Report is Json
 
-// `at` is when it arrived, `offered` is the id of the pack that the scooter was told to carry, and
-// `extra` is how much that pack restricts beyond the zones.
-pub data CheckIn { at: Moment, report: Report, offered: Text, extra: Extra }
-pub CheckIn is Json
+pub data CheckIn {
+  at: Moment,  // when it arrived
+  report: Report,
+  offered: Text,  // the id of the pack that the scooter was told to carry
+  extra: Extra,   // how much that pack restricts beyond the zones
+
+  // A check-in from before packs had a fit has none of these.
+  reach: Reach? = none,
+  fit: Fit? = none,
+  basis: Digest? = none,
+}
+
+pub CheckIn is Json { skip basis }
+pub CheckIn is store.Row
 
 pub data Scooter { name: Name, last_check_in: CheckIn? = none }
+
+pub fn Report.basis(self, city: City) -> Basis { basis.of(city, @position, @memory) }
 
 // The id of the pack that a scooter should carry now, given where it is and its memory.
 pub fn Report.due_pack(self, city: City) -> Text {

@@ -2,11 +2,10 @@
 import error
 import /src/access { Viewer }
 import /src/check_in { Answer }
-import /src/extra { Extra }
 import /src/fleet { Fleet }
 import /src/pack_routes { Trial }
 import /src/pack_view { PackView }
-import /src/scooter { Report }
+import /src/scooter { CheckIn, Report }
 import /src/scooter_routes { ScooterView }
 import /src/state { State }
 import /src/zone { Zone }
@@ -18,14 +17,14 @@ pub type Asked =
   | scooter(Text)
   | due_pack(Text)
   | preview(Trial)
-  | check_in(Text, Report)
+  | check_in(Text, Report, Moment)
 
 type Outcome =
   | fleet(Fleet)
   | zone(Zone)
   | scooter(ScooterView)
   | pack(PackView)
-  | answer((Answer, Extra))
+  | answer((Answer, CheckIn))
   | refused(error.Error)
 
 fn reply_to(state: State, viewer: Viewer, asked: Asked) -> Outcome {
@@ -35,7 +34,7 @@ fn reply_to(state: State, viewer: Viewer, asked: Asked) -> Outcome {
     :scooter(id) => :scooter(scooter_routes.view_of(state, viewer, id))
     :due_pack(id) => :pack(pack_routes.due_pack(state, viewer, id))
     :preview(trial) => :pack(pack_routes.trial_pack(state, viewer, trial))
-    :check_in(id, report) => :answer(check_in.answer_from(state, viewer, id, report))
+    :check_in(id, report, at) => :answer(check_in.answer_from(state, viewer, id, report, at))
   }
 }
 

@@ -1,0 +1,39 @@
+import ./extra { Extra }
+import ./grid { Cell }
+import ./samples
+import ./zone { Zone }
+
+const report = Report { position: Cell { x: 110, y: 100 }, memory: 34 }
+
+fn two_closed_cells() -> City {
+  zones: List<Zone> = [samples.one_cell(100, 100, speed: 0), samples.one_cell(120, 100, speed: 0)]
+  City { fleet: fleet.initial, zones }
+}
+
+test "a check-in that repeats the last one doesn't make its pack again" {
+  city = two_closed_cells()
+  (_, first) = answer(city, report, none, Moment.epoch())
+
+  // No pack has this figure, so it can only come back from the saved check-in.
+  marked = CheckIn { ..first, extra: Extra { cells: -1, closed_cells: -1 } }
+  (_, second) = answer(city, Report { ..report, pack: first.offered }, marked, Moment.epoch())
+  expect second.extra == marked.extra
+}
+
+test "a check-in from before packs had a fit is still current, and the next one gets a fit" {
+  city = two_closed_cells()
+  id = "c662f93ebe68259b"  // as that release gave it
+  carrying = Report { ..report, pack: id }
+  last = CheckIn {
+    at: Moment.epoch(),
+    report: carrying,
+    offered: id,
+    extra: Extra { cells: 19, closed_cells: 19 },
+  }
+
+  expect Scooter { name: "SN-1", last_check_in: last }.status(city) == :current
+
+  (reply, saved) = answer(city, carrying, last, Moment.epoch())
+  expect reply == Answer { pack_id: id, reach: 32, fit: :stranded, pack: none }
+  expect saved.reach == 32 and saved.fit == :stranded
+}
