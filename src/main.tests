@@ -489,6 +489,39 @@ test "a new limit leaves a scooter current, and changes the fit of its next chec
   })
 }
 
+// Follows `next`, a scooter at a time.
+fn listed_paths(manager: TestClient, filter: Str) -> List<Text> {
+  var paths = List<Text>(), from = ""
+  loop {
+    page = json.parse(manager.get("/scooters?{filter}&limit=1&from={from}").body)
+    for listed in page.at("scooters").items() { paths.push("/scooters/{listed.at("id").text()}") }
+    from = page.at("next").opt_text() else return paths
+  }
+}
+
+test "scooters are listed by the fit of their last check-in" with scenarios {
+  with_server(() => {
+    ann = sign_up("ann")
+    _ = (close_two_cells(ann), register(ann, "boxed"))
+    (first, second) = (register(ann, "SN-1"), register(ann, "SN-2"))
+    id = first.check_in_at(110, 100).text_at("pack_id")
+    _ = second.check_in_at(111, 100, carried: id)
+    expect listed_paths(ann, "fit=stranded") == [first.path, second.path]
+    expect listed_paths(ann, "fit=stranded&outdated=true") == [first.path]
+    expect listed_paths(ann, "fit=stranded&outdated=false") == [second.path]
+    expect listed_paths(ann, "fit=good").is_empty()
+
+    _ = first.check_in_at(110, 101, carried: id)
+    _ = choose(ann, `"reach":32,"max_extra_percent":0`)
+    expect listed_paths(ann, "fit=stranded") == [second.path]
+    expect listed_paths(ann, "fit=good") == [first.path]
+
+    _ = first.check_in_at(110, 101, carried: id)
+    expect listed_paths(ann, "fit=over_limit") == [first.path]
+    expect ann.get("/scooters?fit=bad").status() == 400
+  })
+}
+
 // A pack has no names in it, so the access test can't recognize one that leaks.
 test "a preview shows none of another fleet's zones" with scenarios {
   with_server(() => {
@@ -618,16 +651,6 @@ fn ModelScooter.status(self, manager: TestClient) -> Text {
   if offered != due { "outdated" } else if @reported == due { "current" } else { "sent" }
 }
 
-// Follows `next`, a scooter at a time.
-fn outdated_paths(manager: TestClient) -> List<Text> {
-  var paths = List<Text>(), from = ""
-  loop {
-    page = json.parse(manager.get("/scooters?outdated=true&limit=1&from={from}").body)
-    for listed in page.at("scooters").items() { paths.push("/scooters/{listed.at("id").text()}") }
-    from = page.at("next").opt_text() else return paths
-  }
-}
-
 test "the server agrees with a plain model of a fleet" (sketch: Sketch, steps: Steps)
     with scenarios {
   with_server(() => {
@@ -683,7 +706,7 @@ test "the server agrees with a plain model of a fleet" (sketch: Sketch, steps: S
         if status != "current" { not_current.push(modeled.registered.path) }
       }
 
-      expect outdated_paths(ann) == not_current
+      expect listed_paths(ann, "outdated=true") == not_current
     }
   })
 }

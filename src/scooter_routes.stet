@@ -9,6 +9,7 @@ import server/http { Created, Reply, Request, Response, SignedIn }
 import server/private_rows { Private }
 import server/verbs { Verbs }
 import ./access { Viewer }
+import ./fit { Fit }
 import ./paging { Paging }
 import ./plan { City }
 import ./scooter { CheckIn, Name, Scooter, Status }
@@ -50,11 +51,13 @@ fn register(caller: SignedIn<Text>, request: Request, new: NewScooter) -> Respon
 
 data Scooters is Json { scooters: List<ScooterView>, next: Text? }
 
-// `outdated=true` keeps every scooter that isn't known to carry the right pack.
-data Filter is http.Query { outdated: Bool? = none }
+// `outdated=true` keeps every scooter that isn't known to carry the right pack, and `fit`
+// those whose last check-in had that fit.
+data Filter is http.Query { outdated: Bool? = none, fit: Fit? = none }
 
-fn Filter.keeps(self, status: Status) -> Bool {
-  @outdated is none or @outdated == (status != :current)
+fn Filter.keeps(self, known: Scooter, status: Status) -> Bool {
+  (@outdated is none or @outdated == (status != :current))
+    and (@fit is none or (known.last_check_in is some(last) and last.fit == @fit))
 }
 
 // Each status takes a pass over the fleet's strokes, so a filter that few scooters match could
@@ -78,7 +81,7 @@ spec fn is_match(
     and shown.name == known.name
     and shown.last_check_in == known.last_check_in
     and shown.status == known.status(city)
-    and filter.keeps(shown.status)
+    and filter.keeps(known, shown.status)
 }
 
 // The cursor is the id of the last scooter that was examined.
@@ -94,7 +97,7 @@ fn page_of(state: State, viewer: Viewer, wanted: Paging, filter: Filter) -> Scoo
 
   claim every id: Text {
     if viewer.saved_scooter(state, id) is some(known)
-        and filter.keeps(known.status(city_now))
+        and filter.keeps(known, known.status(city_now))
         and wanted.from < id
         and (result.next is not some(last) or id <= last) {
       any shown in result.scooters { shown.id == id }
@@ -133,7 +136,7 @@ fn page_of(state: State, viewer: Viewer, wanted: Paging, filter: Filter) -> Scoo
 
     invariant every id: Text {
       if viewer.saved_scooter(state, id) is some(known)
-          and filter.keeps(known.status(city))
+          and filter.keeps(known, known.status(city))
           and wanted.from < id
           and id <= cursor {
         any shown in scooters { shown.id == id }
@@ -154,7 +157,7 @@ fn page_of(state: State, viewer: Viewer, wanted: Paging, filter: Filter) -> Scoo
     prove viewer.saved_scooter(state, id) == known
     prove cursor < id
     status = known.status(city)
-    if filter.keeps(status) { scooters.push(view(id, known, status)) }
+    if filter.keeps(known, status) { scooters.push(view(id, known, status)) }
     examined += 1
     cursor = id
   }
