@@ -1,7 +1,7 @@
 // Tells whether a scooter's pack would be chosen as it was before, without making any pack.
 import sha256
 import ./fleet { Fleet }
-import ./grid { Cell }
+import ./grid { Cell, Rect }
 import ./pack { Memory }
 import ./plan { City }
 import ./rule { Rule }
@@ -14,8 +14,27 @@ pub data Basis { fleet: Fleet, position: Cell, capacity: Int, drawn: List<Rule> 
 pub type Digest = u64
 
 pub fn of(city: City, position: Cell, memory: Memory) -> Basis {
-  drawn = city.rules_in(plan.coverage_at(position, city.fleet.reach))
+  // Half a reach covers nothing that the whole doesn't, so only the last candidate can stick out of
+  // the first. That saves a pass over the zones for each of the others.
+  first = plan.coverage_at(position, city.fleet.reach)
+  last = plan.coverage_at(position, city.fleet.smallest_reach())
+  var drawn = city.rules_in(first.around(last))
+  if not first.includes(last) {
+    drawn = drawn.filter_map(stroke => trimmed(stroke, first, last))
+  }
+
   Basis { fleet: city.fleet, position, capacity: pack.capacity(memory), drawn }
+}
+
+// The least that has all of a stroke's ground in either coverage, so that an edit outside both
+// makes no difference.
+fn trimmed(stroke: Rule, first: Rect, last: Rect) -> Rule? {
+  area = match (stroke.area.overlap(first), stroke.area.overlap(last)) {
+    (some(a), some(b)) => a.around(b)
+    (a, b) => try (a else b)
+  }
+
+  Rule { ..stroke, area }
 }
 
 pub fn Basis.digest(self) -> Digest {
@@ -27,8 +46,9 @@ const unset = 255
 
 fn Basis.source(self) -> List<u8> {
   // A new setting won't compile until it's listed here.
-  Fleet { top_speed, default_speed, reach, max_extra_percent } = @fleet
+  Fleet { top_speed, default_speed, reach, min_reach, max_extra_percent } = @fleet
   var source: List<u8> = [plan.id_version, u8(top_speed), u8(default_speed), u8(reach)]
+  source.push(u8(min_reach else unset))
   source.push(u8(max_extra_percent else unset))
   source.put_be16(u16(@position.x))
   source.put_be16(u16(@position.y))

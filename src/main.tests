@@ -127,8 +127,12 @@ test "an optional setting is kept until a PUT leaves it out or gives null" with 
   with_server(() => {
     ann = sign_up("ann")
     unset = ann.get("/fleet").body
-    chosen = choose(ann, `"reach":32,"max_extra_percent":0`).body
-    expect chosen == unset.replace(`}`, `,"max_extra_percent":0}`)
+    chosen = choose(ann, `"reach":32,"min_reach":32,"max_extra_percent":0`).body
+    expect chosen == unset.replace(`}`, `,"min_reach":32,"max_extra_percent":0}`)
+    for reach in ["0", "33", "2.5"] {
+      expect choose(ann, `"reach":32,"min_reach":` + reach).status() == 400
+    }
+
     for percent in ["101", "2.5", "-1", `"7"`] {
       expect choose(ann, `"reach":32,"max_extra_percent":` + percent).status() == 400
     }
@@ -136,7 +140,10 @@ test "an optional setting is kept until a PUT leaves it out or gives null" with 
     kill()
     start([])
     expect ann.get("/fleet").body == chosen
-    expect choose(ann, each(`"reach":32`, `"reach":32,"max_extra_percent":null`)).body == unset
+    expect choose(
+      ann,
+      each(`"reach":32`, `"reach":32,"min_reach":null,"max_extra_percent":null`),
+    ).body == unset
     expect ann.get("/fleet").body == unset
   })
 }
@@ -519,6 +526,35 @@ test "scooters are listed by the fit of their last check-in" with scenarios {
     _ = first.check_in_at(110, 101, carried: id)
     expect listed_paths(ann, "fit=over_limit") == [first.path]
     expect ann.get("/scooters?fit=bad").status() == 400
+  })
+}
+
+test "with min_reach, an edit in any candidate's coverage outdates a scooter, and no other does"
+    with scenarios {
+  with_server(() => {
+    ann = sign_up("ann")
+
+    // The coverages are x 32 to 127 by y 64 to 159, and x 62 to 154 by y 62 to 154.
+    _ = choose(ann, `"reach":32,"min_reach":31`)
+    registered = register(ann, "SN-1")
+    id = registered.check_in_at(95, 100).text_at("pack_id")
+    _ = registered.check_in_at(95, 100, carried: id)
+
+    _ = (draw_cell(ann, 155, 100, speed: 0), draw_cell(ann, 128, 155, speed: 0))
+    _ = choose(ann, `"reach":32,"min_reach":31`)
+    kill()
+    start([])
+    expect ann.get(registered.path).text_at("status") == "current"
+
+    _ = match each(0..3) {
+      0 => draw_cell(ann, 154, 100, speed: 0)
+      1 => choose(ann, `"reach":32,"min_reach":30`).body
+      else => choose(ann, `"reach":32,"min_reach":31,"max_extra_percent":100`).body
+    }
+
+    expect ann.get(registered.path).text_at("status") == "outdated"
+    expect registered.check_in_at(95, 100, carried: id).body == answer_without_pack(id, 32, "good")
+    expect ann.get(registered.path).text_at("status") == "current"
   })
 }
 

@@ -38,9 +38,11 @@ pub data Scooter { name: Name, last_check_in: CheckIn? = none }
 
 pub fn Report.basis(self, city: City) -> Basis { basis.of(city, @position, @memory) }
 
-// The id of the pack that a scooter should carry now, given where it is and its memory.
-pub fn Report.due_pack(self, city: City) -> Text {
-  pack.id_text(city.plan(@position, @memory, city.fleet.reach).pack_id())
+// Whether the pack that was offered is known to be due still, which is told without making any.
+// With `min_reach`, that takes all of the candidates to be as they were.
+fn CheckIn.still_stands(self, city: City) -> Bool {
+  if city.fleet.min_reach is not none { return @basis == @report.basis(city).digest() }
+  @offered == pack.id_text(city.plan(@report.position, @report.memory, city.fleet.reach).pack_id())
 }
 
 // Whether the scooter reported the id of this pack, which may have been made for other zones, or
@@ -50,7 +52,7 @@ pub spec fn Report.carries(self, made: Packed) -> Bool { @pack == pack.id_text(m
 pub type Status =
   | current   // it reported the pack that's due
   | sent      // it was sent that pack, but hasn't reported it yet
-  | outdated  // its pack's zones or settings have changed since it checked in
+  | outdated  // the zones or settings behind its pack have changed since it checked in
   | never_seen
 
 pub Status is Json
@@ -58,19 +60,23 @@ pub Status is Json
 pub fn Scooter.status(self, city: City) -> Status {
   claim (result == :never_seen) == (@last_check_in is none)
   claim if @last_check_in is some(last) {
-    due = pack.id_text(
-      city.plan(last.report.position, last.report.memory, city.fleet.reach).pack_id()
-    )
-    (result == :current) == (last.report.pack == due and last.offered == due)
-      and (result == :sent) == (last.report.pack != due and last.offered == due)
-      and (result == :outdated) == (last.offered != due)
+    due = city.plan(last.report.position, last.report.memory, city.fleet.reach)
+    stands = if city.fleet.min_reach is none {
+      last.offered == pack.id_text(due.pack_id())
+    } else {
+      last.basis == basis.of(city, last.report.position, last.report.memory).digest()
+    }
+
+    (result == :current) == (stands and last.report.pack == last.offered)
+      and (result == :sent) == (stands and last.report.pack != last.offered)
+      and (result == :outdated) == not stands
   }
 
   last = @last_check_in else return :never_seen
 
   // This comes first because a scooter may have installed what it was offered. If that edit was
   // then undone, the pack that it reported is due again, but it may no longer have it.
-  if last.offered != last.report.due_pack(city) { return :outdated }
+  if not last.still_stands(city) { return :outdated }
   if last.report.pack == last.offered { :current } else { :sent }
 }
 
