@@ -12,6 +12,7 @@ import ./plan { City, Packed }
 import ./rule { Ride }
 import ./scooter { CheckIn, Report, Scooter }
 import ./state { State, database, key_prefix }
+import ./choice
 import ./pack
 import ./turns
 
@@ -25,12 +26,8 @@ pub fn add_routes(edit router: http.Router<Text>) {
 // `pack` is left out if the scooter already has the pack that `pack_id` names.
 pub data Answer is Json { pack_id: Text, reach: Reach, fit: Fit, pack: PackView? }
 
-fn pack_at(city: City, report: Report, reach: Reach) -> PackView {
-  pack_view.of(city.pack_for(report.position, report.memory, reach), report.position)
-}
-
-// Also returns what's to be saved. A check-in that changes nothing makes no pack, unless it needs
-// one.
+// Also returns what's to be saved. A check-in that changes nothing doesn't choose again, and makes
+// no pack unless it has to be sent one.
 fn answer(city: City, report: Report, previous: CheckIn?, at: Moment) -> (Answer, CheckIn) {
   claim terminates
   claim never panics
@@ -40,36 +37,30 @@ fn answer(city: City, report: Report, previous: CheckIn?, at: Moment) -> (Answer
     and result.1.fit == result.0.fit
   claim (result.0.pack is none) == (report.pack == result.0.pack_id)
   claim if result.0.pack is some(sent) {
-    sent == pack_at(city, report, result.0.reach)
+    sent == choice.candidate(city, report.position, report.memory, result.0.reach)
       and sent.id == result.0.pack_id
       and sent.fit == result.0.fit
   }
 
   digest = report.basis(city).digest()
-  if previous is some(last)
+  made = if previous is some(last)
       and last.basis == digest
-      and (last.reach, last.fit) is (some(reach), some(fit))
-      and report.pack == last.offered {
-    return (
-      Answer { pack_id: last.offered, reach, fit, pack: none },
-      CheckIn { ..last, at, report },
-    )
+      and (last.reach, last.fit) is (some(reach), some(fit)) {
+    if report.pack == last.offered {
+      return (
+        Answer { pack_id: last.offered, reach, fit, pack: none },
+        CheckIn { ..last, at, report },
+      )
+    }
+
+    choice.candidate(city, report.position, report.memory, reach)
+  } else {
+    choice.due(city, report.position, report.memory)
   }
 
-  made = pack_at(city, report, city.fleet.reach)
   (id, reach, fit) = (copy made.id, made.reach, made.fit)
   saved = CheckIn { at, report, offered: id, extra: made.extra, reach, fit, basis: digest }
   (Answer { pack_id: id, reach, fit, pack: if report.pack == id { none } else { made } }, saved)
-}
-
-// Whether a check-in has the basis of its report in this city, and all that's shown of the pack
-// that was due there.
-spec fn is_record_of(saved: CheckIn, city: City, due: PackView) -> Bool {
-  saved.basis == saved.report.basis(city).digest()
-    and saved.offered == due.id
-    and saved.extra == due.extra
-    and saved.reach == due.reach
-    and saved.fit == due.fit
 }
 
 // A first check-in is saved with the id, extra ground, reach and fit of the pack that's due. So is
@@ -83,15 +74,10 @@ pub proof fn saved_is_exact(
   earlier: City,
 ) {
   require if previous is some(last) and last.basis is not none {
-    is_record_of(last, earlier, pack_at(earlier, last.report, earlier.fleet.reach))
-      and not last.report.basis(earlier).collides_with(report.basis(city))
+    last.is_true_of(earlier) and not last.report.basis(earlier).collides_with(report.basis(city))
   }
 
-  claim is_record_of(
-    answer(city, report, previous, at).1,
-    city,
-    pack_at(city, report, city.fleet.reach),
-  )
+  claim answer(city, report, previous, at).1.is_true_of(city)
 }
 
 // A scooter that's sent nothing has the very bytes that are due, unless the hash collides.
@@ -102,14 +88,14 @@ pub proof fn unsent_means_due_bytes(
   at: Moment,
   carried: Packed,
 ) {
-  spec due = city.pack_for(report.position, report.memory, city.fleet.reach)
+  spec chosen = choice.due(city, report.position, report.memory)
+  spec due = city.pack_for(report.position, report.memory, chosen.reach)
   spec answered = answer(city, report, previous, at)
 
-  require answered.0.pack is none
-    and is_record_of(answered.1, city, pack_view.of(due, report.position))
+  require answered.0.pack is none and answered.1.is_true_of(city)
   require report.carries(carried) and not carried.plan.collides_with(due.plan)
 
-  claim carried.bytes == due.bytes
+  claim carried.bytes == chosen.bytes
 
   plan.same_id_same_pack(carried, due)
 }

@@ -37,3 +37,13 @@ test "a check-in from before packs had a fit is still current, and the next one 
   expect reply == Answer { pack_id: id, reach: 32, fit: :stranded, pack: none }
   expect saved.reach == 32 and saved.fit == :stranded
 }
+
+test "a repeat that has to be sent its pack doesn't try the other candidates" {
+  var city = two_closed_cells()
+  city.fleet.min_reach = 4
+  (_, first) = answer(city, report, none, Moment.epoch())
+  expect first.reach == 8
+
+  (reply, _) = answer(city, report, CheckIn { ..first, reach: 4 }, Moment.epoch())
+  expect reply.reach == 4
+}

@@ -558,6 +558,31 @@ test "with min_reach, an edit in any candidate's coverage outdates a scooter, an
   })
 }
 
+test "a scooter gets a smaller pack rather than be stranded, until the zones change"
+    with scenarios {
+  with_server(() => {
+    ann = sign_up("ann")
+    _ = choose(ann, `"reach":32,"min_reach":4`)
+    (_, second_zone) = close_two_cells(ann)
+    registered = register(ann, "SN-1")
+    for (y, memory, expected) in [(100, 47, "32 good"), (101, 34, "32 good"), (100, 34, "8 good")] {
+      reply = registered.check_in_at(110, y, memory)
+      expect choice_in(reply) == expected
+      expect ann.get("/preview?x=110&y={y}&memory={memory}").body == reply.json_at("pack")
+    }
+
+    id = registered.check_in_at(110, 100).text_at("pack.id")
+    expect registered.check_in_at(110, 100, carried: id).body == answer_without_pack(id, 8, "good")
+    _ = draw_cell(ann, 300, 300, speed: 0)
+    expect ann.get(registered.path).text_at("status") == "current"
+
+    // That zone is outside the coverage of the pack that it carries.
+    expect ann.delete(second_zone).status() == 204
+    expect ann.get(registered.path).text_at("status") == "outdated"
+    expect choice_in(ann.get("{registered.path}/pack")) == "32 good"
+  })
+}
+
 // A pack has no names in it, so the access test can't recognize one that leaks.
 test "a preview shows none of another fleet's zones" with scenarios {
   with_server(() => {

@@ -3,6 +3,7 @@ import error
 import server/http { Request, SignedIn }
 import server/verbs { Verbs }
 import ./access { Viewer }
+import ./choice
 import ./grid { Cell, Coordinate }
 import ./pack { Memory }
 import ./pack_view { PackView }
@@ -22,8 +23,7 @@ fn preview(caller: SignedIn<Text>, request: Request, trial: Trial) -> PackView {
 
 // The pack that a scooter would get here, with this much memory.
 pub fn trial_pack(state: State, viewer: Viewer, trial: Trial) -> PackView {
-  (city, position) = (viewer.city(state), Cell { x: trial.x, y: trial.y })
-  pack_view.of(city.pack_for(position, trial.memory, city.fleet.reach), position)
+  choice.due(viewer.city(state), Cell { x: trial.x, y: trial.y }, trial.memory)
 }
 
 fn show_due(caller: SignedIn<Text>, request: Request, id: Str) -> PackView {
@@ -35,6 +35,5 @@ pub fn due_pack(state: State, viewer: Viewer, id: Str) -> PackView {
   last = viewer.scooter(state, id).last_check_in
     else fail error.conflict("this scooter hasn't checked in yet", code: "never_seen")
 
-  (city, position) = (viewer.city(state), last.report.position)
-  pack_view.of(city.pack_for(position, last.report.memory, city.fleet.reach), position)
+  choice.due(viewer.city(state), last.report.position, last.report.memory)
 }

@@ -122,6 +122,37 @@ pub fn fit_of(city: City, stored: [u8], at: Cell) -> Text {
   }
 }
 
+pub fn reaches_of(chosen: Fleet) -> List<Int> {
+  lowest = chosen.min_reach else return [chosen.reach]
+  halves = List.filled_by(7, times => chosen.reach >> times)
+  halves.filter(half => half > lowest) + [lowest]
+}
+
+pub data Chosen { reach: Int, fit: Text, stored: List<u8> }
+
+// `pack_in` gives the bytes for a city whose fleet has only one reach.
+pub fn choose(city: City, at: Cell, pack_in: fn(City) -> List<u8>) -> Chosen {
+  candidates = reaches_of(city.fleet).map(reach => {
+    plain = Fleet {
+      top_speed: city.fleet.top_speed,
+      default_speed: city.fleet.default_speed,
+      reach,
+    }
+
+    stored = pack_in(City { ..city, fleet: plain })
+    Chosen { reach, fit: fit_of(city, stored, at), stored }
+  })
+
+  fit = ["good", "over_limit"].first_where(word => candidates.any(each => each.fit == word))
+    else "stranded"
+  best = candidates.filter(each => each.fit == fit).sorted_by(each => {
+    share = F64(extra_ground(city, each.stored).cells) / F64(covered_cells(each.stored))
+    (if fit == "good" { 0.0 } else { share }, -each.reach)
+  })
+
+  best[0]
+}
+
 // Whether the bytes keep every restriction inside their coverage, and give the default outside it.
 pub fn is_safe(city: City, stored: [u8]) -> Bool {
   for x in 0..side {

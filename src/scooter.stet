@@ -2,6 +2,7 @@
 import json { Json }
 import server/store
 import ./basis { Basis, Digest }
+import ./choice
 import ./extra { Extra }
 import ./fit { Fit }
 import ./fleet { Reach }
@@ -37,6 +38,17 @@ pub CheckIn is store.Row
 pub data Scooter { name: Name, last_check_in: CheckIn? = none }
 
 pub fn Report.basis(self, city: City) -> Basis { basis.of(city, @position, @memory) }
+
+// Whether a check-in has its report's basis in this city, and the id, extra ground, reach and fit
+// of the pack that's due there.
+pub spec fn CheckIn.is_true_of(self, city: City) -> Bool {
+  due = choice.due(city, @report.position, @report.memory)
+  @basis == @report.basis(city).digest()
+    and @offered == due.id
+    and @extra == due.extra
+    and @reach == due.reach
+    and @fit == due.fit
+}
 
 // Whether the pack that was offered is known to be due still, which is told without making any.
 // With `min_reach`, that takes all of the candidates to be as they were.
@@ -81,13 +93,25 @@ pub fn Scooter.status(self, city: City) -> Status {
 }
 
 // A scooter that's shown as current has the very bytes that are due, unless the hash collides.
-pub proof fn current_means_due_bytes(known: Scooter, last: CheckIn, city: City, carried: Packed) {
-  spec due = city.pack_for(last.report.position, last.report.memory, city.fleet.reach)
+// `earlier` is the city as it was at its last check-in.
+pub proof fn current_means_due_bytes(
+  known: Scooter,
+  last: CheckIn,
+  earlier: City,
+  city: City,
+  carried: Packed,
+) {
+  spec chosen = choice.due(city, last.report.position, last.report.memory)
+  spec due = city.pack_for(last.report.position, last.report.memory, chosen.reach)
 
   require known.last_check_in == last and last.report.carries(carried)
   require known.status(city) == :current and not carried.plan.collides_with(due.plan)
+  require if city.fleet.min_reach is not none and last.basis is not none {
+    last.is_true_of(earlier)
+      and not last.report.basis(earlier).collides_with(last.report.basis(city))
+  }
 
-  claim carried.bytes == due.bytes
+  claim carried.bytes == chosen.bytes
 
   plan.same_id_same_pack(carried, due)
 }
