@@ -657,12 +657,23 @@ test "a check-in is saved even if the clock has been set back since the one befo
 
 type Room = Int where 1 <= it <= 4  // in rectangles
 
+// A sample's `min_reach` is one more than the first, and its limit is three times the second.
+type Limits = (Pace?, Pace?)
+
+fn with_limits(chosen: Fleet, limits: Limits) -> Fleet {
+  Fleet {
+    ..chosen,
+    min_reach: limits.0.map(pace => min(1 + pace, chosen.reach)),
+    max_extra_percent: limits.1.map(pace => 3 * pace),
+  }
+}
+
 // A Bool says whether it's the second of the fleet's two scooters.
 type Step =
   | draw(Sketch)
   | redraw_first(Sketch)
   | delete_last
-  | settings(Pace, Pace)
+  | settings(Pace, Pace, Limits)
   | travel(Bool, Spot, Spot, Room)
   | check_in(Bool)
   | install_and_check_in(Bool)
@@ -671,7 +682,7 @@ type Step =
 type Steps = List<Step> where it.size <= 12
 
 // A scooter as it really is. `offered` is the pack that it was last told to carry, and `reported`
-// the one that it had then.
+// the one that it had then. `fit` and `city` are from that check-in too.
 data ModelScooter {
   registered: Registered,
   position: Cell = Cell { x: 4, y: 4 },
@@ -679,10 +690,20 @@ data ModelScooter {
   installed: List<u8>? = none,
   reported: List<u8>? = none,
   offered: List<u8>? = none,
+  fit: Text? = none,
+  city: City? = none,
 }
 
 fn bytes_at(reply: Reply, path: Str) -> List<u8> {
   codec.from_base64(reply.text_at(path)) else panic("a pack's bytes are in base64")
+}
+
+fn ModelScooter.due(self, city: City) -> samples.Chosen {
+  samples.choose(
+    city,
+    @position,
+    plain => plain.pack_for(@position, @memory, plain.fleet.reach).bytes,
+  )
 }
 
 // Whether or not it's sent a pack, the one that it's to carry has to be right for the fleet's
@@ -699,27 +720,42 @@ fn ModelScooter.check_in(edit self, manager: TestClient, city: City) {
 
   expect stored.size <= @memory and samples.is_covered(stored, @position.x, @position.y)
   expect samples.is_safe(city, stored) and stored[17] == city.fleet.top_speed
-  expect manager.get(@registered.path).json_at("last_check_in.extra")
-    == json.encode(samples.extra_ground(city, stored))
-  (@reported, @offered) = (copy @installed, stored)
+  (saved, due) = (manager.get(@registered.path), @due(city))
+  expect saved.json_at("last_check_in.extra") == json.encode(samples.extra_ground(city, stored))
+  expect stored == due.stored and choice_in(reply) == "{due.reach} {due.fit}"
+  expect choice_in(saved, "last_check_in.") == choice_in(reply)
+  (@reported, @offered, @fit, @city) = (copy @installed, stored, copy due.fit, copy city)
 }
 
 // Worked out from whole packs, where the server compares ids.
-fn ModelScooter.status(self, manager: TestClient) -> Text {
-  offered = @offered else return "never_seen"
-  due = bytes_at(manager.get("/preview?x={@position.x}&y={@position.y}&memory={@memory}"), "bytes")
-  expect bytes_at(manager.get("{@registered.path}/pack"), "bytes") == due
-  if offered != due { "outdated" } else if @reported == due { "current" } else { "sent" }
+fn ModelScooter.status(self, manager: TestClient, city: City) -> Text {
+  (some(offered), some(earlier)) = (@offered, @city) else return "never_seen"
+  due = @due(city)
+  preview = manager.get("/preview?x={@position.x}&y={@position.y}&memory={@memory}")
+  expect bytes_at(preview, "bytes") == due.stored and choice_in(preview) == "{due.reach} {due.fit}"
+  expect manager.get("{@registered.path}/pack").body == preview.body
+
+  is_unchanged = earlier.fleet == city.fleet
+    and samples.strokes_near(earlier, @position) == samples.strokes_near(city, @position)
+  if offered != due.stored or (city.fleet.min_reach is not none and not is_unchanged) {
+    return "outdated"
+  }
+
+  if @reported == due.stored { "current" } else { "sent" }
 }
 
-test "the server agrees with a plain model of a fleet" (sketch: Sketch, steps: Steps)
-    with scenarios {
+test "the server agrees with a plain model of a fleet" (
+  sketch: Sketch,
+  limits: Limits,
+  steps: Steps,
+) with scenarios {
   with_server(() => {
     // Bo's closed area would show in any pack of Ann's that it leaked into.
     _ = draw(sign_up("bo"), market.replace("104", "0").replace("100", "0"))
 
     ann = sign_up("ann")
     var city = samples.city_of([sketch])
+    city.fleet = with_limits(city.fleet, limits)
     var zone_paths: List<Text> = [draw(ann, json.encode(city.zones[0]))]
     var scooters = ["SN-1", "SN-2"].map(name => ModelScooter { registered: register(ann, name) })
     expect ann.put("/fleet", json.encode(city.fleet)).status() == 200
@@ -739,8 +775,9 @@ test "the server agrees with a plain model of a fleet" (sketch: Sketch, steps: S
           _ = city.zones.pop()
           expect ann.delete(path).status() == 204
         }
-        :settings(a, b) => {
-          city.fleet = Fleet { top_speed: max(a, b), default_speed: min(a, b), reach: 1 + b }
+        :settings(a, b, new_limits) => {
+          chosen = Fleet { top_speed: max(a, b), default_speed: min(a, b), reach: 1 + b }
+          city.fleet = with_limits(chosen, new_limits)
           expect ann.put("/fleet", json.encode(city.fleet)).status() == 200
         }
         :travel(is_second, x, y, room) => {
@@ -762,12 +799,17 @@ test "the server agrees with a plain model of a fleet" (sketch: Sketch, steps: S
 
       var not_current = List<Text>()
       for modeled in scooters {
-        status = modeled.status(ann)
+        status = modeled.status(ann, city)
         expect ann.get(modeled.registered.path).text_at("status") == status
         if status != "current" { not_current.push(modeled.registered.path) }
       }
 
       expect listed_paths(ann, "outdated=true") == not_current
+      for fit in ["good", "over_limit", "stranded"] {
+        matching = scooters.filter(modeled => modeled.fit == fit)
+        expect listed_paths(ann, "fit={fit}")
+          == matching.map(modeled => copy modeled.registered.path)
+      }
     }
   })
 }

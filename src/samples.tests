@@ -153,6 +153,28 @@ pub fn choose(city: City, at: Cell, pack_in: fn(City) -> List<u8>) -> Chosen {
   best[0]
 }
 
+// Each stroke that restricts something, with its ground in each candidate's coverage.
+pub fn strokes_near(city: City, at: Cell) -> List<(Int, Window?, List<Rect?>)> {
+  var near = List<(Int, Window?, List<Rect?>)>()
+  for drawn in city.zones.filter(each => each.speed < city.fleet.top_speed) {
+    dots =
+      drawn.cells.map(cell => Rect { min_x: cell.x, min_y: cell.y, max_x: cell.x, max_y: cell.y })
+    for box in dots + drawn.rectangles {
+      parts = reaches_of(city.fleet).map(reach => covered_part(box, at, reach))
+      if parts.any(each => each is not none) { near.push((drawn.speed, drawn.hours, parts)) }
+    }
+  }
+
+  near
+}
+
+fn covered_part(box: Rect, at: Cell, reach: Int) -> Rect? {
+  (left, top) = ((at.x / reach - 1) * reach, (at.y / reach - 1) * reach)
+  (min_x, max_x) = (max(box.min_x, left), min(box.max_x, left + 3 * reach - 1))
+  (min_y, max_y) = (max(box.min_y, top), min(box.max_y, top + 3 * reach - 1))
+  if min_x > max_x or min_y > max_y { none } else { Rect { min_x, min_y, max_x, max_y } }
+}
+
 // Whether the bytes keep every restriction inside their coverage, and give the default outside it.
 pub fn is_safe(city: City, stored: [u8]) -> Bool {
   for x in 0..side {
