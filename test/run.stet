@@ -12,16 +12,24 @@ import web
 
 data Login is Json { name: Text, password: Text }
 data Joined is Json { token: Text }
-data Fleet is Json { top_speed: Int, default_speed: Int, reach: Int }
+
+data Fleet is Json {
+  top_speed: Int,
+  default_speed: Int,
+  reach: Int,
+  min_reach: Int? = none,
+  max_extra_percent: Int? = none,
+}
+
 data Window is Json { from: Text, until: Text }
 data Rect is Json { min_x: Int, min_y: Int, max_x: Int, max_y: Int }
 data Zone is Json { name: Text, speed: Int, hours: Window, rectangles: List<Rect> }
 data Saved is Json { id: Text }
 data Registered is Json { id: Text, key: Text }
 data CheckIn is Json { offered: Text }
-data Scooter is Json { last_check_in: CheckIn }
+data Scooter is Json { status: Text, last_check_in: CheckIn }
 data Pack is Json { bytes: List<u8> }
-data Answer is Json { pack_id: Text, pack: Pack? }
+data Answer is Json { pack_id: Text, reach: Int, pack: Pack? }
 data Scooters is Json { scooters: List<Saved>, next: Text? }
 
 // Starts the server, and waits until it says that it's ready.
@@ -55,10 +63,15 @@ fn expect_full(manager: web.Client, path: Url, body: json.Whole) {
   if not (sent is :response(reply) and reply.status == 409) { panic("a quota wasn't kept") }
 }
 
+fn set_fleet(manager: web.Client, chosen: Fleet) {
+  _ = manager.request("/fleet", web.Request { method: "PUT", body: :json(json.encode(chosen)) })
+}
+
+const widest = Fleet { top_speed: 25, default_speed: 5, reach: 64 }
+
 // Draws 2,000 zones with 100,000 strokes, and one of them is as large as a zone may be.
 fn draw_largest_city(manager: web.Client) {
-  fleet = json.encode(Fleet { top_speed: 25, default_speed: 5, reach: 64 })
-  _ = manager.request("/fleet", web.Request { method: "PUT", body: :json(fleet) })
+  set_fleet(manager, widest)
 
   var rng = random.new(1)
   for strokes in [10_000, 90] + List.filled(1_998, 45) {
@@ -121,6 +134,26 @@ fn count_listed(manager: web.Client, is_outdated: Bool) -> (Int, Int) {
     pages += 1
     from = page.next else return (count, pages)
   }
+}
+
+// No candidate meets a limit of 0, so all seven are made. Repeats and statuses make none.
+fn try_every_reach(manager: web.Client, scooter: web.Client, id: Str) {
+  set_fleet(manager, Fleet { ..widest, min_reach: 1, max_extra_percent: 0 })
+  began = Clock.monotonic()
+  chosen = check_in(scooter, 128, none)
+  choosing = Clock.monotonic() - began
+  if chosen.reach == 64 { panic("the pack didn't shrink") }
+
+  // The quickest of a few, since a busy machine may hold up any one.
+  var quickest = choosing
+  for _ in 0..5 {
+    repeated = Clock.monotonic()
+    if check_in(scooter, 128, chosen.pack_id).pack is not none { panic("a repeat got a pack") }
+    if manager.get_json<Scooter>("/scooters/{id}").status != "current" { panic("it isn't current") }
+    quickest = min(quickest, Clock.monotonic() - repeated)
+  }
+
+  if quickest > choosing / 4 { panic("a repeat or a status is as slow as choosing") }
 }
 
 fn signed_in(url: Url, token: Str) -> web.Client {
@@ -187,6 +220,8 @@ fn main() {
 
   // A page examines at most 1,000 scooters, and the only current one is the last.
   if count_listed(manager, is_outdated: false) != (1, 10) { panic("a search didn't go on") }
+
+  try_every_reach(manager, scooter, id)
 
   // On Windows, :term is a kill.
   stopped = exec.stop(server, :term, 10s)
