@@ -1,8 +1,11 @@
 // Tells whether a scooter's pack would be chosen as it was before, without making any pack.
+part proofs/same_basis
+
 import sha256
-import ./fleet { Fleet }
+import ./choice
+import ./fleet { Fleet, Reach }
 import ./grid { Cell, Rect }
-import ./pack { Memory }
+import ./pack { Memory, byte_at, holds_rule, number_at }
 import ./plan { City }
 import ./rule { Rule }
 
@@ -45,6 +48,14 @@ pub fn Basis.digest(self) -> Digest {
 const unset = 255
 
 fn Basis.source(self) -> List<u8> {
+  claim result.size == 12 + pack.rule_size * @drawn.size
+  claim byte_at(result, 1) == @fleet.top_speed and byte_at(result, 2) == @fleet.default_speed
+  claim byte_at(result, 3) == @fleet.reach and byte_at(result, 4) == (@fleet.min_reach else unset)
+  claim byte_at(result, 5) == (@fleet.max_extra_percent else unset)
+  claim number_at(result, 6) == @position.x and number_at(result, 8) == @position.y
+  claim number_at(result, 10) == @capacity
+  claim every i, stroke in @drawn { holds_rule(result, 12 + pack.rule_size * i, stroke) }
+
   // A new setting won't compile until it's listed here.
   Fleet { top_speed, default_speed, reach, min_reach, max_extra_percent } = @fleet
   var source: List<u8> = [plan.id_version, u8(top_speed), u8(default_speed), u8(reach)]

@@ -12,6 +12,7 @@ import ./plan { City, Packed }
 import ./rule { Ride }
 import ./scooter { CheckIn, Report, Scooter }
 import ./state { State, database, key_prefix }
+import ./basis
 import ./choice
 import ./pack
 import ./turns
@@ -78,6 +79,12 @@ pub proof fn saved_is_exact(
   }
 
   claim answer(city, report, previous, at).1.is_true_of(city)
+
+  if previous is some(last) and last.basis == report.basis(city).digest() {
+    basis.same_digest_same_choice(
+      earlier, last.report.position, last.report.memory, city, report.position, report.memory,
+    )
+  }
 }
 
 // A scooter that's sent nothing has the very bytes that are due, unless the hash collides.

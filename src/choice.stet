@@ -4,13 +4,27 @@ import ./grid { Cell }
 import ./pack { Memory }
 import ./pack_view { PackView }
 import ./plan { City }
+import ./rule { Ride }
 
 pub fn candidate(city: City, position: Cell, memory: Memory, reach: Reach) -> PackView {
+  claim terminates
+  claim never panics
+  claim result.reach == reach and result.coverage == plan.coverage_at(position, reach)
+
+  // The harm: it lets a scooter ride faster than the zones do.
+  claim every ride: Ride {
+    if result.coverage.has(ride.cell) and pack.controller_allows(result.bytes, ride) {
+      city.allows(ride)
+    }
+  }
+
   pack_view.of(city.pack_for(position, memory, reach), position)
 }
 
 // Whether `a` is to be chosen before `b`.
-spec fn comes_before(a: PackView, b: PackView) -> Bool {
+pub spec fn comes_before(a: PackView, b: PackView) -> Bool {
+  opaque
+
   // Each share, times both coverages.
   share_of_a = a.extra.cells * b.coverage.cell_count()
   share_of_b = b.extra.cells * a.coverage.cell_count()
@@ -23,6 +37,31 @@ spec fn comes_before(a: PackView, b: PackView) -> Bool {
   }
 }
 
+pub proof fn is_an_order(a: PackView, b: PackView) {
+  require comes_before(a, b)
+  claim not comes_before(b, a)
+  claim every c: PackView {
+    if comes_before(b, c) { comes_before(a, c) }
+  } by {
+    shares_compare(
+      a.extra.cells,
+      a.coverage.cell_count(),
+      b.extra.cells,
+      b.coverage.cell_count(),
+      c.extra.cells,
+      c.coverage.cell_count(),
+    )
+  }
+}
+
+proof fn shares_compare(a: Int, of_a: Int, b: Int, of_b: Int, c: Int, of_c: Int) {
+  require of_a > 0 and of_b > 0 and of_c > 0
+  claim if a * of_b <= b * of_a and b * of_c <= c * of_b {
+    a * of_c <= c * of_a
+      and (a * of_c < c * of_a or (a * of_b == b * of_a and b * of_c == c * of_b))
+  }
+}
+
 // The pack that a scooter should carry. Saved check-ins stand for this choice, so raise
 // `plan.id_version` if it ever comes out differently.
 pub fn due(city: City, position: Cell, memory: Memory) -> PackView {
@@ -30,29 +69,62 @@ pub fn due(city: City, position: Cell, memory: Memory) -> PackView {
   claim terminates
   claim never panics
   claim all_reaches.has(result.reach) and result == candidate(city, position, memory, result.reach)
+  claim if city.fleet.min_reach is none { result.reach == city.fleet.reach }
   claim every reach in all_reaches {
-    reach == result.reach or comes_before(result, candidate(city, position, memory, reach))
+    if candidate(city, position, memory, reach) returns other {
+      reach == result.reach or comes_before(result, other)
+    }
+  }
+
+  // It makes each candidate down to the first good one.
+  claim every reach in all_reaches {
+    if reach >= result.reach or result.fit != :good {
+      candidate(city, position, memory, reach) returns _
+    }
   }
 
   // The harms: a rider is stranded, or a pack is over the limit, when there was a way round it.
   claim every reach in all_reaches {
-    other = candidate(city, position, memory, reach)
-    (result.fit != :stranded or other.fit == :stranded)
-      and (result.fit == :good or other.fit != :good)
+    if candidate(city, position, memory, reach) returns other {
+      (result.fit != :stranded or other.fit == :stranded)
+        and (result.fit == :good or other.fit != :good)
+    }
   }
 
   reaches = city.fleet.reaches()
   var best = candidate(city, position, memory, reaches[0])
-  for reach in reaches[1..] {
+  spec var tried: List<PackView> = [best]
+  for done in 1..reaches.size {
+    invariant tried.size == done and tried.has(best)
+    invariant every i in 0..done {
+      candidate(city, position, memory, reaches[i]) returns _
+        and tried[i] == candidate(city, position, memory, reaches[i])
+    }
+
+    invariant every i in 0..done { tried[i].reach == reaches[i] }
+    invariant every other in tried { other == best or comes_before(best, other) }
+
     if best.fit == :good { break }
-    smaller = candidate(city, position, memory, reach)
-    if improves_on(smaller, best) { best = smaller }
+    smaller = candidate(city, position, memory, reaches[done])
+    spec tried = tried + [smaller]
+    prove smaller.reach < best.reach
+    if improves_on(smaller, best) {
+      proof is_an_order(smaller, best)
+      best = smaller
+    }
+  }
+
+  prove every i in 0..reaches.size {
+    i < tried.size or (best.fit == :good and reaches[i] < best.reach)
   }
 
   best
 }
 
 fn improves_on(next: PackView, best: PackView) -> Bool {
+  proved require next.reach < best.reach and best.fit != :good
+  claim if result { comes_before(next, best) } else { comes_before(best, next) }
+
   if next.fit != best.fit { return next.fit == :good or best.fit == :stranded }
   i128(next.extra.cells) * best.coverage.cell_count()
     < i128(best.extra.cells) * next.coverage.cell_count()

@@ -35,6 +35,20 @@ fn closed_minutes(rules: [Rule], cell: Cell) -> Day {
   // 100,000 strokes may close one cell, but they have at most 2,000 different hours.
   closing = rules.filter(rule => rule.speed == 0 and rule.area.has(cell))
   var closed = day.empty()
-  for active in Set.of(closing.map(rule => rule.hours)) { closed.add(day.of(active)) }
+  kinds = Set.of(closing.map(rule => rule.hours)).keys()
+  prove every active: hours.Hours {
+    kinds.has(active) == any rule in rules {
+      rule.speed == 0 and rule.area.has(cell) and rule.hours == active
+    }
+  }
+
+  for done, active in kinds {
+    invariant every minute: Minute {
+      closed.has(minute) == any seen in kinds[..done] { seen.has(minute) }
+    }
+
+    closed.add(day.of(active))
+  }
+
   closed
 }

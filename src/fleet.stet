@@ -36,6 +36,7 @@ pub fn Fleet.reaches(self) -> List<Reach> {
   }
 
   claim every reach in result { floor <= reach <= @reach }
+  claim result.strictly_sorted((a, b) => a > b)
 
   var reach: Reach = @reach, reaches: List<Reach> = [reach]
   while reach > @smallest_reach() {

@@ -17,6 +17,15 @@ pub spec fn City.allows(self, ride: Ride) -> Bool {
   ride.speed <= @fleet.top_speed and not (any drawn in @zones { drawn.forbids(ride) })
 }
 
+// A rule for each stroke that restricts anything.
+pub spec fn City.strokes(self) -> [Rule] { strokes_of(@zones, @fleet.top_speed) }
+
+spec fn strokes_of(zones: [Zone], top_speed: Int) -> [Rule] {
+  opaque
+
+  zones.flat_map(drawn => if drawn.speed < top_speed { drawn.strokes() } else { [] })
+}
+
 // The grid is cut into tiles of `reach` cells a side, and a pack covers the scooter's tile and the
 // eight around it. So a scooter keeps its pack while it stays in one tile.
 pub fn coverage_at(position: Cell, reach: Reach) -> Rect {
@@ -65,6 +74,7 @@ pub fn City.plan(self, position: Cell, memory: Memory, reach: Reach) -> Plan {
 
 // A rule for the part of each stroke that's inside `coverage`.
 pub fn City.rules_in(self, coverage: Rect) -> List<Rule> {
+  claim result == rule.cut(@strokes(), coverage)
   claim Bounds { coverage, top_speed: @fleet.top_speed }.admits_all(result)
   claim result.size <= @zones.sum(drawn => drawn.strokes_in(coverage))
   claim every ride: Ride {
@@ -75,6 +85,7 @@ pub fn City.rules_in(self, coverage: Rect) -> List<Rule> {
 
   var drawn = List<Rule>()
   for done, next in @zones {
+    invariant drawn == rule.cut(strokes_of(@zones[..done], @fleet.top_speed), coverage)
     invariant drawn.size <= @zones[..done].sum(seen => seen.strokes_in(coverage))
     invariant every ride: Ride {
       if ride.speed <= @fleet.top_speed {

@@ -16,6 +16,17 @@ pub spec fn any_forbids(rules: [Rule], ride: Ride) -> Bool {
   any rule in rules { rule.forbids(ride) }
 }
 
+// The part of each rule that's inside `coverage`, in order.
+pub spec fn cut(rules: [Rule], coverage: Rect) -> [Rule] {
+  opaque
+
+  rules.filter_map(whole => whole.cut_to(coverage))
+}
+
+pub spec fn Rule.cut_to(self, coverage: Rect) -> Rule? {
+  Rule { ..self, area: try @area.overlap(coverage) }
+}
+
 // A pack's rules have to stay inside its coverage, and under its top speed.
 pub data Bounds { coverage: Rect, top_speed: Speed }
 

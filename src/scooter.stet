@@ -41,7 +41,7 @@ pub fn Report.basis(self, city: City) -> Basis { basis.of(city, @position, @memo
 
 // Whether a check-in has its report's basis in this city, and the id, extra ground, reach and fit
 // of the pack that's due there.
-pub spec fn CheckIn.is_true_of(self, city: City) -> Bool {
+pub fn CheckIn.is_true_of(self, city: City) -> Bool {
   due = choice.due(city, @report.position, @report.memory)
   @basis == @report.basis(city).digest()
     and @offered == due.id
@@ -112,6 +112,14 @@ pub proof fn current_means_due_bytes(
   }
 
   claim carried.bytes == chosen.bytes
+
+  if city.fleet.min_reach is not none {
+    (position, memory) = (last.report.position, last.report.memory)
+    basis.same_digest_same_choice(earlier, position, memory, city, position, memory)
+    prove last.offered == chosen.id
+  } else {
+    prove due.plan == city.plan(last.report.position, last.report.memory, city.fleet.reach)
+  }
 
   plan.same_id_same_pack(carried, due)
 }

@@ -28,6 +28,17 @@ pub spec fn Zone.forbids(self, ride: Ride) -> Bool {
     and ride.speed > @speed
 }
 
+// A rule for each stroke.
+pub spec fn Zone.strokes(self) -> [Rule] {
+  opaque
+
+  (@cells.map(cell => cell.rect()) + @rectangles).map(area => Rule {
+    area,
+    speed: @speed,
+    hours: hours.of_window(@hours),
+  })
+}
+
 // How many strokes reach into `coverage`.
 pub spec fn Zone.strokes_in(self, coverage: Rect) -> Int {
   @cells.count(cell => coverage.has(cell))
@@ -36,6 +47,7 @@ pub spec fn Zone.strokes_in(self, coverage: Rect) -> Int {
 
 // A rule for the part of each stroke that's inside `coverage`.
 pub fn Zone.rules_in(self, coverage: Rect) -> List<Rule> {
+  claim result == rule.cut(@strokes(), coverage)
   claim result.size == @strokes_in(coverage)
   claim every rule in result { coverage.includes(rule.area) and rule.speed == @speed }
   claim every ride: Ride {
@@ -46,5 +58,38 @@ pub fn Zone.rules_in(self, coverage: Rect) -> List<Rule> {
   areas = @cells.filter_map(cell => cell.rect().overlap(coverage))
     + @rectangles.filter_map(area => area.overlap(coverage))
 
+  proof cut_strokes(@cells, @rectangles, @speed, in_force, coverage)
   areas.map(area => Rule { area, speed: @speed, hours: in_force })
+}
+
+proof fn cut_strokes(
+  cells: [Cell],
+  rectangles: [Rect],
+  speed: Speed,
+  active: hours.Hours,
+  coverage: Rect,
+) {
+  claim rule.cut(
+    (cells.map(cell => cell.rect()) + rectangles).map(area => Rule { area, speed, hours: active }),
+    coverage,
+  )
+    == (
+      cells.filter_map(cell => cell.rect().overlap(coverage))
+        + rectangles.filter_map(area => area.overlap(coverage))
+    ).map(area => Rule { area, speed, hours: active })
+
+  cut_areas(cells.map(cell => cell.rect()) + rectangles, speed, active, coverage)
+  cut_cells(cells, coverage)
+}
+
+proof fn cut_cells(cells: [Cell], coverage: Rect) {
+  claim cells.map(cell => cell.rect()).filter_map(area => area.overlap(coverage))
+    == cells.filter_map(cell => cell.rect().overlap(coverage))
+}
+
+proof fn cut_areas(areas: [Rect], speed: Speed, active: hours.Hours, coverage: Rect) {
+  claim rule.cut(areas.map(area => Rule { area, speed, hours: active }), coverage)
+    == areas
+      .filter_map(area => area.overlap(coverage))
+      .map(area => Rule { area, speed, hours: active })
 }

@@ -1,0 +1,89 @@
+// Proves that a basis has all that a choice depends on.
+part of basis
+
+// If two digests are the same then so are the packs that are due, with their reach and their fit,
+// whatever the zones, settings, positions and memory, unless the hash collides.
+pub proof fn same_digest_same_choice(
+  a: City,
+  position_a: Cell,
+  memory_a: Memory,
+  b: City,
+  position_b: Cell,
+  memory_b: Memory,
+) {
+  spec basis_a = of(a, position_a, memory_a)
+  spec basis_b = of(b, position_b, memory_b)
+
+  require basis_a.digest() == basis_b.digest() and not basis_a.collides_with(basis_b)
+
+  claim choice.due(a, position_a, memory_a) == choice.due(b, position_b, memory_b)
+
+  same_source_same_basis(basis_a, basis_b)
+  (due_a, due_b) = (choice.due(a, position_a, memory_a), choice.due(b, position_b, memory_b))
+  same_candidate(a, memory_a, b, memory_b, position_a, due_a.reach)
+  same_candidate(a, memory_a, b, memory_b, position_a, due_b.reach)
+  prove if due_a.reach > due_b.reach or due_b.fit != :good {
+    due_a.reach == due_b.reach or choice.comes_before(due_b, due_a)
+  }
+
+  prove if due_b.reach > due_a.reach or due_a.fit != :good {
+    due_a.reach == due_b.reach or choice.comes_before(due_a, due_b)
+  }
+
+  if choice.comes_before(due_a, due_b) { choice.is_an_order(due_a, due_b) }
+  prove due_a.reach == due_b.reach
+}
+
+proof fn same_source_same_basis(a: Basis, b: Basis) {
+  require a.source() == b.source()
+  claim a == b
+
+  prove every i in 0..a.drawn.size { a.drawn[i] == b.drawn[i] }
+}
+
+proof fn same_candidate(
+  a: City,
+  memory_a: Memory,
+  b: City,
+  memory_b: Memory,
+  position: Cell,
+  reach: Reach,
+) {
+  require of(a, position, memory_a) == of(b, position, memory_b) and a.fleet.reaches().has(reach)
+  claim choice.candidate(a, position, memory_a, reach)
+    == choice.candidate(b, position, memory_b, reach)
+
+  coverage = plan.coverage_at(position, reach)
+  keeps_candidate(a, position, memory_a, reach)
+  keeps_candidate(b, position, memory_b, reach)
+  prove a.plan(position, memory_a, reach) == b.plan(position, memory_b, reach)
+}
+
+// A candidate's strokes can be cut from the basis, as well as from the zones.
+proof fn keeps_candidate(city: City, position: Cell, memory: Memory, reach: Reach) {
+  spec coverage = plan.coverage_at(position, reach)
+
+  require city.fleet.reaches().has(reach)
+
+  claim rule.cut(of(city, position, memory).drawn, coverage) == rule.cut(city.strokes(), coverage)
+
+  first = plan.coverage_at(position, city.fleet.reach)
+  last = plan.coverage_at(position, city.fleet.smallest_reach())
+  prove reach == city.fleet.reach
+    or reach == city.fleet.smallest_reach()
+    or 2 * reach <= city.fleet.reach
+  prove first.includes(coverage) or last == coverage
+  cut_twice(city.strokes(), first.around(last), coverage)
+  cut_trimmed(rule.cut(city.strokes(), first.around(last)), first, last, coverage)
+}
+
+proof fn cut_twice(rules: [Rule], outer: Rect, inner: Rect) {
+  require outer.includes(inner)
+  claim rule.cut(rule.cut(rules, outer), inner) == rule.cut(rules, inner)
+}
+
+proof fn cut_trimmed(rules: [Rule], first: Rect, last: Rect, inner: Rect) {
+  require first.includes(inner) or last.includes(inner)
+  claim rule.cut(rules.filter_map(stroke => trimmed(stroke, first, last)), inner)
+    == rule.cut(rules, inner)
+}
