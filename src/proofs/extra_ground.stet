@@ -1,4 +1,5 @@
-// Proves that the extra ground that's shown is what the bytes restrict beyond the zones as drawn.
+// Proves that the extra ground and the fit that are shown are true of the bytes, and the zones as
+// drawn.
 part of pack_view
 
 // Whether the zones allow a ride in this cell, at some speed and minute, that `is_forbidden`.
@@ -83,6 +84,45 @@ pub proof fn extra_ground_is_exact(
   }
 }
 
+// `extra_ground_is_exact` says what `shown.extra` is.
+pub proof fn fit_is_exact(
+  city: City,
+  position: Cell,
+  memory: pack.Memory,
+  reach: Reach,
+  shown: PackView,
+) {
+  spec area = shown.coverage
+  spec covered = (area.max_x - area.min_x + 1) * (area.max_y - area.min_y + 1)
+  spec is_stranded =
+    is_closed(city, position, ride => not pack.controller_allows(shown.bytes, ride))
+  spec is_over =
+    city.fleet.max_extra_percent is some(limit) and 100 * shown.extra.cells > limit * covered
+
+  require shown == of(city.pack_for(position, memory, reach), position)
+
+  claim (shown.fit == :stranded) == is_stranded
+  claim (shown.fit == :over_limit) == (is_over and not is_stranded)
+
+  packed = city.pack_for(position, memory, reach)
+  (rules, drawn) = (packed.pack.rules, packed.plan.drawn)
+  prove every ride: Ride {
+    if shown.coverage.has(ride.cell) and city.allows(ride) {
+      any_forbids(rules, ride) == not pack.controller_allows(shown.bytes, ride)
+    }
+  }
+
+  from_strokes_to_zones(
+    shown.extra,
+    rules,
+    drawn,
+    city,
+    shown.coverage,
+    ride => not pack.controller_allows(shown.bytes, ride),
+  )
+  prove shown.coverage.cells().has(position)
+}
+
 // `measure` compares rules with strokes, and those stand for the bytes and the zones.
 proof fn from_strokes_to_zones(
   counted: Extra,
@@ -106,6 +146,11 @@ proof fn from_strokes_to_zones(
     }
   }
 
+  claim every cell in coverage.cells() {
+    is_closed(city, cell, is_forbidden)
+      == any rule in rules { rule.speed == 0 and extra.adds_to(rule, drawn, cell) }
+  }
+
   claim is_exact(counted, city, coverage, is_forbidden)
 
   // Where a rule adds to the strokes, the ride that's lost is the one just over its speed.
@@ -124,10 +169,5 @@ proof fn from_strokes_to_zones(
 
   prove every cell in coverage.cells() {
     is_slowed(city, cell, is_forbidden) == any rule in rules { extra.adds_to(rule, drawn, cell) }
-  }
-
-  prove every cell in coverage.cells() {
-    is_closed(city, cell, is_forbidden)
-      == any rule in rules { rule.speed == 0 and extra.adds_to(rule, drawn, cell) }
   }
 }
