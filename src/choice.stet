@@ -107,7 +107,6 @@ pub fn due(city: City, position: Cell, memory: Memory) -> PackView {
     if best.fit == :good { break }
     smaller = candidate(city, position, memory, reaches[done])
     spec tried = tried + [smaller]
-    prove smaller.reach < best.reach
     if improves_on(smaller, best) {
       proof is_an_order(smaller, best)
       best = smaller

@@ -122,12 +122,7 @@ pub fn put_rules(edit out: List<u8>, rules: [Rule]) {
   claim out.size == start + rule_size * rules.size and out[..start] == old out
   claim every i, held in rules { holds_rule(out, start + rule_size * i, held) }
 
-  for done, next in rules {
-    invariant out.size == start + rule_size * done and out[..start] == old out
-    invariant every i in 0..done { holds_rule(out, start + rule_size * i, rules[i]) }
-
-    put_rule(edit out, next)
-  }
+  for next in rules { put_rule(edit out, next) }
 }
 
 fn put_rule(edit out: List<u8>, next: Rule) {

@@ -87,6 +87,8 @@ pub fn City.rules_in(self, coverage: Rect) -> List<Rule> {
   for done, next in @zones {
     invariant drawn == rule.cut(strokes_of(@zones[..done], @fleet.top_speed), coverage)
     invariant drawn.size <= @zones[..done].sum(seen => seen.strokes_in(coverage))
+
+    // The rules so far forbid just what the zones so far do, inside the coverage.
     invariant every ride: Ride {
       if ride.speed <= @fleet.top_speed {
         any_forbids(drawn, ride)

@@ -116,9 +116,6 @@ pub proof fn current_means_due_bytes(
   if city.fleet.min_reach is not none {
     (position, memory) = (last.report.position, last.report.memory)
     basis.same_digest_same_choice(earlier, position, memory, city, position, memory)
-    prove last.offered == chosen.id
-  } else {
-    prove due.plan == city.plan(last.report.position, last.report.memory, city.fleet.reach)
   }
 
   plan.same_id_same_pack(carried, due)

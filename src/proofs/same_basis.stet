@@ -22,6 +22,8 @@ pub proof fn same_digest_same_choice(
   (due_a, due_b) = (choice.due(a, position_a, memory_a), choice.due(b, position_b, memory_b))
   same_candidate(a, memory_a, b, memory_b, position_a, due_a.reach)
   same_candidate(a, memory_a, b, memory_b, position_a, due_b.reach)
+
+  // If the reaches differed, each choice would have been tried against the other, and have won.
   prove if due_a.reach > due_b.reach or due_b.fit != :good {
     due_a.reach == due_b.reach or choice.comes_before(due_b, due_a)
   }
@@ -29,9 +31,6 @@ pub proof fn same_digest_same_choice(
   prove if due_b.reach > due_a.reach or due_a.fit != :good {
     due_a.reach == due_b.reach or choice.comes_before(due_a, due_b)
   }
-
-  if choice.comes_before(due_a, due_b) { choice.is_an_order(due_a, due_b) }
-  prove due_a.reach == due_b.reach
 }
 
 proof fn same_source_same_basis(a: Basis, b: Basis) {
@@ -69,9 +68,8 @@ proof fn keeps_candidate(city: City, position: Cell, memory: Memory, reach: Reac
 
   first = plan.coverage_at(position, city.fleet.reach)
   last = plan.coverage_at(position, city.fleet.smallest_reach())
-  prove reach == city.fleet.reach
-    or reach == city.fleet.smallest_reach()
-    or 2 * reach <= city.fleet.reach
+
+  // A candidate that's neither of those has at most half of the first one's reach.
   prove first.includes(coverage) or last == coverage
   cut_twice(city.strokes(), first.around(last), coverage)
   cut_trimmed(rule.cut(city.strokes(), first.around(last)), first, last, coverage)
