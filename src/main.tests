@@ -409,6 +409,27 @@ test "a scooter that checks in as a zone is drawn either gets it or is shown as 
   })
 }
 
+test "a scooter that checks in as its choice changes either gets the new one or is shown as outdated"
+    with scenarios {
+  with_server(() => {
+    ann = sign_up("ann")
+    _ = choose(ann, `"reach":32,"min_reach":4`)
+    (_, second_zone) = close_two_cells(ann)
+    registered = register(ann, "SN-1")
+    id = registered.check_in_at(110, 100).text_at("pack_id")
+    replies = simulate(only: [], () => {
+      tasks.map_index(2, i => if i == 0 {
+        registered.check_in_at(110, 100, carried: id)
+      } else {
+        ann.delete(second_zone)
+      })
+    })
+
+    outcome = (choice_in(replies[0]), ann.get(registered.path).text_at("status"))
+    expect outcome == ("8 good", "outdated") or outcome == ("32 good", "sent")
+  })
+}
+
 test "a manager sees the extra ground of the pack that a scooter was sent" with scenarios {
   with_server(() => {
     ann = sign_up("ann")
