@@ -33,25 +33,36 @@ In another shell:
 | Route | What it does |
 |-|-|
 | `POST /join`, `/login`, `/logout`, `DELETE /me` | A manager's account, which is one fleet |
-| `GET`, `PUT /fleet` | `top_speed`, `default_speed` and `reach`, at first 25 km/h, 6 km/h and 32 cells |
+| `GET`, `PUT /fleet` | `top_speed`, `default_speed` and `reach`, at first 25 km/h, 6 km/h and 32 cells. `min_reach` (1 to `reach`) and `max_extra_percent` (0 to 100) are unset unless the last PUT gave them |
 | `GET`, `POST /zones`; `GET`, `PUT`, `DELETE /zones/:id` | A zone is any `cells` and `rectangles`, a `speed` (0 closes it) and optional `hours` |
 | `POST /scooters`, `DELETE /scooters/:id` | Registers a scooter and shows its `key` once, or retires it |
-| `GET /scooters`, `GET /scooters/:id` | Status, last check-in and that pack's extra ground. `?outdated=true` lists all but the `current` ones |
-| `GET /scooters/:id/pack` | The pack that it should have now, with the extra ground of each rectangle |
+| `GET /scooters`, `GET /scooters/:id` | Status, last check-in and that pack's extra ground. `?outdated=true` lists all but the `current` ones, and `?fit=` those whose last check-in had that fit |
+| `GET /scooters/:id/pack` | The pack that it should have now, with its `reach`, its `fit` and the extra ground of each rectangle |
 | `GET /preview?x=&y=&memory=` | The same for any place and memory |
-| `POST /check-in` | For a scooter's key. Takes `position`, `memory` in bytes and the id of its `pack`, if it has one. Returns `pack_id`, and `pack` unless it already has that one |
+| `POST /check-in` | For a scooter's key. Takes `position`, `memory` in bytes and the id of its `pack`, if it has one. Returns `pack_id`, `reach` and `fit`, and `pack` unless it already has that one |
 
 Lists take `limit` and `from`. **A filtered page can be short or empty,** so pass its `next` as
 `from` until there's none.
 
-- **Coverage.** The grid is cut into tiles of `reach` cells a side, and a pack covers the scooter's
-  tile and the eight around it. A scooter should check in again before it leaves those.
+- **Coverage.** The grid is cut into tiles of the pack's `reach` cells a side, and it covers the
+  scooter's tile and the eight around it. A scooter should check in again before it leaves those.
+- **Fit.** A pack is `stranded` if it closes the scooter's own cell in a minute when the zones leave
+  that open. Otherwise it's `over_limit` if its *share*, `extra.cells` over the cells in its
+  coverage, is more than `max_extra_percent`, and `good` if not.
+- **Choice.** The *candidates* are the packs for the fleet's `reach` and for each half of that, down
+  to `min_reach`, so 32 and 5 give 32, 16, 8 and 5. Without `min_reach` there's only the first. The
+  pack that's due is the `good` one with the largest reach, or else the `over_limit` one with the
+  smallest share, or else the one with the smallest share. Ties go to the larger reach.
 - **Retries.** A check-in is always answered afresh, whatever its `idempotency-key`. If two overlap,
   the one that arrived last is kept, so a scooter should ignore an answer once it has asked again.
 - **Turns.** Fleets take turns at check-ins, packs and statuses. A request that has waited 10 s gets
   429 `busy` with a `Retry-After`, and isn't saved.
 - **Status** is `current` (it reported the pack that's due), `sent` (it hasn't reported that one
   yet), `outdated` or `never_seen`. So a scooter should also check in once it has installed a pack.
+  With `min_reach`, a change to the settings, or to the zones in any candidate's coverage, outdates
+  a scooter until it next checks in, even if its pack stays the same.
+- **`last_check_in`** has the `reach` and `fit` as they were then. One that was saved before packs
+  had a fit has neither, and matches no `?fit=`.
 - **Extra ground.** `extra.cells` are slower than their zones ask in at least one minute of the day.
   `extra.closed_cells` are those of them that are closed when their zones don't close them.
 
@@ -89,7 +100,8 @@ the speeds of the rectangles that have that cell and minute.
 
 **Packs,** from the zones as drawn to the bytes as read above (`City.pack_for` in src/plan.stet):
 - Inside its coverage, a pack never allows more speed than the zones do, in any cell or minute. The
-  coverage extends at least `reach` cells on each side of the scooter, or to the grid's edge.
+  coverage extends at least the pack's own `reach` on each side of the scooter, or to the grid's
+  edge.
 - A pack is never larger than the memory that the scooter reported.
 - Outside its coverage, the limit is exactly the fleet's default speed.
 - With room for a rectangle for every cell and rectangle that's drawn nearby, up to 65,535, a pack
@@ -100,21 +112,33 @@ the speeds of the rectangles that have that cell and minute.
 - Its id, coverage, speeds, rectangles, hours and size are those in its `bytes`.
 - Its extra ground, and each rectangle's, is exactly the count of covered cells in which the bytes
   forbid a ride that the zones allow. For closed cells, that's a ride at 1 km/h.
+- Its `reach` is the one that it was made for. It's `stranded` just when the bytes forbid a ride at
+  1 km/h in the scooter's cell that the zones allow, and otherwise `over_limit` just when its share
+  is.
+
+**The choice** (src/choice.stet, `Fleet.reaches` and src/proofs/same_basis.stet):
+- The reaches, and the candidate that's chosen, are as described above. So a pack strands its
+  scooter only if every candidate does, and it's `good` if any is.
+- A check-in is saved with its *basis*, a hash of the settings, the position, the room and the
+  strokes in the candidates' coverage. The same basis means the same choice, with the same reach and
+  fit. †
 
 **Check-ins** (src/check_in.stet and `Viewer.city` in src/access.stet):
 - A check-in is answered from the settings of its key's fleet, and from all of that fleet's zones
   and no others. It's sent the pack unless it reported that pack's id.
 - Two packs with one id have the same bytes, whatever zones, place and memory each was made for. So
-  a scooter that's sent nothing, or is shown as `current`, has the very bytes that are due. †
+  a scooter that's sent nothing, or is shown as `current`, has the very bytes that would be chosen
+  for it now. † ‡
 - The answer that's sent is the one that was made for that request, and never a stored one.
 - An answered check-in is saved in the scooter's own row, unless that has one with a later time, and
   that time isn't in the future.
-- It's saved with its report and the id and extra ground of the pack that's due. That holds of a
-  figure that's reused too, if the check-in before it was right. †
+- It's answered with the id, reach and fit of the pack that's due, and saved with those, its report
+  and that pack's extra ground. † ‡
 
 **Status** (src/scooter.stet, `page_of` and src/proofs/following_next.stet):
 - A scooter that has checked in is `outdated` just when the id that it was last offered isn't due
-  now. Otherwise it's `current` if it reported that id, and `sent` if it didn't.
+  now or, with `min_reach`, when its basis has changed. Otherwise it's `current` if it reported that
+  id, and `sent` if it didn't.
 - While nothing changes, following `next` through `?outdated=true` ends, and gives each scooter that
   isn't `current` exactly once, and no other.
 
@@ -128,8 +152,11 @@ the speeds of the rectangles that have that cell and minute.
   a scooter, its pack, a preview or a check-in.
 
 ### Where the proofs stop
-- † An id is 64 bits of SHA-256, and these assume that two different plans don't share one, which
-  has a chance of 1 in 2^64 for any pair. They also compare packs within one release.
+- † An id or a basis is 64 bits of SHA-256, and these assume that two different inputs don't share
+  one, which has a chance of 1 in 2^64 for any pair. They also compare packs within one release.
+- ‡ A repeated check-in, and a status with `min_reach`, reuse what the last check-in saved. These
+  are proved a step at a time: of a first check-in, and then given that the last one was saved
+  rightly.
 - They take a scooter's word for its position, its memory and its pack.
 - They take the server library's word for its tables, for who is signed in and whose a key is, and
   that a scooter's id isn't empty. They end at the values that it writes as JSON.
@@ -143,12 +170,18 @@ the speeds of the rectangles that have that cell and minute.
 - That merges are cheap. The search is greedy, and not always best. Also that cells in a row are
   joined, that a rectangle inside a stricter one takes no room, and that an id stays the same after
   a change that doesn't matter, such as a renaming.
+- That a candidate has the id and bytes that a fleet with that `reach` gets, and that a basis stays
+  the same after an edit outside every candidate's coverage.
+- That a repeated check-in or a status makes no candidates, and that `?fit=` picks the right
+  scooters.
 - That a check-in reads the zones as they are now, and passes the right times to `record`.
-- That an id names the same pack as in earlier releases, for three pinned packs.
+- That an id names the same pack as in earlier releases, for three pinned packs, and that a
+  check-in from before packs had a fit keeps its status.
 - That a pack's JSON text, with its times of day, matches its bytes.
 - That the managers' routes save what was sent, and pass the caller and the inputs on to the proved
   functions. Generated runs of the whole server are compared with a plain model of a fleet.
 - That the two lists and the writes give away nothing about other fleets. How long a reply takes
   isn't tested, and nor is what the time at the start of an id shows.
 - That the server survives crashes and requests that race. test/run.stet tries the largest fleet,
-  the largest pack, and that a flood of one fleet's check-ins doesn't hold up another's.
+  the largest pack, seven candidates in the largest city, and that a flood of one fleet's check-ins
+  doesn't hold up another's.
