@@ -35,7 +35,7 @@
   coverage, even if the merged rectangles come out the same. Renaming a zone doesn't outdate it. A
   release that changes how packs are made outdates them all.
 - With `min_reach`, a scooter is outdated by a change to any setting, or to the zones inside any
-  candidate's coverage, even if the same pack is chosen. Undoing that edit ends it.
+  candidate's coverage, even if the same pack is chosen.
 - A check-in is quick if its position, its room for rectangles, the settings and those zones are as
   at the last one. Any other makes its candidates, since a move of one cell can change the fit.
 - A reported pack that we don't know, of up to 64 bytes, is replaced like any other old one.
