@@ -1,4 +1,6 @@
 // Chooses a scooter's pack from those of each reach that its fleet allows.
+part proofs/choice_order
+
 import ./fleet { Reach }
 import ./grid { Cell }
 import ./pack { Memory }
@@ -34,31 +36,6 @@ pub spec fn comes_before(a: PackView, b: PackView) -> Bool {
       share_of_a < share_of_b or (share_of_a == share_of_b and a.reach > b.reach)
     (:good, _) | (_, :stranded) => true
     else => false
-  }
-}
-
-pub proof fn is_an_order(a: PackView, b: PackView) {
-  require comes_before(a, b)
-  claim not comes_before(b, a)
-  claim every c: PackView {
-    if comes_before(b, c) { comes_before(a, c) }
-  } by {
-    shares_compare(
-      a.extra.cells,
-      a.coverage.cell_count(),
-      b.extra.cells,
-      b.coverage.cell_count(),
-      c.extra.cells,
-      c.coverage.cell_count(),
-    )
-  }
-}
-
-proof fn shares_compare(a: Int, of_a: Int, b: Int, of_b: Int, c: Int, of_c: Int) {
-  require of_a > 0 and of_b > 0 and of_c > 0
-  claim if a * of_b <= b * of_a and b * of_c <= c * of_b {
-    a * of_c <= c * of_a
-      and (a * of_c < c * of_a or (a * of_b == b * of_a and b * of_c == c * of_b))
   }
 }
 

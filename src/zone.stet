@@ -1,4 +1,6 @@
 // Slow zones and closed areas, as a manager draws them.
+part proofs/cut_strokes
+
 import json { Json }
 import ./fleet { Speed }
 import ./grid { Cell, Rect }
@@ -60,36 +62,4 @@ pub fn Zone.rules_in(self, coverage: Rect) -> List<Rule> {
 
   proof cut_strokes(@cells, @rectangles, @speed, in_force, coverage)
   areas.map(area => Rule { area, speed: @speed, hours: in_force })
-}
-
-proof fn cut_strokes(
-  cells: [Cell],
-  rectangles: [Rect],
-  speed: Speed,
-  active: hours.Hours,
-  coverage: Rect,
-) {
-  claim rule.cut(
-    (cells.map(cell => cell.rect()) + rectangles).map(area => Rule { area, speed, hours: active }),
-    coverage,
-  )
-    == (
-      cells.filter_map(cell => cell.rect().overlap(coverage))
-        + rectangles.filter_map(area => area.overlap(coverage))
-    ).map(area => Rule { area, speed, hours: active })
-
-  cut_areas(cells.map(cell => cell.rect()) + rectangles, speed, active, coverage)
-  cut_cells(cells, coverage)
-}
-
-proof fn cut_cells(cells: [Cell], coverage: Rect) {
-  claim cells.map(cell => cell.rect()).filter_map(area => area.overlap(coverage))
-    == cells.filter_map(cell => cell.rect().overlap(coverage))
-}
-
-proof fn cut_areas(areas: [Rect], speed: Speed, active: hours.Hours, coverage: Rect) {
-  claim rule.cut(areas.map(area => Rule { area, speed, hours: active }), coverage)
-    == areas
-      .filter_map(area => area.overlap(coverage))
-      .map(area => Rule { area, speed, hours: active })
 }
