@@ -1,16 +1,18 @@
 # Notes
 
 ## Open questions
-- **Should a saved fit follow a new `max_extra_percent`?** We take `last_check_in` as a record of
-  that moment, so it and `?fit=` keep the old fit until the scooter checks in again. Without
-  `min_reach`, that scooter stays `current` meanwhile. Its `/pack` always has the fit as of now.
+- **What should a scooter get if its whole pages can't hold one rectangle,** as with 40 bytes of
+  memory and pages of 64, or of 32? Padding would overrun its memory, and leaving out the rectangle
+  would lose a restriction. So its check-in or preview gets 400, even where no zone is near, as one
+  with under 34 bytes of memory does.
 
 ## What must always hold
 1. Inside a pack's coverage, I can never ride faster than the zones allow, in any cell at any time.
-2. A pack always fits my scooter's memory.
+2. A pack always fits my scooter's memory, padding included.
 3. Outside the coverage, my scooter gets the fleet's default speed.
 4. If my scooter has room for everything that's drawn nearby, and that's at most the 65,535
-   rectangles that a pack can hold, it's slowed nowhere else.
+   rectangles that a pack can hold, it's slowed nowhere else. With a page size, its room is the
+   whole pages in its memory.
 5. A scooter is never shown as `current` unless it has reported the pack that would be chosen for it
    now.
 6. The extra ground that I'm shown is exactly what the pack restricts beyond my zones.
@@ -18,6 +20,9 @@
 8. My scooter is never given a pack that strands it if any candidate wouldn't, nor one over the limit
    if any candidate is good.
 9. The reach and fit that I'm shown are true of that pack, at that scooter's position.
+10. If my scooter reports a page size, every pack that it's sent is a whole number of those pages.
+11. If it reports none, its packs, ids and statuses are as they were before packs had padding, also
+    on old data.
 
 ## Other rules
 - Coordinates run from 0 to 65,535, speeds from 0 to 255 km/h, and `reach` from 1 to 64.
@@ -31,13 +36,17 @@
 - Where zones overlap, the lowest speed applies. A zone at or over the top speed is kept, but is in
   no pack.
 - A check-in with under 34 bytes of memory, too little for one rectangle, gets 400.
+- A `page_size` of 1 gives the same pack and id as none. Any other gives ids of its own, even where
+  no padding is needed.
+- An empty `?page_size=` gets 400.
 - A pack is outdated by a change to the fleet's speeds, to its coverage, or to the zones inside that
   coverage, even if the merged rectangles come out the same. Renaming a zone doesn't outdate it. A
   release that changes how packs are made outdates them all.
 - With `min_reach`, a scooter is outdated by a change to any setting, or to the zones inside any
   candidate's coverage, even if the same pack is chosen.
-- A check-in is quick if its position, its room for rectangles, the settings and those zones are as
-  at the last one. Any other makes its candidates, since a move of one cell can change the fit.
+- A check-in is quick if its position, its room for rectangles, its page size, the settings and
+  those zones are as at the last one. Any other makes its candidates, since a move of one cell can
+  change the fit.
 - A reported pack that we don't know, of up to 64 bytes, is replaced like any other old one.
 - A rectangle is left out of a pack if one of the 256 largest has all of its ground and hours, at
   its speed or less. One that's only hidden by several together still takes room.

@@ -61,8 +61,10 @@ Lists take `limit` and `from`. **A filtered page can be short or empty,** so pas
   yet), `outdated` or `never_seen`. So a scooter should also check in once it has installed a pack.
   With `min_reach`, a change to the settings, or to the zones in any candidate's coverage, outdates
   a scooter until it next checks in, even if its pack stays the same.
-- **`last_check_in`** has the `reach` and `fit` as they were then. One that was saved before packs
-  had a fit has neither, and matches no `?fit=`.
+- **`last_check_in`** is a record of that moment, with the `reach` and `fit` as they were then. So
+  it and `?fit=` keep the old fit after `max_extra_percent` changes, until the next check-in, while
+  `/pack` has the fit as of now. One that was saved before packs had a fit has neither, and matches
+  no `?fit=`.
 - **Extra ground.** `extra.cells` are slower than their zones ask in at least one minute of the day.
   `extra.closed_cells` are those of them that are closed when their zones don't close them.
 
