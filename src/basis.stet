@@ -5,7 +5,7 @@ import sha256
 import ./choice
 import ./fleet { Fleet, Reach }
 import ./grid { Cell, Rect }
-import ./pack { Memory, byte_at, holds_rule, number_at }
+import ./pack { Flash, byte_at, holds_rule, number_at }
 import ./plan { City }
 import ./rule { Rule }
 
@@ -16,7 +16,7 @@ pub data Basis { fleet: Fleet, position: Cell, capacity: Int, drawn: List<Rule> 
 
 pub type Digest = u64
 
-pub fn of(city: City, position: Cell, memory: Memory) -> Basis {
+pub fn of(city: City, position: Cell, flash: Flash) -> Basis {
   // Half a reach covers nothing that the whole doesn't, so only the last candidate can stick out of
   // the first. That saves a pass over the zones for each of the others.
   first = plan.coverage_at(position, city.fleet.reach)
@@ -26,7 +26,7 @@ pub fn of(city: City, position: Cell, memory: Memory) -> Basis {
     drawn = drawn.filter_map(stroke => trimmed(stroke, first, last))
   }
 
-  Basis { fleet: city.fleet, position, capacity: pack.capacity(memory), drawn }
+  Basis { fleet: city.fleet, position, capacity: flash.capacity(), drawn }
 }
 
 // The least that has all of a stroke's ground in either coverage, so that an edit outside both

@@ -1,3 +1,4 @@
+import ./pack { Memory }
 import ./samples { Sketch, Spot }
 import ./zone { Zone }
 
@@ -38,7 +39,7 @@ test "a basis changes with a stroke's ground in any candidate's coverage, and wi
 
 fn digest_with(take city: City, position: Cell, area: Rect) -> Digest {
   city.zones.push(Zone { name: "plot", speed: 0, rectangles: [area] })
-  of(city, position, 34).digest()
+  of(city, position, Flash { memory: 34 }).digest()
 }
 
 test "a stroke that crosses two coverages may grow in the corner that neither has" {
@@ -54,7 +55,7 @@ test "a stroke that crosses two coverages may grow in the corner that neither ha
 test "a basis changes with each setting, the position and the room" {
   var chosen = Fleet { ..fleet.initial, min_reach: 4, max_extra_percent: 0 }
   var position = Cell { x: 100, y: 100 }, memory: Memory = 34
-  before = of(City { fleet: chosen, zones: [] }, position, memory).digest()
+  before = of(City { fleet: chosen, zones: [] }, position, Flash { memory }).digest()
   match each(0..8) {
     0 => chosen.top_speed = 24
     1 => chosen.default_speed = 5
@@ -66,5 +67,5 @@ test "a basis changes with each setting, the position and the room" {
     else => memory = 47
   }
 
-  expect of(City { fleet: chosen, zones: [] }, position, memory).digest() != before
+  expect of(City { fleet: chosen, zones: [] }, position, Flash { memory }).digest() != before
 }

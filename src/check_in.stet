@@ -38,7 +38,7 @@ fn answer(city: City, report: Report, previous: CheckIn?, at: Moment) -> (Answer
     and result.1.fit == result.0.fit
   claim (result.0.pack is none) == (report.pack == result.0.pack_id)
   claim if result.0.pack is some(sent) {
-    sent == choice.candidate(city, report.position, report.memory, result.0.reach)
+    sent == choice.candidate(city, report.position, report.flash(), result.0.reach)
       and sent.id == result.0.pack_id
       and sent.fit == result.0.fit
   }
@@ -54,9 +54,9 @@ fn answer(city: City, report: Report, previous: CheckIn?, at: Moment) -> (Answer
       )
     }
 
-    choice.candidate(city, report.position, report.memory, reach)
+    choice.candidate(city, report.position, report.flash(), reach)
   } else {
-    choice.due(city, report.position, report.memory)
+    choice.due(city, report.position, report.flash())
   }
 
   (id, reach, fit) = (copy made.id, made.reach, made.fit)
@@ -82,7 +82,12 @@ pub proof fn saved_is_exact(
 
   if previous is some(last) and last.basis == report.basis(city).digest() {
     basis.same_digest_same_choice(
-      earlier, last.report.position, last.report.memory, city, report.position, report.memory,
+      earlier,
+      last.report.position,
+      last.report.flash(),
+      city,
+      report.position,
+      report.flash(),
     )
   }
 }
@@ -95,8 +100,8 @@ pub proof fn unsent_means_due_bytes(
   at: Moment,
   carried: Packed,
 ) {
-  spec chosen = choice.due(city, report.position, report.memory)
-  spec due = city.pack_for(report.position, report.memory, chosen.reach)
+  spec chosen = choice.due(city, report.position, report.flash())
+  spec due = city.pack_for(report.position, report.flash(), chosen.reach)
   spec answered = answer(city, report, previous, at)
 
   require answered.0.pack is none and answered.1.is_true_of(city)

@@ -3,12 +3,12 @@ part proofs/choice_order
 
 import ./fleet { Reach }
 import ./grid { Cell }
-import ./pack { Memory }
+import ./pack { Flash }
 import ./pack_view { PackView }
 import ./plan { City }
 import ./rule { Ride }
 
-pub fn candidate(city: City, position: Cell, memory: Memory, reach: Reach) -> PackView {
+pub fn candidate(city: City, position: Cell, flash: Flash, reach: Reach) -> PackView {
   claim terminates
   claim never panics
   claim result.reach == reach and result.coverage == plan.coverage_at(position, reach)
@@ -20,7 +20,7 @@ pub fn candidate(city: City, position: Cell, memory: Memory, reach: Reach) -> Pa
     }
   }
 
-  pack_view.of(city.pack_for(position, memory, reach), position)
+  pack_view.of(city.pack_for(position, flash, reach), position)
 }
 
 // Whether `a` is to be chosen before `b`.
@@ -41,14 +41,14 @@ pub spec fn comes_before(a: PackView, b: PackView) -> Bool {
 
 // The pack that a scooter should carry. Saved check-ins stand for this choice, so raise
 // `plan.id_version` if it ever comes out differently.
-pub fn due(city: City, position: Cell, memory: Memory) -> PackView {
+pub fn due(city: City, position: Cell, flash: Flash) -> PackView {
   spec all_reaches = city.fleet.reaches()
   claim terminates
   claim never panics
-  claim all_reaches.has(result.reach) and result == candidate(city, position, memory, result.reach)
+  claim all_reaches.has(result.reach) and result == candidate(city, position, flash, result.reach)
   claim if city.fleet.min_reach is none { result.reach == city.fleet.reach }
   claim every reach in all_reaches {
-    if candidate(city, position, memory, reach) returns other {
+    if candidate(city, position, flash, reach) returns other {
       reach == result.reach or comes_before(result, other)
     }
   }
@@ -56,33 +56,33 @@ pub fn due(city: City, position: Cell, memory: Memory) -> PackView {
   // It makes each candidate down to the first good one.
   claim every reach in all_reaches {
     if reach >= result.reach or result.fit != :good {
-      candidate(city, position, memory, reach) returns _
+      candidate(city, position, flash, reach) returns _
     }
   }
 
   // The harms: a rider is stranded, or a pack is over the limit, when there was a way round it.
   claim every reach in all_reaches {
-    if candidate(city, position, memory, reach) returns other {
+    if candidate(city, position, flash, reach) returns other {
       (result.fit != :stranded or other.fit == :stranded)
         and (result.fit == :good or other.fit != :good)
     }
   }
 
   reaches = city.fleet.reaches()
-  var best = candidate(city, position, memory, reaches[0])
+  var best = candidate(city, position, flash, reaches[0])
   spec var tried: List<PackView> = [best]
   for done in 1..reaches.size {
     invariant tried.size == done and tried.has(best)
     invariant every i in 0..done {
-      candidate(city, position, memory, reaches[i]) returns _
-        and tried[i] == candidate(city, position, memory, reaches[i])
+      candidate(city, position, flash, reaches[i]) returns _
+        and tried[i] == candidate(city, position, flash, reaches[i])
     }
 
     invariant every i in 0..done { tried[i].reach == reaches[i] }
     invariant every other in tried { other == best or comes_before(best, other) }
 
     if best.fit == :good { break }
-    smaller = candidate(city, position, memory, reaches[done])
+    smaller = candidate(city, position, flash, reaches[done])
     spec tried = tried + [smaller]
     if improves_on(smaller, best) {
       proof is_an_order(smaller, best)

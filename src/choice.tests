@@ -2,12 +2,13 @@ import random
 import ./fleet { Fleet }
 import ./grid { Rect }
 import ./hours { Hours }
+import ./pack { Memory }
 import ./samples { one_cell }
 import ./zone { Zone }
 
 // Such as "8 good".
 fn outcome(city: City, x: Int, y: Int, memory: Memory = 34) -> Text {
-  chosen = due(city, Cell { x, y }, memory)
+  chosen = due(city, Cell { x, y }, Flash { memory })
   "{chosen.reach} {chosen.fit.name}"
 }
 
@@ -18,7 +19,7 @@ fn two_closed_cells(min_reach: Reach) -> City {
 
 test "a pack shrinks until it doesn't strand its scooter, and only if it must" {
   city = two_closed_cells(min_reach: 4)
-  chosen = due(city, Cell { x: 110, y: 100 }, 34)
+  chosen = due(city, Cell { x: 110, y: 100 }, Flash { memory: 34 })
   expect chosen.coverage == Rect { min_x: 96, min_y: 88, max_x: 119, max_y: 111 }
   expect chosen.rectangles.map(shown => shown.area) == [Cell { x: 100, y: 100 }.rect()]
   expect outcome(city, 110, 100) == "8 good"
@@ -27,7 +28,7 @@ test "a pack shrinks until it doesn't strand its scooter, and only if it must" {
 
 test "if every candidate strands the scooter, it gets the one with the smallest share" {
   city = two_closed_cells(min_reach: 12)
-  shown = candidate(city, Cell { x: 110, y: 100 }, 34, each(32, 16, 12))
+  shown = candidate(city, Cell { x: 110, y: 100 }, Flash { memory: 34 }, each(32, 16, 12))
   expect shown.fit == :stranded and shown.extra.cells == 19
   expect outcome(city, 110, 100) == "32 stranded"
 
@@ -53,7 +54,7 @@ test "a pack shrinks to meet the limit, or else is the one with the smallest sha
   }
 
   expect outcome(city, 110, 110) == expected
-  expect due(city, Cell { x: 110, y: 110 }, 34).extra.cells == extra_cells
+  expect due(city, Cell { x: 110, y: 110 }, Flash { memory: 34 }).extra.cells == extra_cells
 }
 
 test "a pack that's over the limit is chosen before one that strands, whatever their shares" {
@@ -104,12 +105,12 @@ test "the choice agrees with the plain model" (seed: u32) {
 
     position = Cell { x: rng.below(samples.side), y: rng.below(samples.side) }
     memory = 34 + 13 * rng.below(2)
-    shown = due(city, position, memory)
+    shown = due(city, position, Flash { memory })
     expect samples.Chosen { reach: shown.reach, fit: shown.fit.name, stored: shown.bytes }
       == samples.choose(
         city,
         position,
-        other => other.pack_for(position, memory, other.fleet.reach).bytes,
+        other => other.pack_for(position, Flash { memory }, other.fleet.reach).bytes,
       )
   }
 }

@@ -2,7 +2,7 @@ import ./grid { Cell, Coordinate }
 import ./plan { City }
 import ./samples { Sketch, Spot }
 import ./zone { Zone }
-import ./pack
+import ./pack { Flash }
 
 fn spot(x: Coordinate, speed: Speed, active: Hours) -> Zone {
   Zone { name: "spot", speed, hours: active.window(), cells: [Cell { x, y: 0 }] }
@@ -10,7 +10,7 @@ fn spot(x: Coordinate, speed: Speed, active: Hours) -> Zone {
 
 fn total_when_merged(zones: [Zone]) -> Extra {
   city = City { fleet: fleet.initial, zones: copy zones }
-  measure(city.pack_for(Cell { x: 0, y: 0 }, 34, city.fleet.reach)).total
+  measure(city.pack_for(Cell { x: 0, y: 0 }, Flash { memory: 34 }, city.fleet.reach)).total
 }
 
 test "the gap between zones is extra, and so is a zone that's made slower" {
@@ -33,7 +33,8 @@ test "the extra ground agrees with a plain count" (
   spare: u8,
 ) {
   city = samples.city_of(sketches)
-  packed = city.pack_for(Cell { x: at.0, y: at.1 }, 34 + spare % 52, city.fleet.reach)
+  packed =
+    city.pack_for(Cell { x: at.0, y: at.1 }, Flash { memory: 34 + spare % 52 }, city.fleet.reach)
   measured = measure(packed)
   expect measured.total == samples.extra_ground(city, packed.bytes)
 

@@ -1,12 +1,14 @@
 import ./fleet { Fleet, Percent }
 import ./pack_view
+import ./pack { Flash }
 import ./plan { City }
 import ./samples { Sketch, Spot }
 import ./zone { Zone }
 
 fn fit_at(x: Int, y: Int, chosen: Fleet, zones: [Zone]) -> Fit {
   position = Cell { x, y }
-  packed = City { fleet: chosen, zones: copy zones }.pack_for(position, 34, chosen.reach)
+  packed =
+    City { fleet: chosen, zones: copy zones }.pack_for(position, Flash { memory: 34 }, chosen.reach)
   pack_view.of(packed, position).fit
 }
 
@@ -55,6 +57,6 @@ test "a fit agrees with the plain model" (
   var city = samples.city_of(sketches)
   city.fleet.max_extra_percent = limit
   position = Cell { x: at.0, y: at.1 }
-  shown = pack_view.of(city.pack_for(position, 34, city.fleet.reach), position)
+  shown = pack_view.of(city.pack_for(position, Flash { memory: 34 }, city.fleet.reach), position)
   expect shown.fit.name == samples.fit_of(city, shown.bytes, position)
 }

@@ -8,6 +8,7 @@ import server/scenarios { Reply, TestClient, anonymous, as_user, day, kill, star
 import server/two_worlds
 import ./fleet { Fleet }
 import ./grid { Cell }
+import ./pack { Flash }
 import ./plan { City }
 import ./samples { Pace, Sketch, Spot }
 
@@ -723,7 +724,7 @@ fn ModelScooter.due(self, city: City) -> samples.Chosen {
   samples.choose(
     city,
     @position,
-    plain => plain.pack_for(@position, @memory, plain.fleet.reach).bytes,
+    plain => plain.pack_for(@position, Flash { memory: @memory }, plain.fleet.reach).bytes,
   )
 }
 

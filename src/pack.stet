@@ -16,6 +16,9 @@ pub const max_rules = 65_535
 // A controller's room for a pack, in bytes. With no room for a rule, no restriction could be kept.
 pub type Memory = Int where it >= header_size + rule_size
 
+// Where a controller keeps its pack.
+pub data Flash { memory: Memory }
+
 pub type PackId = u64
 
 pub fn id_text(id: PackId) -> Text {
@@ -70,11 +73,11 @@ pub spec fn number_at(stored: [u8], at: Int) -> Int {
 }
 
 // How many rules a pack can have and still fit.
-pub fn capacity(memory: Memory) -> Int {
-  claim 1 <= result <= max_rules and header_size + rule_size * result <= memory
-  claim result == max_rules or header_size + rule_size * (result + 1) > memory
+pub fn Flash.capacity(self) -> Int {
+  claim 1 <= result <= max_rules and header_size + rule_size * result <= @memory
+  claim result == max_rules or header_size + rule_size * (result + 1) > @memory
 
-  min((memory - header_size) / rule_size, max_rules)
+  min((@memory - header_size) / rule_size, max_rules)
 }
 
 pub fn Pack.encode(self) -> List<u8> {

@@ -20,6 +20,6 @@ test "a pack's bytes are laid out as README.md says" {
 }
 
 test "each 13 bytes after the header hold a rule" {
-  expect capacity(34) == 1 and capacity(46) == 1 and capacity(47) == 2
-  expect capacity(Int.max_value()) == 65_535
+  (memory, rules) = each((34, 1), (46, 1), (47, 2), (Int.max_value(), 65_535))
+  expect Flash { memory }.capacity() == rules
 }

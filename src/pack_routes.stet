@@ -5,7 +5,7 @@ import server/verbs { Verbs }
 import ./access { Viewer }
 import ./choice
 import ./grid { Cell, Coordinate }
-import ./pack { Memory }
+import ./pack { Flash, Memory }
 import ./pack_view { PackView }
 import ./state { database, State }
 import ./turns
@@ -23,7 +23,8 @@ fn preview(caller: SignedIn<Text>, request: Request, trial: Trial) -> PackView {
 
 // The pack that a scooter would get here, with this much memory.
 pub fn trial_pack(state: State, viewer: Viewer, trial: Trial) -> PackView {
-  choice.due(viewer.city(state), Cell { x: trial.x, y: trial.y }, trial.memory)
+  flash = Flash { memory: trial.memory }
+  choice.due(viewer.city(state), Cell { x: trial.x, y: trial.y }, flash)
 }
 
 fn show_due(caller: SignedIn<Text>, request: Request, id: Str) -> PackView {
@@ -35,5 +36,5 @@ pub fn due_pack(state: State, viewer: Viewer, id: Str) -> PackView {
   last = viewer.scooter(state, id).last_check_in
     else fail error.conflict("this scooter hasn't checked in yet", code: "never_seen")
 
-  choice.due(viewer.city(state), last.report.position, last.report.memory)
+  choice.due(viewer.city(state), last.report.position, last.report.flash())
 }

@@ -3,9 +3,7 @@ import sha256
 import ./fleet { Fleet, Reach }
 import ./grid { Cell, Coordinate, Rect }
 import ./merge
-import ./pack {
-  Memory, Pack, PackId, byte_at, controller_allows, holds_area, holds_rule, number_at,
-}
+import ./pack { Flash, Pack, PackId, byte_at, controller_allows, holds_area, holds_rule, number_at }
 import ./rule { Bounds, Ride, Rule, any_forbids }
 import ./zone { Zone }
 
@@ -56,10 +54,10 @@ pub type Plan {
 } where capacity >= 1 and capacity <= pack.max_rules
   claim Bounds { coverage: @coverage, top_speed: @fleet.top_speed }.admits_all(@drawn)
 
-pub fn City.plan(self, position: Cell, memory: Memory, reach: Reach) -> Plan {
+pub fn City.plan(self, position: Cell, flash: Flash, reach: Reach) -> Plan {
   claim result.fleet == @fleet and result.reach == reach
   claim result.coverage == coverage_at(position, reach)
-  claim result.capacity == pack.capacity(memory)
+  claim result.capacity == flash.capacity()
   claim result.drawn.size <= @zones.sum(drawn => drawn.strokes_in(result.coverage))
   claim every ride: Ride {
     if ride.speed <= @fleet.top_speed {
@@ -69,7 +67,7 @@ pub fn City.plan(self, position: Cell, memory: Memory, reach: Reach) -> Plan {
 
   coverage = coverage_at(position, reach)
   drawn = @rules_in(coverage)
-  Plan { fleet: @fleet, reach, coverage, drawn, capacity: pack.capacity(memory) }
+  Plan { fleet: @fleet, reach, coverage, drawn, capacity: flash.capacity() }
 }
 
 // A rule for the part of each stroke that's inside `coverage`.
@@ -176,15 +174,15 @@ pub proof fn same_id_same_pack(a: Packed, b: Packed) {
 
 // Every pack comes from here, so these claims reach from the zones as they were drawn to the bytes
 // that a controller reads.
-pub fn City.pack_for(self, position: Cell, memory: Memory, reach: Reach) -> Packed {
+pub fn City.pack_for(self, position: Cell, flash: Flash, reach: Reach) -> Packed {
   spec coverage = coverage_at(position, reach)
 
   // There's always a pack.
   claim terminates
   claim never panics
 
-  claim result.plan == @plan(position, memory, reach)
-  claim result.bytes.size <= memory
+  claim result.plan == @plan(position, flash, reach)
+  claim result.bytes.size <= flash.memory
 
   // No restriction is lost inside the coverage, and outside it the default speed applies.
   claim every ride: Ride {
@@ -196,7 +194,8 @@ pub fn City.pack_for(self, position: Cell, memory: Memory, reach: Reach) -> Pack
   }
 
   // With room for every stroke nearby, nothing extra is restricted.
-  claim if @zones.sum(drawn => drawn.strokes_in(coverage)) <= min((memory - 21) / 13, 65_535) {
+  claim if @zones.sum(drawn => drawn.strokes_in(coverage))
+      <= min((flash.memory - 21) / 13, 65_535) {
     every ride: Ride {
       if coverage.has(ride.cell) and @allows(ride) { controller_allows(result.bytes, ride) }
     }
@@ -221,7 +220,7 @@ pub fn City.pack_for(self, position: Cell, memory: Memory, reach: Reach) -> Pack
     }
   }
 
-  planned = @plan(position, memory, reach)
+  planned = @plan(position, flash, reach)
   made = planned.pack()
   Packed { plan: planned, pack: made, bytes: made.encode() }
 }

@@ -1,6 +1,7 @@
 import codec
 import random
 import ./extra
+import ./pack { Memory }
 import ./samples { Pace, Sketch, Spot }
 import ./hours
 
@@ -11,7 +12,7 @@ fn city_with(cells: [Cell]) -> City {
 }
 
 fn id_with(cells: [Cell], memory: Memory) -> PackId {
-  city_with(cells).plan(here, memory, 32).pack_id()
+  city_with(cells).plan(here, Flash { memory }, 32).pack_id()
 }
 
 test "coverage is three tiles a side, up to the grid's edges" {
@@ -26,14 +27,14 @@ test "a pack's id ignores far cells, names, spare memory and moves within a tile
 
   var renamed = city_with([here])
   renamed.zones[0].name = "garden"
-  expect renamed.plan(Cell { x: 127, y: 96 }, 34, 32).pack_id() == id
+  expect renamed.plan(Cell { x: 127, y: 96 }, Flash { memory: 34 }, 32).pack_id() == id
 }
 
 test "a pack's id changes with anything that it's made from" {
   cells = [here, Cell { x: 159, y: 100 }]
   id = id_with(cells, 47)
   expect id_with([here], 47) != id and id_with(cells, 46) != id
-  expect city_with(cells).plan(Cell { x: 128, y: 100 }, 47, 32).pack_id() != id
+  expect city_with(cells).plan(Cell { x: 128, y: 100 }, Flash { memory: 47 }, 32).pack_id() != id
 
   var changed = city_with(cells)
   match each(0..4) {
@@ -43,7 +44,7 @@ test "a pack's id changes with anything that it's made from" {
     else => changed.fleet.default_speed = 5
   }
 
-  expect changed.plan(here, 47, 32).pack_id() != id
+  expect changed.plan(here, Flash { memory: 47 }, 32).pack_id() != id
 }
 
 // One small difference between two check-ins.
@@ -66,7 +67,7 @@ test "two packs have the same id only if they have the same bytes" (
 ) {
   var city = samples.city_of(sketches), position = Cell { x: at.0, y: at.1 }
   var memory: Memory = 34 + Int(spare)
-  before = city.pack_for(position, memory, city.fleet.reach)
+  before = city.pack_for(position, Flash { memory }, city.fleet.reach)
   match nudge {
     :unchanged => {}
     :move_to(x, y) => position = Cell { x, y }
@@ -81,7 +82,7 @@ test "two packs have the same id only if they have the same bytes" (
     :reverse_zones => city.zones.reverse()
   }
 
-  after = city.pack_for(position, memory, city.fleet.reach)
+  after = city.pack_for(position, Flash { memory }, city.fleet.reach)
   expect not before.plan.collides_with(after.plan)
   if before.pack.id == after.pack.id { expect before.bytes == after.bytes }
 }
@@ -94,8 +95,8 @@ test "a pack for some reach is the one that a fleet with that reach gets" (
 ) {
   (city, position) = (samples.city_of(sketches), Cell { x: at.0, y: at.1 })
   other = City { ..city, fleet: Fleet { ..city.fleet, reach } }
-  expect city.pack_for(position, 34 + Int(spare), reach).bytes
-    == other.pack_for(position, 34 + Int(spare), other.fleet.reach).bytes
+  expect city.pack_for(position, Flash { memory: 34 + Int(spare) }, reach).bytes
+    == other.pack_for(position, Flash { memory: 34 + Int(spare) }, other.fleet.reach).bytes
 }
 
 // Scooters and saved check-ins outlive a release, and a proof only compares packs within one. If a
@@ -121,14 +122,14 @@ test "an id names the same pack as it did in earlier releases" {
     (1_024, "c7f8f412ba5b7d4c", "c916d1ff98108e97"),
     (65_536, "51852a0b74650e65", "76151e6645d74eb1"),
   )
-  packed = City { fleet: fleet.initial, zones }.pack_for(here, memory, 32)
+  packed = City { fleet: fleet.initial, zones }.pack_for(here, Flash { memory }, 32)
   expect (pack.id_text(packed.pack.id), codec.hex(sha256.sha256(packed.bytes)[..8])) == (id, digest)
 }
 
 test "a zone at the top speed takes no memory" {
   var city = city_with([here])
   city.zones[0].speed = city.fleet.top_speed
-  expect city.pack_for(here, 34, 32).pack.rules.is_empty()
+  expect city.pack_for(here, Flash { memory: 34 }, 32).pack.rules.is_empty()
 }
 
 test "zones that a stricter one hides don't get a street closed for want of room" {
@@ -145,7 +146,8 @@ test "zones that a stricter one hides don't get a street closed for want of room
 
   // Three rectangles are enough: downtown and the two plazas.
   city = City { fleet: fleet.initial, zones }
-  expect samples.speed_by_pack(city.pack_for(here, 21 + 13 * 3, 32).bytes, 151, 150, 0) == 25
+  stored = city.pack_for(here, Flash { memory: 21 + 13 * 3 }, 32).bytes
+  expect samples.speed_by_pack(stored, 151, 150, 0) == 25
 }
 
 // Up to 8 cells a side.
@@ -186,7 +188,7 @@ test "with room for the zones that no other hides, a pack restricts nothing extr
   }
 
   rng.shuffle(edit zones)
-  packed = City { fleet: fleet.initial, zones }.pack_for(here, memory, 32)
+  packed = City { fleet: fleet.initial, zones }.pack_for(here, Flash { memory }, 32)
   expect extra.measure(packed).total.cells == 0
 }
 
@@ -211,14 +213,14 @@ fn city_of_separate_cells(count: Size) -> City {
 test "a pack holds 65,535 rectangles as drawn, and merges beyond that whatever the memory" {
   set_time_limit(120s)
   count = each(65_535, 65_536)
-  packed = city_of_separate_cells(count).pack_for(here, 2_000_000, 64)
+  packed = city_of_separate_cells(count).pack_for(here, Flash { memory: 2_000_000 }, 64)
   expect packed.bytes.be16(19) == 65_535 and packed.bytes.size == 21 + 13 * 65_535
   expect Set.of(packed.pack.rules).has_all(Set.of(packed.plan.drawn)) == (count == 65_535)
 }
 
 test "a pack agrees with the plain model" (sketches: List<Sketch>, at: (Spot, Spot), spare: u8) {
   (city, memory) = (samples.city_of(sketches), 34 + Int(spare))
-  stored = city.pack_for(Cell { x: at.0, y: at.1 }, memory, city.fleet.reach).bytes
+  stored = city.pack_for(Cell { x: at.0, y: at.1 }, Flash { memory }, city.fleet.reach).bytes
   expect stored.size <= memory and samples.is_covered(stored, at.0, at.1)
 
   // If there's room for another rule, then nothing should have been simplified.

@@ -7,7 +7,7 @@ import ./extra { Extra }
 import ./fit { Fit }
 import ./fleet { Reach }
 import ./grid { Cell }
-import ./pack { Memory }
+import ./pack { Flash, Memory }
 import ./plan { City, Packed }
 
 // Such as its serial number.
@@ -37,12 +37,14 @@ pub CheckIn is store.Row
 
 pub data Scooter { name: Name, last_check_in: CheckIn? = none }
 
-pub fn Report.basis(self, city: City) -> Basis { basis.of(city, @position, @memory) }
+pub fn Report.flash(self) -> Flash { Flash { memory: @memory } }
+
+pub fn Report.basis(self, city: City) -> Basis { basis.of(city, @position, @flash()) }
 
 // Whether a check-in has its report's basis in this city, and the id, extra ground, reach and fit
 // of the pack that's due there.
 pub fn CheckIn.is_true_of(self, city: City) -> Bool {
-  due = choice.due(city, @report.position, @report.memory)
+  due = choice.due(city, @report.position, @report.flash())
   @basis == @report.basis(city).digest()
     and @offered == due.id
     and @extra == due.extra
@@ -54,7 +56,7 @@ pub fn CheckIn.is_true_of(self, city: City) -> Bool {
 // With `min_reach`, that takes all of the candidates to be as they were.
 fn CheckIn.still_stands(self, city: City) -> Bool {
   if city.fleet.min_reach is not none { return @basis == @report.basis(city).digest() }
-  @offered == pack.id_text(city.plan(@report.position, @report.memory, city.fleet.reach).pack_id())
+  @offered == pack.id_text(city.plan(@report.position, @report.flash(), city.fleet.reach).pack_id())
 }
 
 // Whether the scooter reported the id of this pack, which may have been made for other zones, or
@@ -72,11 +74,11 @@ pub Status is Json
 pub fn Scooter.status(self, city: City) -> Status {
   claim (result == :never_seen) == (@last_check_in is none)
   claim if @last_check_in is some(last) {
-    due = city.plan(last.report.position, last.report.memory, city.fleet.reach)
+    due = city.plan(last.report.position, last.report.flash(), city.fleet.reach)
     stands = if city.fleet.min_reach is none {
       last.offered == pack.id_text(due.pack_id())
     } else {
-      last.basis == basis.of(city, last.report.position, last.report.memory).digest()
+      last.basis == basis.of(city, last.report.position, last.report.flash()).digest()
     }
 
     (result == :current) == (stands and last.report.pack == last.offered)
@@ -101,8 +103,8 @@ pub proof fn current_means_due_bytes(
   city: City,
   carried: Packed,
 ) {
-  spec chosen = choice.due(city, last.report.position, last.report.memory)
-  spec due = city.pack_for(last.report.position, last.report.memory, chosen.reach)
+  spec chosen = choice.due(city, last.report.position, last.report.flash())
+  spec due = city.pack_for(last.report.position, last.report.flash(), chosen.reach)
 
   require known.last_check_in == last and last.report.carries(carried)
   require known.status(city) == :current and not carried.plan.collides_with(due.plan)
@@ -114,8 +116,8 @@ pub proof fn current_means_due_bytes(
   claim carried.bytes == chosen.bytes
 
   if city.fleet.min_reach is not none {
-    (position, memory) = (last.report.position, last.report.memory)
-    basis.same_digest_same_choice(earlier, position, memory, city, position, memory)
+    (position, flash) = (last.report.position, last.report.flash())
+    basis.same_digest_same_choice(earlier, position, flash, city, position, flash)
   }
 
   plan.same_id_same_pack(carried, due)

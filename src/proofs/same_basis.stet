@@ -6,22 +6,22 @@ part of basis
 pub proof fn same_digest_same_choice(
   a: City,
   position_a: Cell,
-  memory_a: Memory,
+  flash_a: Flash,
   b: City,
   position_b: Cell,
-  memory_b: Memory,
+  flash_b: Flash,
 ) {
-  spec basis_a = of(a, position_a, memory_a)
-  spec basis_b = of(b, position_b, memory_b)
+  spec basis_a = of(a, position_a, flash_a)
+  spec basis_b = of(b, position_b, flash_b)
 
   require basis_a.digest() == basis_b.digest() and not basis_a.collides_with(basis_b)
 
-  claim choice.due(a, position_a, memory_a) == choice.due(b, position_b, memory_b)
+  claim choice.due(a, position_a, flash_a) == choice.due(b, position_b, flash_b)
 
   same_source_same_basis(basis_a, basis_b)
-  (due_a, due_b) = (choice.due(a, position_a, memory_a), choice.due(b, position_b, memory_b))
-  same_candidate(a, memory_a, b, memory_b, position_a, due_a.reach)
-  same_candidate(a, memory_a, b, memory_b, position_a, due_b.reach)
+  (due_a, due_b) = (choice.due(a, position_a, flash_a), choice.due(b, position_b, flash_b))
+  same_candidate(a, flash_a, b, flash_b, position_a, due_a.reach)
+  same_candidate(a, flash_a, b, flash_b, position_a, due_b.reach)
 
   // If the reaches differed, each choice would have been tried against the other, and have won.
   prove if due_a.reach > due_b.reach or due_b.fit != :good {
@@ -42,29 +42,29 @@ proof fn same_source_same_basis(a: Basis, b: Basis) {
 
 proof fn same_candidate(
   a: City,
-  memory_a: Memory,
+  flash_a: Flash,
   b: City,
-  memory_b: Memory,
+  flash_b: Flash,
   position: Cell,
   reach: Reach,
 ) {
-  require of(a, position, memory_a) == of(b, position, memory_b) and a.fleet.reaches().has(reach)
-  claim choice.candidate(a, position, memory_a, reach)
-    == choice.candidate(b, position, memory_b, reach)
+  require of(a, position, flash_a) == of(b, position, flash_b) and a.fleet.reaches().has(reach)
+  claim choice.candidate(a, position, flash_a, reach)
+    == choice.candidate(b, position, flash_b, reach)
 
   coverage = plan.coverage_at(position, reach)
-  keeps_candidate(a, position, memory_a, reach)
-  keeps_candidate(b, position, memory_b, reach)
-  prove a.plan(position, memory_a, reach) == b.plan(position, memory_b, reach)
+  keeps_candidate(a, position, flash_a, reach)
+  keeps_candidate(b, position, flash_b, reach)
+  prove a.plan(position, flash_a, reach) == b.plan(position, flash_b, reach)
 }
 
 // A candidate's strokes can be cut from the basis, as well as from the zones.
-proof fn keeps_candidate(city: City, position: Cell, memory: Memory, reach: Reach) {
+proof fn keeps_candidate(city: City, position: Cell, flash: Flash, reach: Reach) {
   spec coverage = plan.coverage_at(position, reach)
 
   require city.fleet.reaches().has(reach)
 
-  claim rule.cut(of(city, position, memory).drawn, coverage) == rule.cut(city.strokes(), coverage)
+  claim rule.cut(of(city, position, flash).drawn, coverage) == rule.cut(city.strokes(), coverage)
 
   first = plan.coverage_at(position, city.fleet.reach)
   last = plan.coverage_at(position, city.fleet.smallest_reach())
