@@ -47,3 +47,25 @@ test "a repeat that has to be sent its pack doesn't try the other candidates" {
   (reply, _) = answer(city, report, CheckIn { ..first, reach: 4 }, Moment.epoch())
   expect reply.reach == 4
 }
+
+test "a check-in from before packs had padding is still current, and is repeated as it was saved" {
+  // The id and the bases are as that release saved them.
+  id = "e90627a98357969c"
+  (min_reach, digest) =
+    each<(Reach?, basis.Digest)>((none, 0x3b9fe21dd58ef8fd), (4, 0x033bcacb45094468))
+  var city = two_closed_cells()
+  city.fleet.min_reach = min_reach
+  carrying = Report { position: Cell { x: 110, y: 101 }, memory: 256, pack: id }
+  last = CheckIn {
+    at: Moment.epoch(),
+    report: carrying,
+    offered: id,
+    extra: Extra { cells: 0, closed_cells: 0 },
+    reach: 32,
+    fit: :good,
+    basis: digest,
+  }
+
+  expect Scooter { name: "SN-1", last_check_in: last }.status(city) == :current
+  expect answer(city, carrying, last, Moment.epoch()).1 == last
+}
