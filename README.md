@@ -92,6 +92,14 @@ Lists take `limit` and `from`. **A filtered page can be short or empty,** so pas
 | 17, 18 | 1 each | The top speed and the default speed |
 | 19 | 2 | The number of rectangles |
 | 21 | 13 each | An area (8), its speed (1), its first minute of the day (2) and how many minutes it lasts (2), which may pass midnight |
+| After those | 0 to 4,095 | Padding, if there's a page size |
+
+With a page size, the bytes end with as many of 255 as bring them up to a multiple of it, and with
+none if they're one already. `size` counts them. They aren't rectangles, and add no extra ground:
+the number in the header tells a controller where to stop reading. A padded pack still has to fit,
+so only the whole pages in a memory are room for rectangles. 47 bytes in pages of 8 hold one
+rectangle, not two. Each page size has its own ids, so a scooter that changes it is sent its pack
+again.
 
 Outside the coverage, the limit is the default speed. Inside, it's the lowest of the top speed and
 the speeds of the rectangles that have that cell and minute.

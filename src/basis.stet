@@ -5,14 +5,19 @@ import sha256
 import ./choice
 import ./fleet { Fleet, Reach }
 import ./grid { Cell, Rect }
-import ./pack { Flash, byte_at, holds_rule, number_at }
+import ./pack { Flash, PageSize, byte_at, holds_rule, number_at }
 import ./plan { City }
 import ./rule { Rule }
 
 // All that a scooter's pack and its fit are worked out from. A pack's id leaves out the position
 // and the limit, so it can't stand for this.
-pub data Basis { fleet: Fleet, position: Cell, capacity: Int, drawn: List<Rule> }
-  where 1 <= capacity <= pack.max_rules
+pub data Basis {
+  fleet: Fleet,
+  position: Cell,
+  capacity: Int,
+  page_size: PageSize,
+  drawn: List<Rule>,
+} where 1 <= capacity <= pack.max_rules
 
 pub type Digest = u64
 
@@ -26,7 +31,13 @@ pub fn of(city: City, position: Cell, flash: Flash) -> Basis {
     drawn = drawn.filter_map(stroke => trimmed(stroke, first, last))
   }
 
-  Basis { fleet: city.fleet, position, capacity: flash.capacity(), drawn }
+  Basis {
+    fleet: city.fleet,
+    position,
+    capacity: flash.capacity(),
+    page_size: flash.page_size,
+    drawn,
+  }
 }
 
 // The least that has all of a stroke's ground in either coverage, so that an edit outside both
@@ -48,7 +59,7 @@ pub fn Basis.digest(self) -> Digest {
 const unset = 255
 
 fn Basis.source(self) -> List<u8> {
-  claim result.size == 12 + pack.rule_size * @drawn.size
+  claim pack.ends_with_page_size(result, 12 + pack.rule_size * @drawn.size, @page_size)
   claim byte_at(result, 1) == @fleet.top_speed and byte_at(result, 2) == @fleet.default_speed
   claim byte_at(result, 3) == @fleet.reach and byte_at(result, 4) == (@fleet.min_reach else unset)
   claim byte_at(result, 5) == (@fleet.max_extra_percent else unset)
@@ -65,6 +76,7 @@ fn Basis.source(self) -> List<u8> {
   source.put_be16(u16(@position.y))
   source.put_be16(u16(@capacity))
   pack.put_rules(edit source, @drawn)
+  pack.put_page_size(edit source, @page_size)
   source
 }
 

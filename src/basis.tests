@@ -1,4 +1,3 @@
-import ./pack { Memory }
 import ./samples { Sketch, Spot }
 import ./zone { Zone }
 
@@ -52,11 +51,11 @@ test "a stroke that crosses two coverages may grow in the corner that neither ha
   expect digest_with(city, position, Rect { ..street, max_x: 126 }) != before
 }
 
-test "a basis changes with each setting, the position and the room" {
+test "a basis changes with each setting, the position, the room and the page size" {
   var chosen = Fleet { ..fleet.initial, min_reach: 4, max_extra_percent: 0 }
-  var position = Cell { x: 100, y: 100 }, memory: Memory = 34
-  before = of(City { fleet: chosen, zones: [] }, position, Flash { memory }).digest()
-  match each(0..8) {
+  var position = Cell { x: 100, y: 100 }, flash = Flash { memory: 34 }
+  before = of(City { fleet: chosen, zones: [] }, position, flash).digest()
+  match each(0..9) {
     0 => chosen.top_speed = 24
     1 => chosen.default_speed = 5
     2 => chosen.reach = 31
@@ -64,8 +63,9 @@ test "a basis changes with each setting, the position and the room" {
     4 => chosen.max_extra_percent = none
     5 => position.x = 101
     6 => position.y = 101
-    else => memory = 47
+    7 => flash.memory = 47
+    else => flash.page_size = 17
   }
 
-  expect of(City { fleet: chosen, zones: [] }, position, Flash { memory }).digest() != before
+  expect of(City { fleet: chosen, zones: [] }, position, flash).digest() != before
 }

@@ -9,6 +9,7 @@ pub const header_size = 21
 pub const rule_size = 13
 
 const format_version = 1
+const padding_byte = 255
 
 // The header counts the rules in two bytes.
 pub const max_rules = 65_535
@@ -16,8 +17,28 @@ pub const max_rules = 65_535
 // A controller's room for a pack, in bytes. With no room for a rule, no restriction could be kept.
 pub type Memory = Int where it >= header_size + rule_size
 
+// How many bytes a controller writes at a time.
+pub type PageSize = Int where 1 <= it <= 4_096
+
+// Any pack is a whole number of these, so it needs no padding.
+pub const unpaged = 1
+
 // Where a controller keeps its pack.
-pub data Flash { memory: Memory }
+pub data Flash { memory: Memory, page_size: PageSize = unpaged } where has_room(memory, page_size)
+
+// A pack is padded to whole pages and still has to fit, so a part of a page is no use.
+fn usable_bytes(memory: Memory, page_size: PageSize) -> Int { memory - memory % page_size }
+
+pub fn has_room(memory: Memory, page_size: PageSize) -> Bool {
+  claim result == (padded_size(1, page_size) <= memory)
+
+  usable_bytes(memory, page_size) >= header_size + rule_size
+}
+
+// The size of a pack with this many rules, from README.md's description of it.
+pub spec fn padded_size(rule_count: Int, page_size: PageSize) -> Int {
+  (21 + 13 * rule_count).ceil_div(page_size) * page_size
+}
 
 pub type PackId = u64
 
@@ -33,6 +54,7 @@ pub data Pack {
   top_speed: Speed,
   default_speed: Speed,
   rules: List<Rule>,
+  page_size: PageSize,
 } where rules.size <= max_rules
 
 pub spec fn Pack.allows(self, ride: Ride) -> Bool {
@@ -74,10 +96,12 @@ pub spec fn number_at(stored: [u8], at: Int) -> Int {
 
 // How many rules a pack can have and still fit.
 pub fn Flash.capacity(self) -> Int {
-  claim 1 <= result <= max_rules and header_size + rule_size * result <= @memory
-  claim result == max_rules or header_size + rule_size * (result + 1) > @memory
+  claim 1 <= result <= max_rules
+  claim every count in 0..=max_rules {
+    (count <= result) == (padded_size(count, @page_size) <= @memory)
+  }
 
-  min((@memory - header_size) / rule_size, max_rules)
+  min((usable_bytes(@memory, @page_size) - header_size) / rule_size, max_rules)
 }
 
 pub fn Pack.encode(self) -> List<u8> {
@@ -91,12 +115,13 @@ pub fn Pack.encode(self) -> List<u8> {
   out.push(u8(@default_speed))
   out.put_be16(u16(@rules.size))
   put_rules(edit out, @rules)
+  out.grow_to(out.size.round_up(@page_size), padding_byte)
   out
 }
 
-// Whether the bytes have each of this pack's fields at its offset, and nothing more.
+// Whether the bytes have each of this pack's fields at its offset, and then only its padding.
 pub spec fn Pack.is_stored_in(self, stored: [u8]) -> Bool {
-  stored.size == 21 + 13 * @rules.size
+  stored.size == padded_size(@rules.size, @page_size)
     and stored[0] == 1
     and stored[1..9] == @id.be_bytes()
     and holds_area(stored, 9, @coverage)
@@ -104,6 +129,7 @@ pub spec fn Pack.is_stored_in(self, stored: [u8]) -> Bool {
     and byte_at(stored, 18) == @default_speed
     and number_at(stored, 19) == @rules.size
     and every i, held in @rules { holds_rule(stored, 21 + 13 * i, held) }
+    and every at in 21 + 13 * @rules.size..stored.size { byte_at(stored, at) == 255 }
 }
 
 pub spec fn holds_area(stored: [u8], at: Int, area: Rect) -> Bool {
@@ -136,6 +162,19 @@ fn put_rule(edit out: List<u8>, next: Rule) {
   out.push(u8(next.speed))
   out.put_be16(u16(next.hours.start))
   out.put_be16(u16(next.hours.length))
+}
+
+// For the end of what's hashed. It adds nothing for `unpaged`, so that the hashes from before packs
+// had padding still stand. Two bytes can't be taken for a rule, which has 13.
+pub fn put_page_size(edit out: List<u8>, page_size: PageSize) {
+  claim out[..(old out).size] == old out and ends_with_page_size(out, (old out).size, page_size)
+
+  if page_size != unpaged { out.put_be16(u16(page_size)) }
+}
+
+pub spec fn ends_with_page_size(source: [u8], at: Int, page_size: PageSize) -> Bool {
+  if page_size == unpaged { return source.size == at }
+  source.size == at + 2 and number_at(source, at) == page_size
 }
 
 pub fn put_area(edit out: List<u8>, area: Rect) {

@@ -53,7 +53,11 @@ pub fn of(packed: Packed, position: Cell) -> PackView {
   claim result.bytes == packed.bytes and result.size == result.bytes.size
 
   // What a manager reads is what the controller does, at the offsets that README.md gives.
-  claim result.size == 21 + 13 * result.rectangles.size
+  claim result.size == pack.padded_size(result.rectangles.size, packed.plan.page_size)
+  claim every at in 21 + 13 * result.rectangles.size..result.size {
+    byte_at(result.bytes, at) == 255
+  }
+
   claim codec.hex_decoded(result.id) == some(result.bytes[1..9])
   claim holds_area(result.bytes, 9, result.coverage)
   claim byte_at(result.bytes, 17) == result.top_speed

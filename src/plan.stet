@@ -3,7 +3,9 @@ import sha256
 import ./fleet { Fleet, Reach }
 import ./grid { Cell, Coordinate, Rect }
 import ./merge
-import ./pack { Flash, Pack, PackId, byte_at, controller_allows, holds_area, holds_rule, number_at }
+import ./pack {
+  Flash, Pack, PackId, PageSize, byte_at, controller_allows, holds_area, holds_rule, number_at,
+}
 import ./rule { Bounds, Ride, Rule, any_forbids }
 import ./zone { Zone }
 
@@ -51,13 +53,14 @@ pub type Plan {
   pub readonly coverage: Rect,
   pub readonly drawn: List<Rule>,  // the zones' strokes, cut to the coverage
   pub readonly capacity: Int,
+  pub readonly page_size: PageSize,
 } where capacity >= 1 and capacity <= pack.max_rules
   claim Bounds { coverage: @coverage, top_speed: @fleet.top_speed }.admits_all(@drawn)
 
 pub fn City.plan(self, position: Cell, flash: Flash, reach: Reach) -> Plan {
   claim result.fleet == @fleet and result.reach == reach
   claim result.coverage == coverage_at(position, reach)
-  claim result.capacity == flash.capacity()
+  claim result.capacity == flash.capacity() and result.page_size == flash.page_size
   claim result.drawn.size <= @zones.sum(drawn => drawn.strokes_in(result.coverage))
   claim every ride: Ride {
     if ride.speed <= @fleet.top_speed {
@@ -67,7 +70,14 @@ pub fn City.plan(self, position: Cell, flash: Flash, reach: Reach) -> Plan {
 
   coverage = coverage_at(position, reach)
   drawn = @rules_in(coverage)
-  Plan { fleet: @fleet, reach, coverage, drawn, capacity: flash.capacity() }
+  Plan {
+    fleet: @fleet,
+    reach,
+    coverage,
+    drawn,
+    capacity: flash.capacity(),
+    page_size: flash.page_size,
+  }
 }
 
 // A rule for the part of each stroke that's inside `coverage`.
@@ -111,7 +121,7 @@ pub const id_version = 1
 
 // Memory beyond what the strokes need makes no difference.
 fn Plan.id_source(self) -> List<u8> {
-  claim result.size == 13 + pack.rule_size * @drawn.size
+  claim pack.ends_with_page_size(result, 13 + pack.rule_size * @drawn.size, @page_size)
   claim byte_at(result, 0) == @fleet.top_speed and byte_at(result, 1) == @fleet.default_speed
   claim number_at(result, 2) == min(@capacity, @drawn.size) and holds_area(result, 4, @coverage)
   claim every i, stroke in @drawn { holds_rule(result, 13 + pack.rule_size * i, stroke) }
@@ -121,6 +131,7 @@ fn Plan.id_source(self) -> List<u8> {
   pack.put_area(edit source, @coverage)
   source.push(id_version)
   pack.put_rules(edit source, @drawn)
+  pack.put_page_size(edit source, @page_size)
   source
 }
 
@@ -134,7 +145,7 @@ pub fn Plan.collides_with(self, other: Plan) -> Bool {
 fn Plan.pack(self) -> Pack {
   claim result.id == @pack_id() and result.coverage == @coverage
   claim result.top_speed == @fleet.top_speed and result.default_speed == @fleet.default_speed
-  claim result.rules.size <= @capacity
+  claim result.rules.size <= @capacity and result.page_size == @page_size
   claim Bounds { coverage: @coverage, top_speed: @fleet.top_speed }.admits_all(result.rules)
   claim every ride: Ride {
     if any_forbids(@drawn, ride) { any_forbids(result.rules, ride) }
@@ -151,6 +162,7 @@ fn Plan.pack(self) -> Pack {
     top_speed: @fleet.top_speed,
     default_speed: @fleet.default_speed,
     rules: merge.to_fit(needed, @capacity, @fleet.top_speed),
+    page_size: @page_size,
   }
 }
 
@@ -176,13 +188,14 @@ pub proof fn same_id_same_pack(a: Packed, b: Packed) {
 // that a controller reads.
 pub fn City.pack_for(self, position: Cell, flash: Flash, reach: Reach) -> Packed {
   spec coverage = coverage_at(position, reach)
+  spec nearby = @zones.sum(drawn => drawn.strokes_in(coverage))
 
   // There's always a pack.
   claim terminates
   claim never panics
 
   claim result.plan == @plan(position, flash, reach)
-  claim result.bytes.size <= flash.memory
+  claim result.bytes.size <= flash.memory and result.bytes.size % flash.page_size == 0
 
   // No restriction is lost inside the coverage, and outside it the default speed applies.
   claim every ride: Ride {
@@ -194,8 +207,7 @@ pub fn City.pack_for(self, position: Cell, flash: Flash, reach: Reach) -> Packed
   }
 
   // With room for every stroke nearby, nothing extra is restricted.
-  claim if @zones.sum(drawn => drawn.strokes_in(coverage))
-      <= min((flash.memory - 21) / 13, 65_535) {
+  claim if nearby <= 65_535 and pack.padded_size(nearby, flash.page_size) <= flash.memory {
     every ride: Ride {
       if coverage.has(ride.cell) and @allows(ride) { controller_allows(result.bytes, ride) }
     }

@@ -239,3 +239,28 @@ test "a pack agrees with the plain model" (sketches: List<Sketch>, at: (Spot, Sp
     }
   }
 }
+
+test "a pack for a page size is the one for its whole pages, padded, under an id of its own" (
+  sketches: List<Sketch>,
+  at: (Spot, Spot),
+  spare: u8,
+  page_size: PageSize,
+  other_size: PageSize,
+) {
+  (city, position) = (samples.city_of(sketches), Cell { x: at.0, y: at.1 })
+
+  // Small pages are the ones that force merges.
+  for size in [Int(page_size), 1 + page_size % 64] {
+    memory = 34.round_up(size) + spare
+    paged = city.pack_for(position, Flash { memory, page_size: size }, 3)
+    plain = city.pack_for(position, Flash { memory: samples.whole_pages(memory, size) }, 3)
+    expect paged.bytes.size <= memory and paged.bytes[9..] == samples.padded(plain.bytes, size)[9..]
+    expect (paged.pack.id == plain.pack.id) == (size == 1)
+    expect extra.measure(paged) == extra.measure(plain)
+  }
+
+  (first, second) =
+    (Flash { memory: 8_192, page_size }, Flash { memory: 8_192, page_size: other_size })
+  expect (city.plan(position, first, 3).pack_id() == city.plan(position, second, 3).pack_id())
+    == (page_size == other_size)
+}

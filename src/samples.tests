@@ -194,3 +194,12 @@ pub fn is_safe(city: City, stored: [u8]) -> Bool {
 
   true
 }
+
+// The bytes of the whole pages in a memory.
+pub fn whole_pages(memory: Int, page_size: Int) -> Int { memory / page_size * page_size }
+
+// A pack's bytes, then 255s to the end of the page.
+pub fn padded(take stored: List<u8>, page_size: Int) -> List<u8> {
+  while stored.size % page_size != 0 { stored.push(255) }
+  stored
+}
