@@ -38,7 +38,7 @@ In another shell:
 | `POST /scooters`, `DELETE /scooters/:id` | Registers a scooter and shows its `key` once, or retires it |
 | `GET /scooters`, `GET /scooters/:id` | Status, last check-in and that pack's extra ground. `?outdated=true` lists all but the `current` ones, and `?fit=` those whose last check-in had that fit |
 | `GET /scooters/:id/pack` | The pack that it should have now, with its `reach`, its `fit` and the extra ground of each rectangle |
-| `GET /preview?x=&y=&memory=` | The same for any place and memory |
+| `GET /preview?x=&y=&memory=` | The same for any place and memory, and an optional `page_size` |
 | `POST /check-in` | For a scooter's key. Takes `position`, `memory` in bytes and the id of its `pack`, if it has one. Returns `pack_id`, `reach` and `fit`, and `pack` unless it already has that one |
 
 Lists take `limit` and `from`. **A filtered page can be short or empty,** so pass its `next` as

@@ -605,6 +605,55 @@ test "a scooter gets a smaller pack rather than be stranded, until the zones cha
   })
 }
 
+// How many bytes of 255 follow a pack's rectangles. There has to be nothing else there.
+fn padding_of(shown: Reply, prefix: Str = "") -> Int {
+  (stored, count) = (bytes_at(shown, "{prefix}bytes"), shown.int_at("{prefix}rectangles.size"))
+  expect stored.size == shown.int_at("{prefix}size") and stored.be16(19) == u16(count)
+  expect stored[21 + 13 * count..].all(byte => byte == 255)
+  stored.size - (21 + 13 * count)
+}
+
+test "a preview is padded to whole pages, and merged if they wouldn't fit" with scenarios {
+  with_server(() => {
+    ann = sign_up("ann")
+    _ = close_two_cells(ann)
+    for (memory, page_size, size, padding, extra_cells) in [
+      (256, 64, 64, 17, 0),
+      (256, 16, 48, 1, 0),
+      (256, 256, 256, 209, 0),
+      (256, 1, 47, 0, 0),
+      (94, 47, 47, 0, 0),
+      (4_096, 4_096, 4_096, 4_049, 0),
+      (47, 8, 40, 6, 19),
+    ] {
+      shown = ann.get("/preview?x=110&y=101&memory={memory}&page_size={page_size}")
+      expect shown.int_at("size") == size and padding_of(shown) == padding
+      expect shown.int_at("extra.cells") == extra_cells and choice_in(shown) == "32 good"
+    }
+
+    empty = ann.get("/preview?x=1000&y=1000&memory=256&page_size=8")
+    expect empty.int_at("size") == 24 and padding_of(empty) == 3
+
+    plain = ann.get("/preview?x=110&y=101&memory=256")
+    expect plain.int_at("size") == 47 and plain.text_at("id") == "e90627a98357969c"
+  })
+}
+
+test "a preview is refused for a bad page size, or if its whole pages hold no rectangle"
+    with scenarios {
+  with_server(() => {
+    ann = sign_up("ann")
+    for page_size in ["0", "4097", "2.5", "-1", "null", ""] {
+      expect ann.get("/preview?x=110&y=101&memory=9000&page_size={page_size}").status() == 400
+    }
+
+    for page_size in [32, 64] {
+      refusal = ann.get("/preview?x=110&y=101&memory=63&page_size={page_size}")
+      expect refusal.status() == 400 and refusal.contains("whole pages")
+    }
+  })
+}
+
 // A pack has no names in it, so the access test can't recognize one that leaks.
 test "a preview shows none of another fleet's zones" with scenarios {
   with_server(() => {

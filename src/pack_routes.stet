@@ -5,7 +5,7 @@ import server/verbs { Verbs }
 import ./access { Viewer }
 import ./choice
 import ./grid { Cell, Coordinate }
-import ./pack { Flash, Memory }
+import ./pack { Flash, Memory, PageSize, has_room, unpaged }
 import ./pack_view { PackView }
 import ./state { database, State }
 import ./turns
@@ -15,15 +15,18 @@ pub fn add_routes(edit router: http.Router<Text>) {
   router.read("GET /scooters/:id/pack", show_due)
 }
 
-pub data Trial is http.Query { x: Coordinate, y: Coordinate, memory: Memory }
+pub data Trial { x: Coordinate, y: Coordinate, memory: Memory, page_size: PageSize = unpaged }
+  where has_room(memory, page_size), "memory needs at least 34 bytes in whole pages of page_size"
+
+pub Trial is http.Query
 
 fn preview(caller: SignedIn<Text>, request: Request, trial: Trial) -> PackView {
   turns.read(request, state => trial_pack(state, access.viewer_for(caller), trial))
 }
 
-// The pack that a scooter would get here, with this much memory.
+// The pack that a scooter would get here, with this memory and page size.
 pub fn trial_pack(state: State, viewer: Viewer, trial: Trial) -> PackView {
-  flash = Flash { memory: trial.memory }
+  flash = Flash { memory: trial.memory, page_size: trial.page_size }
   choice.due(viewer.city(state), Cell { x: trial.x, y: trial.y }, flash)
 }
 
