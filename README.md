@@ -39,7 +39,7 @@ In another shell:
 | `GET /scooters`, `GET /scooters/:id` | Status, last check-in and that pack's extra ground. `?outdated=true` lists all but the `current` ones, and `?fit=` those whose last check-in had that fit |
 | `GET /scooters/:id/pack` | The pack that it should have now, with its `reach`, its `fit` and the extra ground of each rectangle |
 | `GET /preview?x=&y=&memory=` | The same for any place and memory, and an optional `page_size` |
-| `POST /check-in` | For a scooter's key. Takes `position`, `memory` in bytes and the id of its `pack`, if it has one. Returns `pack_id`, `reach` and `fit`, and `pack` unless it already has that one |
+| `POST /check-in` | For a scooter's key. Takes `position`, `memory` in bytes, the id of its `pack`, if it has one, and an optional `page_size`. Returns `pack_id`, `reach` and `fit`, and `pack` unless it already has that one |
 
 Lists take `limit` and `from`. **A filtered page can be short or empty,** so pass its `next` as
 `from` until there's none.
@@ -53,6 +53,9 @@ Lists take `limit` and `from`. **A filtered page can be short or empty,** so pas
   to `min_reach`, so 32 and 5 give 32, 16, 8 and 5. Without `min_reach` there's only the first. The
   pack that's due is the `good` one with the largest reach, or else the `over_limit` one with the
   smallest share, or else the one with the smallest share. Ties go to the larger reach.
+- **Pages.** A `page_size`, from 1 to 4,096 bytes, has a pack padded to whole pages. It's shown in
+  `last_check_in.report` if it was given, and the scooter's `/pack` and status go by it. A check-in
+  or a preview gets 400 if the whole pages in its `memory` come to under 34 bytes.
 - **Retries.** A check-in is always answered afresh, whatever its `idempotency-key`. If two overlap,
   the one that arrived last is kept, so a scooter should ignore an answer once it has asked again.
 - **Turns.** Fleets take turns at check-ins, packs and statuses. A request that has waited 10 s gets

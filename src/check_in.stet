@@ -43,6 +43,13 @@ fn answer(city: City, report: Report, previous: CheckIn?, at: Moment) -> (Answer
       and sent.fit == result.0.fit
   }
 
+  // The harms: a controller is sent a pack that it has no room for, or that ends inside a page.
+  claim if result.0.pack is some(sent) {
+    sent.bytes.size <= report.memory
+      and (report.page_size is not some(page) or sent.bytes.size % page == 0)
+      and (report.page_size is not none or sent.bytes.size == 21 + 13 * sent.rectangles.size)
+  }
+
   digest = report.basis(city).digest()
   made = if previous is some(last)
       and last.basis == digest

@@ -12,11 +12,12 @@ fn two_closed_cells() -> City {
 
 test "a check-in that repeats the last one doesn't make its pack again" {
   city = two_closed_cells()
-  (_, first) = answer(city, report, none, Moment.epoch())
+  repeated = Report { ..report, page_size: each<pack.PageSize?>(none, 17) }
+  (_, first) = answer(city, repeated, none, Moment.epoch())
 
   // No pack has this figure, so it can only come back from the saved check-in.
   marked = CheckIn { ..first, extra: Extra { cells: -1, closed_cells: -1 } }
-  (_, second) = answer(city, Report { ..report, pack: first.offered }, marked, Moment.epoch())
+  (_, second) = answer(city, Report { ..repeated, pack: first.offered }, marked, Moment.epoch())
   expect second.extra == marked.extra
 }
 

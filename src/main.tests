@@ -654,6 +654,87 @@ test "a preview is refused for a bad page size, or if its whole pages hold no re
   })
 }
 
+// Checks in from just off the street between `close_two_cells`. `page_size` is any JSON.
+fn Registered.check_in_paged(
+  self,
+  page_size: Str,
+  memory: Int = 256,
+  carried: Str? = none,
+  y: Int = 101,
+) -> Reply {
+  report =
+    json.object().put("position", Cell { x: 110, y }).put("memory", memory).put("pack", carried)
+  @client.post("/check-in", report.finish().trim_suffix(`}`) + `,"page_size":` + page_size + `}`)
+}
+
+test "a scooter's pack and status go by the page size of its last check-in" with scenarios {
+  with_server(() => {
+    ann = sign_up("ann")
+    _ = (choose(ann, each(`"reach":32`, `"reach":32,"min_reach":4`)), close_two_cells(ann))
+    registered = register(ann, "SN-1")
+    first = registered.check_in_paged("64")
+    id = first.text_at("pack_id")
+    expect first.int_at("pack.size") == 64 and padding_of(first, "pack.") == 17
+    expect registered.check_in_paged("64", carried: id).body == answer_without_pack(id, 32, "good")
+
+    kill()
+    start([])
+    shown = ann.get(registered.path)
+    expect shown.text_at("status") == "current"
+    expect shown.int_at("last_check_in.report.page_size") == 64
+    expect ann.get("{registered.path}/pack").body == first.json_at("pack")
+    expect ann.get("/preview?x=110&y=101&memory=256&page_size=64").body == first.json_at("pack")
+    expect registered.check_in_paged("64", carried: id).body == answer_without_pack(id, 32, "good")
+
+    larger = registered.check_in_paged("128", carried: id)
+    expect larger.text_at("pack_id") != id and larger.int_at("pack.size") == 128
+    expect ann.get(registered.path).text_at("status") == "sent"
+
+    for plain in [
+      registered.check_in_paged("null", carried: id),
+      registered.check_in_at(110, 101, 256, id),
+    ] {
+      expect plain.text_at("pack_id") == "e90627a98357969c" and plain.int_at("pack.size") == 47
+    }
+
+    expect not ann.get(registered.path).contains("page_size")
+  })
+}
+
+test "a new page size gets a new pack, even with room for just as many rectangles" with scenarios {
+  with_server(() => {
+    ann = sign_up("ann")
+    _ = (choose(ann, `"reach":32,"min_reach":4`), close_two_cells(ann))
+    registered = register(ann, "SN-1")
+    id = registered.check_in_at(110, 100, 40).text_at("pack_id")
+
+    paged = registered.check_in_paged("8", 40, id, y: 100)
+    expect choice_in(paged) == "8 good" and paged.text_at("pack_id") != id
+    expect paged.json_at("pack.rectangles.0.area") == json.encode(Cell { x: 100, y: 100 }.rect())
+    expect paged.int_at("pack.size") == 40 and padding_of(paged, "pack.") == 6
+  })
+}
+
+test "a check-in with a bad page size, or whose whole pages hold no rectangle, changes nothing"
+    with scenarios {
+  with_server(() => {
+    ann = sign_up("ann")
+    registered = register(ann, "SN-1")
+    _ = registered.update(256)
+    before = ann.get(registered.path).body
+    for page_size in ["0", "4097", "2.5", "-1", `"64"`] {
+      expect registered.check_in_paged(page_size, memory: 9_000).status() == 400
+    }
+
+    for page_size in ["32", "64"] {
+      refusal = registered.check_in_paged(page_size, memory: 63)
+      expect refusal.status() == 400 and refusal.contains("whole pages")
+    }
+
+    expect ann.get(registered.path).body == before
+  })
+}
+
 // A pack has no names in it, so the access test can't recognize one that leaks.
 test "a preview shows none of another fleet's zones" with scenarios {
   with_server(() => {

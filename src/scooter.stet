@@ -7,7 +7,7 @@ import ./extra { Extra }
 import ./fit { Fit }
 import ./fleet { Reach }
 import ./grid { Cell }
-import ./pack { Flash, Memory }
+import ./pack { Flash, Memory, PageSize, has_room, unpaged }
 import ./plan { City, Packed }
 
 // Such as its serial number.
@@ -17,7 +17,15 @@ pub type Name = Text where 1 <= it.size <= 200
 pub type ReportedPack = Text where it.size <= 64
 
 // What a scooter says of itself. `pack` is the id of the one that it carries, if it has one.
-pub data Report { position: Cell, memory: Memory, pack: ReportedPack? = none }
+pub data Report {
+  position: Cell,
+  memory: Memory,
+  pack: ReportedPack? = none,
+  page_size: PageSize? = none,
+}
+  where has_room(memory, page_size else unpaged),
+    "memory needs at least 34 bytes in whole pages of page_size"
+
 pub Report is Json
 
 pub data CheckIn {
@@ -37,7 +45,9 @@ pub CheckIn is store.Row
 
 pub data Scooter { name: Name, last_check_in: CheckIn? = none }
 
-pub fn Report.flash(self) -> Flash { Flash { memory: @memory } }
+pub fn Report.flash(self) -> Flash {
+  Flash { memory: @memory, page_size: @page_size else unpaged }
+}
 
 pub fn Report.basis(self, city: City) -> Basis { basis.of(city, @position, @flash()) }
 
