@@ -820,6 +820,8 @@ fn with_limits(chosen: Fleet, limits: Limits) -> Fleet {
   }
 }
 
+type SmallPage = Int where 1 <= it <= 40
+
 // A Bool says whether it's the second of the fleet's two scooters.
 type Step =
   | draw(Sketch)
@@ -827,6 +829,7 @@ type Step =
   | delete_last
   | settings(Pace, Pace, Limits)
   | travel(Bool, Spot, Spot, Room)
+  | set_page_size(Bool, SmallPage?)
   | check_in(Bool)
   | install_and_check_in(Bool)
   | crash
@@ -839,6 +842,7 @@ data ModelScooter {
   registered: Registered,
   position: Cell = Cell { x: 4, y: 4 },
   memory: Int = 34,
+  page_size: Int? = none,
   installed: List<u8>? = none,
   reported: List<u8>? = none,
   offered: List<u8>? = none,
@@ -851,19 +855,38 @@ fn bytes_at(reply: Reply, path: Str) -> List<u8> {
 }
 
 fn ModelScooter.due(self, city: City) -> samples.Chosen {
-  samples.choose(
-    city,
-    @position,
-    plain => plain.pack_for(@position, Flash { memory: @memory }, plain.fleet.reach).bytes,
-  )
+  page_size = @page_size else 1
+  (paged, unpaged) = (Flash { memory: @memory, page_size }, Flash { memory: @usable_memory() })
+  samples.choose(city, @position, plain => {
+    // Only its id is taken from the program's padded pack.
+    id = plain.plan(@position, paged, plain.fleet.reach).pack_id()
+    stored = plain.pack_for(@position, unpaged, plain.fleet.reach).bytes
+    samples.padded(concat([stored[..1], id.be_bytes(), stored[9..]]), page_size)
+  })
+}
+
+fn ModelScooter.usable_memory(self) -> Int { samples.whole_pages(@memory, @page_size else 1) }
+
+fn ModelScooter.send_report(self) -> Reply {
+  carried = @installed.map(stored => codec.hex(stored[1..9]))
+  report = json.object().put("position", @position).put("memory", @memory).put("pack", carried)
+  @registered.client.post("/check-in", report.put("page_size", @page_size).finish())
+}
+
+// It checks in as `changed`, and stays as it was if that has no room for a rectangle.
+fn ModelScooter.become(edit self, take changed: ModelScooter, manager: TestClient, city: City) {
+  if changed.usable_memory() < 34 {
+    expect changed.send_report().status() == 400
+  } else {
+    self = changed
+    @check_in(manager, city)
+  }
 }
 
 // Whether or not it's sent a pack, the one that it's to carry has to be right for the fleet's
 // zones.
 fn ModelScooter.check_in(edit self, manager: TestClient, city: City) {
-  carried = @installed.map(stored => codec.hex(stored[1..9]))
-  report = json.object().put("position", @position).put("memory", @memory).put("pack", carried)
-  reply = @registered.client.post("/check-in", report.finish())
+  reply = @send_report()
   stored = if reply.contains(`"bytes"`) {
     bytes_at(reply, "pack.bytes")
   } else {
@@ -883,7 +906,8 @@ fn ModelScooter.check_in(edit self, manager: TestClient, city: City) {
 fn ModelScooter.status(self, manager: TestClient, city: City) -> Text {
   (some(offered), some(earlier)) = (@offered, @city) else return "never_seen"
   due = @due(city)
-  preview = manager.get("/preview?x={@position.x}&y={@position.y}&memory={@memory}")
+  pages = if @page_size is some(size) { "&page_size={size}" } else { "" }
+  preview = manager.get("/preview?x={@position.x}&y={@position.y}&memory={@memory}{pages}")
   expect bytes_at(preview, "bytes") == due.stored and choice_in(preview) == "{due.reach} {due.fit}"
   expect manager.get("{@registered.path}/pack").body == preview.body
 
@@ -934,8 +958,21 @@ test "the server agrees with a plain model of a fleet" (
         }
         :travel(is_second, x, y, room) => {
           edit moved = scooters[Int(is_second)]
-          (moved.position, moved.memory) = (Cell { x, y }, 21 + 13 * room)
-          moved.check_in(ann, city)
+          moved.become(
+            ModelScooter { ..moved, position: Cell { x, y }, memory: 21 + 13 * room },
+            ann,
+            city,
+          )
+        }
+        :set_page_size(is_second, size) => {
+          edit paged = scooters[Int(is_second)]
+
+          // With 34 bytes, nearly every size would be refused.
+          paged.become(
+            ModelScooter { ..paged, memory: max(paged.memory, 50), page_size: size },
+            ann,
+            city,
+          )
         }
         :check_in(is_second) => scooters[Int(is_second)].check_in(ann, city)
         :install_and_check_in(is_second) => {
