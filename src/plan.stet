@@ -169,7 +169,7 @@ fn Plan.pack(self) -> Pack {
 // A pack, with what it was made from and the bytes to send.
 pub type Packed { pub readonly plan: Plan, pub readonly pack: Pack, pub readonly bytes: List<u8> }
   claim @pack == @plan.pack() and @bytes == @pack.encode()
-  claim @pack.coverage == @plan.coverage
+  claim @pack.coverage == @plan.coverage and @pack.page_size == @plan.page_size
   claim Bounds { coverage: @plan.coverage, top_speed: @plan.fleet.top_speed }.admits_all(
     @pack.rules
   )

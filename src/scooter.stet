@@ -46,6 +46,8 @@ pub CheckIn is store.Row
 pub data Scooter { name: Name, last_check_in: CheckIn? = none }
 
 pub fn Report.flash(self) -> Flash {
+  claim result.memory == @memory and result.page_size == (@page_size else 1)
+
   Flash { memory: @memory, page_size: @page_size else unpaged }
 }
 
