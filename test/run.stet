@@ -94,13 +94,20 @@ fn register_largest_fleet(manager: web.Client) -> List<Registered> {
 }
 
 // The zones are all around x = 100.
-fn report(memory: Int, carried: Str?, x: Int = 100) -> Text {
+fn report(memory: Int, carried: Str?, x: Int = 100, page_size: Int? = none) -> Text {
   position = json.object().put("x", x).put("y", 100)
-  json.object().object("position", position).put("memory", memory).put("pack", carried).finish()
+  said = json.object().object("position", position).put("memory", memory).put("pack", carried)
+  said.put("page_size", page_size).finish()
 }
 
-fn check_in(scooter: web.Client, memory: Int, carried: Str?, x: Int = 100) -> Answer {
-  scooter.post_json<Answer>("/check-in", report(memory, carried, x))
+fn check_in(
+  scooter: web.Client,
+  memory: Int,
+  carried: Str?,
+  x: Int = 100,
+  page_size: Int? = none,
+) -> Answer {
+  scooter.post_json<Answer>("/check-in", report(memory, carried, x, page_size))
 }
 
 // They all check in at once. Returns the statuses of those that are answered before the server is
@@ -143,12 +150,38 @@ fn try_every_reach(manager: web.Client, scooter: web.Client, id: Str) {
   chosen = check_in(scooter, 128, none)
   choosing = Clock.monotonic() - began
   if chosen.reach == 64 { panic("the pack didn't shrink") }
+  expect_quick_repeats(manager, id, choosing, () => check_in(scooter, 128, chosen.pack_id))
+}
 
-  // The quickest of a few, since a busy machine may hold up any one.
+// The most rectangles, in the largest pages. A repeat and a status make no pack.
+fn try_largest_pages(manager: web.Client, scooter: web.Client, id: Str) {
+  began = Clock.monotonic()
+  answer = check_in(scooter, 2_000_000, none, page_size: 4_096)
+  making = Clock.monotonic() - began
+  padded = answer.pack else panic("no pack was sent")
+  if padded.bytes[21 + 13 * 65_535..] != List.filled(4_088, u8(255)) {
+    panic("the largest pack isn't padded to 209 pages")
+  }
+
+  expect_quick_repeats(
+    manager,
+    id,
+    making,
+    () => check_in(scooter, 2_000_000, answer.pack_id, page_size: 4_096),
+  )
+}
+
+// Goes by the quickest of a few, since a busy machine may hold up any one.
+fn expect_quick_repeats<E>(
+  manager: web.Client,
+  id: Str,
+  choosing: Duration,
+  repeat: fn() -> Answer fails E,
+) {
   var quickest = choosing
   for _ in 0..5 {
     repeated = Clock.monotonic()
-    if check_in(scooter, 128, chosen.pack_id).pack is not none { panic("a repeat got a pack") }
+    if repeat().pack is not none { panic("a repeat got a pack") }
     if manager.get_json<Scooter>("/scooters/{id}").status != "current" { panic("it isn't current") }
     quickest = min(quickest, Clock.monotonic() - repeated)
   }
@@ -221,6 +254,7 @@ fn main() {
   // A page examines at most 1,000 scooters, and the only current one is the last.
   if count_listed(manager, is_outdated: false) != (1, 10) { panic("a search didn't go on") }
 
+  try_largest_pages(manager, scooter, id)
   try_every_reach(manager, scooter, id)
 
   // On Windows, :term is a kill.
