@@ -36,8 +36,6 @@
 - Where zones overlap, the lowest speed applies. A zone at or over the top speed is kept, but is in
   no pack.
 - A check-in with under 34 bytes of memory, too little for one rectangle, gets 400.
-- A `page_size` of 1 gives the same pack and id as none. Any other gives ids of its own, even where
-  no padding is needed.
 - An empty `?page_size=` gets 400.
 - A pack is outdated by a change to the fleet's speeds, to its coverage, or to the zones inside that
   coverage, even if the merged rectangles come out the same. Renaming a zone doesn't outdate it. A

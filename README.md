@@ -102,7 +102,7 @@ none if they're one already. `size` counts them. They aren't rectangles, and add
 the number in the header tells a controller where to stop reading. A padded pack still has to fit,
 so only the whole pages in a memory are room for rectangles. 47 bytes in pages of 8 hold one
 rectangle, not two. Each page size has its own ids, so a scooter that changes it is sent its pack
-again.
+again. Pages of 1 byte are the same as no page size.
 
 Outside the coverage, the limit is the default speed. Inside, it's the lowest of the top speed and
 the speeds of the rectangles that have that cell and minute.
@@ -115,10 +115,11 @@ the speeds of the rectangles that have that cell and minute.
 - Inside its coverage, a pack never allows more speed than the zones do, in any cell or minute. The
   coverage extends at least the pack's own `reach` on each side of the scooter, or to the grid's
   edge.
-- A pack is never larger than the memory that the scooter reported.
+- A pack is never larger than the memory that the scooter reported, padding included.
+- It has just the padding that's described above, and none without a page size.
 - Outside its coverage, the limit is exactly the fleet's default speed.
-- With room for a rectangle for every cell and rectangle that's drawn nearby, up to 65,535, a pack
-  restricts nothing extra.
+- With room for a rectangle for every cell and rectangle that's drawn nearby, up to 65,535, and for
+  their padding, a pack restricts nothing extra.
 - Merging and measuring always end, without a panic.
 
 **What's shown of a pack** (src/pack_view.stet and src/proofs/extra_ground.stet):
@@ -132,16 +133,17 @@ the speeds of the rectangles that have that cell and minute.
 **The choice** (src/choice.stet, `Fleet.reaches` and src/proofs/same_basis.stet):
 - The reaches, and the candidate that's chosen, are as described above. So a pack strands its
   scooter only if every candidate does, and it's `good` if any is.
-- A check-in is saved with its *basis*, a hash of the settings, the position, the room and the
-  strokes in the candidates' coverage. The same basis means the same choice, with the same reach and
-  fit. †
+- A check-in is saved with its *basis*, a hash of the settings, the position, the room, the page
+  size and the strokes in the candidates' coverage. The same basis means the same choice, with the
+  same reach and fit. †
 
 **Check-ins** (src/check_in.stet and `Viewer.city` in src/access.stet):
 - A check-in is answered from the settings of its key's fleet, and from all of that fleet's zones
   and no others. It's sent the pack unless it reported that pack's id.
-- Two packs with one id have the same bytes, whatever zones, place and memory each was made for. So
-  a scooter that's sent nothing, or is shown as `current`, has the very bytes that would be chosen
-  for it now. † ‡
+- A pack that's sent fits the reported memory, and is a whole number of any reported pages.
+- Two packs with one id have the same bytes, whatever zones, place, memory and page size each was
+  made for. So a scooter that's sent nothing, or is shown as `current`, has the very bytes that
+  would be chosen for it now. † ‡
 - The answer that's sent is the one that was made for that request, and never a stored one.
 - An answered check-in is saved in the scooter's own row, unless that has one with a later time, and
   that time isn't in the future.
@@ -170,13 +172,14 @@ the speeds of the rectangles that have that cell and minute.
 - ‡ A repeated check-in, and a status with `min_reach`, reuse what the last check-in saved. These
   are proved a step at a time: of a first check-in, and then given that the last one was saved
   rightly.
-- They take a scooter's word for its position, its memory and its pack.
+- They take a scooter's word for its position, its memory, its page size and its pack.
 - They take the server library's word for its tables, for who is signed in and whose a key is, and
   that a scooter's id isn't empty. They end at the values that it writes as JSON.
 - They say nothing of how long a pack takes, or of running out of time or memory.
 
 ### Checked at run time
 - A fleet's quotas of zones, strokes and scooters, and the range of every input.
+- That a memory's whole pages hold at least one rectangle.
 - That a check-in's change is made for the key that sent it.
 
 ### Only tested
@@ -189,12 +192,14 @@ the speeds of the rectangles that have that cell and minute.
   scooters.
 - That a check-in reads the zones as they are now, and passes the right times to `record`.
 - That an id names the same pack as in earlier releases, for three pinned packs, and that a
-  check-in from before packs had a fit keeps its status.
+  check-in from before packs had a fit, or padding, keeps its status.
+- That `/preview` and `/pack` use the right page size, and that a padded pack has the rectangles
+  of an unpadded one for the memory in its whole pages.
 - That a pack's JSON text, with its times of day, matches its bytes.
 - That the managers' routes save what was sent, and pass the caller and the inputs on to the proved
   functions. Generated runs of the whole server are compared with a plain model of a fleet.
 - That the two lists and the writes give away nothing about other fleets. How long a reply takes
   isn't tested, and nor is what the time at the start of an id shows.
 - That the server survives crashes and requests that race. test/run.stet tries the largest fleet,
-  the largest pack, seven candidates in the largest city, and that a flood of one fleet's check-ins
-  doesn't hold up another's.
+  the largest pack with and without padding, seven candidates in the largest city, and that a flood
+  of one fleet's check-ins doesn't hold up another's.
