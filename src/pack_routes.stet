@@ -16,7 +16,7 @@ pub fn add_routes(edit router: http.Router<Text>) {
 }
 
 pub data Trial { x: Coordinate, y: Coordinate, memory: Memory, page_size: PageSize = unpaged }
-  where has_room(memory, page_size), "memory needs at least 34 bytes in whole pages of page_size"
+  where has_room(memory, page_size), "needs at least 34 bytes of memory in whole pages"
 
 pub Trial is http.Query
 
