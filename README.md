@@ -111,31 +111,35 @@ the speeds of the rectangles that have that cell and minute.
 
 ### Proved
 
-**Packs,** from the zones as drawn to the bytes as read above (`City.pack_for` in src/plan.stet):
+A pack is judged by the zones and settings that it was made from, so an edit protects nobody until
+the scooter next checks in. † and ‡ are explained under "Where the proofs stop".
+
+**Packs,** from the saved zones to the bytes as read above (`City.pack_for` in src/plan.stet):
 - Inside its coverage, a pack never allows more speed than the zones do, in any cell or minute. The
   coverage extends at least the pack's own `reach` on each side of the scooter, or to the grid's
   edge.
 - A pack is never larger than the memory that the scooter reported, padding included.
 - It has just the padding that's described above, and none without a page size.
 - Outside its coverage, the limit is exactly the fleet's default speed.
-- With room for a rectangle for every cell and rectangle that's drawn nearby, up to 65,535, and for
-  their padding, a pack restricts nothing extra.
-- Merging and measuring always end, without a panic.
+- A pack restricts nothing extra if the memory's whole pages have room for all that's drawn in its
+  coverage. That's one rectangle for each *stroke* (a zone's cell or rectangle), up to 65,535. With
+  less room, that it restricts little extra is only tested.
+- Making a pack and measuring its extra ground always end, without a panic.
 
 **What's shown of a pack** (src/pack_view.stet and src/proofs/extra_ground.stet):
 - Its id, coverage, speeds, rectangles, hours and size are those in its `bytes`.
-- Its extra ground, and each rectangle's, is exactly the count of covered cells in which the bytes
-  forbid a ride that the zones allow. For closed cells, that's a ride at 1 km/h.
-- Its `reach` is the one that it was made for. It's `stranded` just when the bytes forbid a ride at
-  1 km/h in the scooter's cell that the zones allow, and otherwise `over_limit` just when its share
-  is.
+- Its extra ground, and each rectangle's, is exact. `cells` counts the covered cells that the bytes
+  ever make slower than the zones do, and `closed_cells` those that they close when the zones don't.
+- Its `reach` is the one that it was made for.
+- It's `stranded` just when the bytes close the scooter's cell at a time when the zones don't.
+  Otherwise it's `over_limit` just when its share is over `max_extra_percent`.
 
 **The choice** (src/choice.stet, `Fleet.reaches` and src/proofs/same_basis.stet):
 - The reaches, and the candidate that's chosen, are as described above. So a pack strands its
   scooter only if every candidate does, and it's `good` if any is.
-- A check-in is saved with its *basis*, a hash of the settings, the position, the room, the page
-  size and the strokes in the candidates' coverage. The same basis means the same choice, with the
-  same reach and fit. †
+- The same pack is chosen, with the same reach and fit, while a scooter's *basis* stays the same.
+  That's a hash of the settings, its position, its room for rectangles, its page size and the
+  strokes in the candidates' coverage. †
 
 **Check-ins** (src/check_in.stet and `Viewer.city` in src/access.stet):
 - A check-in is answered from the settings of its key's fleet, and from all of that fleet's zones
@@ -143,38 +147,39 @@ the speeds of the rectangles that have that cell and minute.
 - A pack that's sent fits the reported memory, and is a whole number of any reported pages.
 - Two packs with one id have the same bytes, whatever zones, place, memory and page size each was
   made for. So a scooter that's sent nothing, or is shown as `current`, has the very bytes that
-  would be chosen for it now. † ‡
-- The answer that's sent is the one that was made for that request, and never a stored one.
-- An answered check-in is saved in the scooter's own row, unless that has one with a later time, and
-  that time isn't in the future.
-- It's answered with the id, reach and fit of the pack that's due, and saved with those, its report
-  and that pack's extra ground. † ‡
+  would be chosen now for the place, memory and page size in its last saved check-in. † ‡
+- A retry gets an answer of its own, and never a replay of an earlier response.
+- An answered check-in is saved as that scooter's last, unless a later one is saved already. One
+  that's dated in the future, as after the clock is set back, doesn't count as later.
+- A check-in is answered with the id, reach and fit of the pack that's due. It's saved with those,
+  its report, its basis and that pack's extra ground. † ‡
 
 **Status** (src/scooter.stet, `page_of` and src/proofs/following_next.stet):
 - A scooter that has checked in is `outdated` just when the id that it was last offered isn't due
   now or, with `min_reach`, when its basis has changed. Otherwise it's `current` if it reported that
-  id, and `sent` if it didn't.
+  id, and `sent` if it didn't. † ‡
 - While nothing changes, following `next` through `?outdated=true` ends, and gives each scooter that
   isn't `current` exactly once, and no other.
 
 **Fleets** (src/state.stet, src/main.stet and src/proofs/privacy.stet):
-- No route lets anyone but its manager change a fleet's rows, except that a scooter's key may edit
-  that scooter's row. This is also checked on every write.
-- A fleet's rows are only opened for its manager or its keys.
-- The zones for a pack or a status are only fetched inside `turns.read`. That the work is done there
-  too, and that turns are fair, is only tested.
-- Other fleets' rows make no difference to the answer or the refusal for a fleet's settings, a zone,
-  a scooter, its pack, a preview or a check-in.
+- Only its manager can change a fleet's settings, zones and scooters, except that a scooter's key
+  may change that scooter's record. This is also checked on every write.
+- Those are only read for that fleet's manager or its scooters' keys.
+- A pack or a status waits for its fleet's turn before it reads the zones. That it keeps the turn
+  while it works, and that turns are fair, is only tested.
+- Other fleets' data makes no difference to the answer to a check-in or a preview, or to a read of
+  the settings, one zone, one scooter or its pack. Their work can still delay an answer, or get it
+  refused with 429 or a timeout.
 
 ### Where the proofs stop
 - † An id or a basis is 64 bits of SHA-256, and these assume that two different inputs don't share
-  one, which has a chance of 1 in 2^64 for any pair. They also compare packs within one release.
-- ‡ A repeated check-in, and a status with `min_reach`, reuse what the last check-in saved. These
-  are proved a step at a time: of a first check-in, and then given that the last one was saved
-  rightly.
-- They take a scooter's word for its position, its memory, its page size and its pack.
+  one, which has a chance of 1 in 2^64 for any pair. They only compare packs from one release.
+- ‡ A repeated check-in, and a status with `min_reach`, reuse what the last check-in saved. A first
+  check-in is proved right, and a later check-in or status is proved right if the last check-in was.
+- The proofs take a scooter's word for its position, its memory, its page size and its pack.
 - They take the server library's word for its tables, for who is signed in and whose a key is, and
-  that a scooter's id isn't empty. They end at the values that it writes as JSON.
+  that a scooter's id isn't empty.
+- They start once a request's JSON has been read, and end before the answer's is written.
 - They say nothing of how long a pack takes, or of running out of time or memory.
 
 ### Checked at run time
@@ -188,14 +193,15 @@ the speeds of the rectangles that have that cell and minute.
   a change that doesn't matter, such as a renaming.
 - That a candidate has the id and bytes that a fleet with that `reach` gets, and that a basis stays
   the same after an edit outside every candidate's coverage.
-- That a repeated check-in or a status makes no candidates, and that `?fit=` picks the right
-  scooters.
-- That a check-in reads the zones as they are now, and passes the right times to `record`.
+- That a status makes no candidates, and nor does a repeated check-in that reports the pack that it
+  was offered. Also that `?fit=` picks the right scooters.
+- That a check-in reads the zones as they are now, and is dated by when it arrived.
 - That an id names the same pack as in earlier releases, for three pinned packs, and that a
   check-in from before packs had a fit, or padding, keeps its status.
-- That `/preview` and `/pack` use the right page size, and that a padded pack has the rectangles
-  of an unpadded one for the memory in its whole pages.
-- That a pack's JSON text, with its times of day, matches its bytes.
+- That `/preview` and `/pack` use the right place, memory and page size, and that a padded pack has
+  the rectangles of an unpadded one for the memory in its whole pages.
+- That a zone's hours, such as "07:30", are read rightly, and that a pack's JSON text, with its
+  times of day, matches its bytes.
 - That the managers' routes save what was sent, and pass the caller and the inputs on to the proved
   functions. Generated runs of the whole server are compared with a plain model of a fleet.
 - That the two lists and the writes give away nothing about other fleets. How long a reply takes
