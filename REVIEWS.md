@@ -1,5 +1,62 @@
 # Reviews
 
+## 2027-01-07, a second look (d3cc309)
+
+### Bug: a zone that changes no speed can get open ground closed, and a rider stranded
+NOTES.md says that a rectangle is left out of a pack if one of the 256 largest has all of its ground
+and hours, at its speed or less, and README.md that "a rectangle inside a stricter one takes no
+room". Some do take room. Both inputs use the first settings, and zones that apply all day.
+
+**Input A.** Close the rectangles (100, 100)-(109, 109) and (110, 105)-(119, 114). Add two zones of
+10 km/h: (105, 106)-(109, 108), which is wholly inside the first, and (110, 106)-(114, 108), which
+is wholly inside the second. Preview or check in at (112, 102) with 47 bytes, which hold two
+rectangles.
+- **The right answer** is the two closed rectangles, `good`, with no extra cells, since each slow
+  zone is hidden by a single one of them. That's the answer without the second slow zone, without
+  the first, or with the second at 11 km/h.
+- **The program** closes (100, 100)-(114, 109) in place of the first. That's 25 open cells, with the
+  scooter's among them, so the pack is `stranded`. With 60 bytes, it has a third rectangle,
+  (105, 106)-(114, 108) at 10 km/h, which restricts nothing.
+
+**Input B,** where one rectangle does the hiding. Close the rectangle (100, 100)-(104, 105). Close
+the ten cells from (105, 105) to (106, 109), drawn as `cells`. Check in at (104, 107) with 47 bytes.
+Then close the cell (104, 105), which the first zone closes already, and check in again.
+- **The right answer** is the same two rectangles both times, `good`, with no extra cells.
+- **The program** gives that the first time. The second pack closes (104, 105)-(106, 109), with 4
+  open cells, and is `stranded`.
+
+It's easy to meet where a zone that's drawn as cells touches a stricter one. I generated 1,500 small
+cities of that kind whose packs were exact, and added one hidden cell at that edge. 1,044 then had
+extra ground. The fit and the extra ground are shown truly, and I saw no restriction lost.
+
+### What else I tried
+These were on the built server, and none showed a bug:
+- An upgrade from the first release (5265696) after a kill, and going back to it, which is refused.
+- 10,000 scooters checking in 60,000 times among 1,999 zones, and then a kill and every page of both
+  lists. Retiring and registering scooters at the quota.
+- Zones that are repeated under an idempotency key, also by another fleet, and odd keys on a
+  check-in. Logging out, and joining again under a deleted account's name.
+- Hours from each of the 1,440 minutes, against the bytes and the JSON. Duplicate and misplaced
+  fields, odd names, and the largest zone indented by 8.
+- 200 callers that hang up as they wait or work, SIGTERM during a pack, data behind a link, and a
+  journal that can't grow, which gets 507 and loses nothing.
+- Six more kinds of city with 100,000 strokes in one coverage, such as long streets and 2,000 time
+  slots, at four memories. The slowest pack took 4 s.
+
+### For the owner to decide
+README.md or NOTES.md names each of these gaps. The four in the review below still stand.
+
+1. **A zone that two others hide together can strand a rider.** In input A, draw the slow zones as
+   one rectangle, (105, 106)-(114, 108). The same 25 cells are closed, and NOTES.md allows that.
+   Should ground that's hidden be left out, however it's drawn?
+2. **More memory can give more extra ground,** since merging is greedy. In 60 random cities of 25
+   zones, room for one more rectangle gave more extra cells in 5 of 1,500 steps. None of those
+   steps stranded the scooter.
+3. **Strangers can stop a manager from closing a street.** With `STET_MEMORY=512M`, about 115
+   accounts filled the server with zones in a few seconds. Another fleet's new closed cell then got
+   507, though its check-ins worked, and a retry 5 s later was saved, after they had stopped. Should
+   joining take an invitation?
+
 ## 2027-01-07, after padding (7ca4de4)
 
 **No bug found.** I tried these on the built server:
