@@ -1,5 +1,6 @@
 import codec
 import random
+import ./choice
 import ./extra
 import ./pack { Memory }
 import ./samples { Pace, Sketch, Spot }
@@ -190,6 +191,65 @@ test "with room for the zones that no other hides, a pack restricts nothing extr
   rng.shuffle(edit zones)
   packed = City { fleet: fleet.initial, zones }.pack_for(here, Flash { memory }, 32)
   expect extra.measure(packed).total.cells == 0
+}
+
+fn box(min_x: Coordinate, min_y: Coordinate, max_x: Coordinate, max_y: Coordinate) -> Rect {
+  Rect { min_x, min_y, max_x, max_y }
+}
+
+fn as_rectangles(speed: Int, rectangles: [Rect], active: hours.Hours = hours.all_day) -> Zone {
+  Zone { name: "plot", speed, hours: active.window(), rectangles: copy rectangles }
+}
+
+fn as_cells(speed: Int, area: Rect) -> Zone {
+  cells = List.filled_by(area.cell_count(), at => {
+    Cell { x: area.min_x + at % area.width(), y: area.min_y + at / area.width() }
+  })
+
+  Zone { name: "cells", speed, cells }
+}
+
+// Whether the pack at `position` is good, has no extra cells, and has just these areas.
+fn is_exactly(zones: [Zone], position: Cell, memory: Memory, areas: [Rect]) -> Bool {
+  shown = choice.due(City { fleet: fleet.initial, zones: copy zones }, position, Flash { memory })
+  shown.fit == :good
+    and shown.extra.cells == 0
+    and shown.rectangles.size == areas.size
+    and Set.of(shown.rectangles.map(listed => listed.area)) == Set.of(areas)
+}
+
+test "slow zones inside closed ones take no room, whether one hides each or two hide one" {
+  closed = [box(100, 100, 109, 109), box(110, 105, 119, 114)]
+  slow =
+    each<List<Rect>>([box(105, 106, 109, 108), box(110, 106, 114, 108)], [box(105, 106, 114, 108)])
+  zones = closed.map(area => as_rectangles(0, [area])) + slow.map(area => as_rectangles(10, [area]))
+  expect is_exactly(zones, Cell { x: 112, y: 102 }, each(47, 60), closed)
+}
+
+test "closing a cell that's closed already changes nothing" {
+  (first, second) = (box(100, 100, 104, 105), box(105, 105, 106, 109))
+  zones = [as_rectangles(0, [first]), as_cells(0, second), samples.one_cell(104, 105, speed: 0)]
+  expect is_exactly(zones, Cell { x: 104, y: 107 }, 47, [first, second])
+}
+
+test "a zone takes no room if slower ones have all of its hours between them" {
+  (outer, inner) = (box(100, 100, 104, 104), box(101, 101, 103, 103))
+  until = each(14 * 60, 18 * 60, 18 * 60 + 1)
+  zones = [
+    as_rectangles(0, [outer], hours.Hours { start: 6 * 60, length: 6 * 60 }),
+    as_rectangles(5, [outer], hours.Hours { start: 12 * 60, length: 6 * 60 }),
+    as_rectangles(10, [inner], hours.Hours { start: 10 * 60, length: until - 10 * 60 }),
+  ]
+
+  kept: List<Rect> = if until <= 18 * 60 { [outer, outer] } else { [outer, outer, inner] }
+  expect is_exactly(zones, Cell { x: 102, y: 102 }, 60, kept)
+}
+
+test "hidden cells are kept where erasing them would break up a rectangle" {
+  (park, pond) = (box(100, 100, 109, 109), box(104, 104, 105, 105))
+  crossings = [box(130, 100, 130, 100), box(132, 100, 132, 100)]
+  zones = [as_cells(10, park), as_rectangles(0, [pond])] + crossings.map(area => as_cells(10, area))
+  expect is_exactly(zones, Cell { x: 131, y: 100 }, 73, [park, pond] + crossings)
 }
 
 // Each cell is at one of two speeds, like a chessboard, so none can be joined to its neighbor. Once
