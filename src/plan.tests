@@ -252,6 +252,48 @@ test "hidden cells are kept where erasing them would break up a rectangle" {
   expect is_exactly(zones, Cell { x: 131, y: 100 }, 73, [park, pond] + crossings)
 }
 
+// Small plots that often touch and overlap. Some are drawn as cells, and some stick out of the
+// coverage.
+fn crowded_city(seed: u32) -> City {
+  var rng = random.new(seed), city = samples.city_of([])
+  for _ in 0..2 + rng.below(10) {
+    (area, speed) = (plot_inside(edit rng, box(0, 0, 9, 9)), rng.below(3))
+    var drawn = if rng.below(3) == 0 { as_cells(speed, area) } else { as_rectangles(speed, [area]) }
+    if rng.below(3) == 0 {
+      (start, length) = (samples.period * rng.below(6), samples.period * (1 + rng.below(5)))
+      drawn.hours = hours.Hours { start, length }.window()
+    }
+
+    city.zones.push(drawn)
+  }
+
+  city
+}
+
+test "hidden strokes cost a pack no extra cells, nor rectangles if those are equal" (seed: u32) {
+  (city, position) = (crowded_city(seed), Cell { x: 4, y: 4 })
+  erased = samples.with_hidden_erased(city, position)
+  for room in [1, 2, 3, 4, 6, 9, 500] {
+    (mine, theirs) = (
+      city.pack_for(position, Flash { memory: 21 + 13 * room }, 3).bytes,
+      erased.pack_for(position, Flash { memory: 21 + 13 * room }, 3).bytes,
+    )
+
+    expect (samples.extra_ground(city, mine).cells, mine.size)
+      <= (samples.extra_ground(erased, theirs).cells, theirs.size)
+  }
+}
+
+test "a pack has no more extra cells than joining and merging all that's drawn gives" (seed: u32) {
+  (city, position) = (crowded_city(seed), Cell { x: 4, y: 4 })
+  for room in [1, 2, 3, 4, 6, 9] {
+    packed = city.pack_for(position, Flash { memory: 21 + 13 * room }, 3)
+    rules = merge.to_fit(rule.without_hidden(rule.join_all(packed.plan.drawn)), room, 3)
+    expect samples.extra_ground(city, packed.bytes).cells
+      <= samples.extra_ground(city, Pack { ..packed.pack, rules }.encode()).cells
+  }
+}
+
 // Each cell is at one of two speeds, like a chessboard, so none can be joined to its neighbor. Once
 // a board is full, the next starts a minute later.
 fn city_of_separate_cells(count: Size) -> City {

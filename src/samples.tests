@@ -48,13 +48,15 @@ pub fn one_cell(x: Int, y: Int, speed: Int) -> Zone {
 pub fn speed_by_zones(city: City, x: Int, y: Int, minute: Int) -> Int {
   var speed: Int = city.fleet.top_speed
   for drawn in city.zones {
-    is_here = drawn.cells.any(cell => cell.x == x and cell.y == y)
-      or drawn.rectangles.any(box => box.min_x <= x <= box.max_x and box.min_y <= y <= box.max_y)
-
-    if is_here and is_in_force(drawn.hours, minute) { speed = min(speed, drawn.speed) }
+    if is_on(drawn, x, y) and is_in_force(drawn.hours, minute) { speed = min(speed, drawn.speed) }
   }
 
   speed
+}
+
+fn is_on(drawn: Zone, x: Int, y: Int) -> Bool {
+  drawn.cells.any(cell => cell.x == x and cell.y == y)
+    or drawn.rectangles.any(box => box.min_x <= x <= box.max_x and box.min_y <= y <= box.max_y)
 }
 
 fn is_in_force(window: Window?, minute: Int) -> Bool {
@@ -173,6 +175,43 @@ fn covered_part(box: Rect, at: Cell, reach: Int) -> Rect? {
   (min_x, max_x) = (max(box.min_x, left), min(box.max_x, left + 3 * reach - 1))
   (min_y, max_y) = (max(box.min_y, top), min(box.max_y, top + 3 * reach - 1))
   if min_x > max_x or min_y > max_y { none } else { Rect { min_x, min_y, max_x, max_y } }
+}
+
+// A zone for each stroke in the coverage that isn't hidden there, as README.md defines that. Of
+// exact copies, this keeps the last.
+pub fn with_hidden_erased(city: City, at: Cell) -> City {
+  var strokes = List<Zone>()
+  for (speed, window, parts) in strokes_near(city, at) {
+    area = parts[0] else continue
+    strokes.push(Zone { name: "stroke", speed, hours: window, rectangles: [area] })
+  }
+
+  var zones = List<Zone>()
+  for i, stroke in strokes {
+    is_inside_one = strokes.any(other => other != stroke and all_hold([other], stroke, stroke.speed))
+    is_copy = strokes[i + 1..].has(stroke)
+    if not is_inside_one and not is_copy and not all_hold(strokes, stroke, stroke.speed - 1) {
+      zones.push(stroke)
+    }
+  }
+
+  City { ..city, zones }
+}
+
+// Whether the others hold each of a stroke's cells and minutes to `speed` or less.
+fn all_hold(others: [Zone], stroke: Zone, speed: Int) -> Bool {
+  box = stroke.rectangles[0]
+  for minute in 0..1_440 by period {
+    if not is_in_force(stroke.hours, minute) { continue }
+    active = others.filter(other => other.speed <= speed and is_in_force(other.hours, minute))
+    for x in box.min_x..=box.max_x {
+      for y in box.min_y..=box.max_y {
+        if not active.any(other => is_on(other, x, y)) { return false }
+      }
+    }
+  }
+
+  true
 }
 
 // Whether the bytes keep every restriction inside their coverage, and give the default outside it.
