@@ -16,7 +16,7 @@ pub data Extra is Json { cells: Int, closed_cells: Int }
 pub data Measured { total: Extra, by_rule: List<Extra> }
 
 // Whether a stroke holds the cell to `speed` or less in that minute.
-pub spec fn is_zoned(drawn: [Rule], speed: Speed, cell: Cell, minute: Minute) -> Bool {
+pub spec fn is_zoned(drawn: [Rule], speed: Int, cell: Cell, minute: Minute) -> Bool {
   any stroke in drawn {
     stroke.speed <= speed and stroke.area.has(cell) and stroke.hours.has(minute)
   }
@@ -104,6 +104,101 @@ pub fn measure(packed: Packed) -> Measured {
   }
 }
 
+// Whether strictly slower strokes have each of this one's cells and minutes between them.
+pub spec fn is_outdone(stroke: Rule, drawn: [Rule]) -> Bool {
+  every cell: Cell {
+    every minute: Minute {
+      if stroke.area.has(cell) and stroke.hours.has(minute) {
+        is_zoned(drawn, stroke.speed - 1, cell, minute)
+      }
+    }
+  }
+}
+
+// Which of the strokes are outdone. It goes through the speeds as `measure` does.
+pub fn outdone(drawn: [Rule], coverage: Rect) -> List<Bool> {
+  proved require every stroke in drawn { coverage.includes(stroke.area) }
+  claim terminates
+  claim never panics
+  claim result.size == drawn.size
+  claim every at, stroke in drawn { result[at] == is_outdone(stroke, drawn) }
+
+  groups = by_kind(drawn)
+  var slower = 0, zoned = List.filled(coverage.cell_count(), day.empty())
+  var marks = List.filled(drawn.size, false)
+  for done, group in groups {
+    invariant 0 <= slower <= done and holds_minutes(zoned, groups[..slower], coverage)
+    invariant every i in 0..slower { groups[i].speed < groups[done - 1].speed }
+    invariant marks.size == drawn.size and every seen in groups[..done] {
+      every at in seen.positions { marks[at] == is_outdone(drawn[at], drawn) }
+    }
+
+    while groups[slower].speed < group.speed {
+      invariant 0 <= slower <= done and holds_minutes(zoned, groups[..slower], coverage)
+      invariant every i in 0..slower { groups[i].speed < group.speed }
+
+      add_minutes(edit zoned, groups[slower], coverage)
+      slower += 1
+    }
+
+    proof zoned_so_far(zoned, groups, slower, drawn, group.speed - 1, coverage)
+    group.mark_outdone(edit marks, zoned, coverage, proof_only(drawn))
+  }
+
+  marks
+}
+
+fn Group.mark_outdone(
+  self,
+  edit marks: List<Bool>,
+  zoned: [Day],
+  coverage: Rect,
+  drawn: ProofOnly<List<Rule>>,
+) {
+  proved require @is_from(drawn) and marks.size == drawn.size
+  proved require holds_zoned(zoned, drawn, @speed - 1, coverage)
+  proved require every area in @areas { coverage.includes(area) }
+  claim never panics
+  claim marks.size == drawn.size
+  claim every at, stroke in drawn {
+    marks[at] == if @positions.has(at) { is_outdone(stroke, drawn) } else { (old marks)[at] }
+  }
+
+  for done, area in @areas {
+    invariant marks.size == drawn.size and every at, stroke in drawn {
+      marks[at]
+        == if @positions[..done].has(at) { is_outdone(stroke, drawn) } else { (old marks)[at] }
+    }
+
+    marks[@positions[done]] = has_throughout(zoned, coverage, area, @day)
+  }
+}
+
+// Whether each of the area's cells has all of these minutes.
+fn has_throughout(zoned: [Day], coverage: Rect, area: Rect, minutes: Day) -> Bool {
+  proved require zoned.size == coverage.cells().size and coverage.includes(area)
+  claim never panics
+  claim result == every at, cell in coverage.cells() {
+    not (area.has(cell) and minutes.exceeds(zoned[at]))
+  }
+
+  for y in area.min_y..area.max_y + 1 {
+    invariant every at, cell in coverage.cells() {
+      not (area.has(cell) and cell.y < y and minutes.exceeds(zoned[at]))
+    }
+
+    for x in area.min_x..area.max_x + 1 {
+      invariant every at, cell in coverage.cells() {
+        not (area.has(cell) and (cell.y, cell.x) < (y, x) and minutes.exceeds(zoned[at]))
+      }
+
+      if minutes.exceeds(zoned[coverage.position_of(Cell { x, y })]) { return false }
+    }
+  }
+
+  true
+}
+
 // Whether each cell has just the minutes in which one of these groups applies there.
 spec fn holds_minutes(zoned: [Day], groups: [Group], coverage: Rect) -> Bool {
   zoned.size == coverage.cells().size and every at, cell in coverage.cells() {
@@ -113,7 +208,7 @@ spec fn holds_minutes(zoned: [Day], groups: [Group], coverage: Rect) -> Bool {
   }
 }
 
-spec fn holds_zoned(zoned: [Day], drawn: [Rule], speed: Speed, coverage: Rect) -> Bool {
+spec fn holds_zoned(zoned: [Day], drawn: [Rule], speed: Int, coverage: Rect) -> Bool {
   zoned.size == coverage.cells().size and every at, cell in coverage.cells() {
     every minute: Minute {
       zoned[at].has(minute) == is_zoned(drawn, speed, cell, minute)
@@ -126,7 +221,7 @@ proof fn zoned_so_far(
   strokes: [Group],
   done: Int,
   drawn: [Rule],
-  speed: Speed,
+  speed: Int,
   coverage: Rect,
 ) {
   require 0 <= done <= strokes.size and holds_minutes(zoned, strokes[..done], coverage)

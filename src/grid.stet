@@ -45,7 +45,7 @@ pub spec fn Rect.cells(self) -> [Cell] {
     .map(at => Cell { x: @min_x + at % @width(), y: @min_y + at / @width() })
 }
 
-pub spec fn Rect.position_of(self, cell: Cell) -> Int {
+pub fn Rect.position_of(self, cell: Cell) -> Int {
   (cell.y - @min_y) * @width() + (cell.x - @min_x)
 }
 

@@ -26,6 +26,8 @@ pub fn Hours.has(self, minute: Minute) -> Bool {
 }
 
 pub fn Hours.includes(self, other: Hours) -> Bool {
+  claim result == every minute: Minute { @has(minute) or not other.has(minute) }
+
   @length == minutes_per_day or @length_to_include(other) == @length
 }
 

@@ -3,7 +3,7 @@ import random
 import ./choice
 import ./extra
 import ./pack { Memory }
-import ./samples { Pace, Sketch, Spot }
+import ./samples { Pace, Sketch, Spot, as_cells, as_rectangles, crowded_city, plot_inside, rect }
 import ./hours
 
 const here = Cell { x: 100, y: 100 }
@@ -151,13 +151,6 @@ test "zones that a stricter one hides don't get a street closed for want of room
   expect samples.speed_by_pack(stored, 151, 150, 0) == 25
 }
 
-// Up to 8 cells a side.
-fn plot_inside(edit rng: random.Rng, outer: Rect) -> Rect {
-  (x, y) = (outer.min_x + rng.below(outer.width()), outer.min_y + rng.below(outer.height()))
-  (max_x, max_y) = (min(x + rng.below(8), outer.max_x), min(y + rng.below(8), outer.max_y))
-  Rect { min_x: x, min_y: y, max_x, max_y }
-}
-
 fn hours_inside(edit rng: random.Rng, outer: hours.Hours) -> hours.Hours {
   late = rng.below(outer.length)
   hours.Hours { start: (outer.start + late) % 1_440, length: 1 + rng.below(outer.length - late) }
@@ -193,22 +186,6 @@ test "with room for the zones that no other hides, a pack restricts nothing extr
   expect extra.measure(packed).total.cells == 0
 }
 
-fn box(min_x: Coordinate, min_y: Coordinate, max_x: Coordinate, max_y: Coordinate) -> Rect {
-  Rect { min_x, min_y, max_x, max_y }
-}
-
-fn as_rectangles(speed: Int, rectangles: [Rect], active: hours.Hours = hours.all_day) -> Zone {
-  Zone { name: "plot", speed, hours: active.window(), rectangles: copy rectangles }
-}
-
-fn as_cells(speed: Int, area: Rect) -> Zone {
-  cells = List.filled_by(area.cell_count(), at => {
-    Cell { x: area.min_x + at % area.width(), y: area.min_y + at / area.width() }
-  })
-
-  Zone { name: "cells", speed, cells }
-}
-
 // Whether the pack at `position` is good, has no extra cells, and has just these areas.
 fn is_exactly(zones: [Zone], position: Cell, memory: Memory, areas: [Rect]) -> Bool {
   shown = choice.due(City { fleet: fleet.initial, zones: copy zones }, position, Flash { memory })
@@ -219,21 +196,21 @@ fn is_exactly(zones: [Zone], position: Cell, memory: Memory, areas: [Rect]) -> B
 }
 
 test "slow zones inside closed ones take no room, whether one hides each or two hide one" {
-  closed = [box(100, 100, 109, 109), box(110, 105, 119, 114)]
+  closed = [rect(100, 100, 109, 109), rect(110, 105, 119, 114)]
   slow =
-    each<List<Rect>>([box(105, 106, 109, 108), box(110, 106, 114, 108)], [box(105, 106, 114, 108)])
+    each<List<Rect>>([rect(105, 106, 109, 108), rect(110, 106, 114, 108)], [rect(105, 106, 114, 108)])
   zones = closed.map(area => as_rectangles(0, [area])) + slow.map(area => as_rectangles(10, [area]))
   expect is_exactly(zones, Cell { x: 112, y: 102 }, each(47, 60), closed)
 }
 
 test "closing a cell that's closed already changes nothing" {
-  (first, second) = (box(100, 100, 104, 105), box(105, 105, 106, 109))
+  (first, second) = (rect(100, 100, 104, 105), rect(105, 105, 106, 109))
   zones = [as_rectangles(0, [first]), as_cells(0, second), samples.one_cell(104, 105, speed: 0)]
   expect is_exactly(zones, Cell { x: 104, y: 107 }, 47, [first, second])
 }
 
 test "a zone takes no room if slower ones have all of its hours between them" {
-  (outer, inner) = (box(100, 100, 104, 104), box(101, 101, 103, 103))
+  (outer, inner) = (rect(100, 100, 104, 104), rect(101, 101, 103, 103))
   until = each(14 * 60, 18 * 60, 18 * 60 + 1)
   zones = [
     as_rectangles(0, [outer], hours.Hours { start: 6 * 60, length: 6 * 60 }),
@@ -246,28 +223,10 @@ test "a zone takes no room if slower ones have all of its hours between them" {
 }
 
 test "hidden cells are kept where erasing them would break up a rectangle" {
-  (park, pond) = (box(100, 100, 109, 109), box(104, 104, 105, 105))
-  crossings = [box(130, 100, 130, 100), box(132, 100, 132, 100)]
+  (park, pond) = (rect(100, 100, 109, 109), rect(104, 104, 105, 105))
+  crossings = [rect(130, 100, 130, 100), rect(132, 100, 132, 100)]
   zones = [as_cells(10, park), as_rectangles(0, [pond])] + crossings.map(area => as_cells(10, area))
   expect is_exactly(zones, Cell { x: 131, y: 100 }, 73, [park, pond] + crossings)
-}
-
-// Small plots that often touch and overlap. Some are drawn as cells, and some stick out of the
-// coverage.
-fn crowded_city(seed: u32) -> City {
-  var rng = random.new(seed), city = samples.city_of([])
-  for _ in 0..2 + rng.below(10) {
-    (area, speed) = (plot_inside(edit rng, box(0, 0, 9, 9)), rng.below(3))
-    var drawn = if rng.below(3) == 0 { as_cells(speed, area) } else { as_rectangles(speed, [area]) }
-    if rng.below(3) == 0 {
-      (start, length) = (samples.period * rng.below(6), samples.period * (1 + rng.below(5)))
-      drawn.hours = hours.Hours { start, length }.window()
-    }
-
-    city.zones.push(drawn)
-  }
-
-  city
 }
 
 test "hidden strokes cost a pack no extra cells, nor rectangles if those are equal" (seed: u32) {

@@ -109,7 +109,7 @@ fn join_neighbors(rules: [Rule], direction: Direction) -> List<Rule> {
 }
 
 // Whether this rule forbids all that `other` does.
-fn Rule.hides(self, other: Rule) -> Bool {
+pub fn Rule.hides(self, other: Rule) -> Bool {
   claim if result {
     every ride: Ride {
       if other.forbids(ride) { @forbids(ride) }

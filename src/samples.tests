@@ -1,8 +1,9 @@
 // Small generated cities, and a plain model of what zones and packs mean, which is written from
 // SPEC.md and README.md and calls none of the program's functions.
+import random
 import ./extra { Extra }
 import ./fleet { Fleet }
-import ./grid { Cell, Rect }
+import ./grid { Cell, Coordinate, Rect }
 import ./hours { ClockTime, Window }
 import ./plan { City }
 import ./zone { Zone }
@@ -43,6 +44,47 @@ pub fn zone_of(sketch: Sketch) -> Zone {
 
 pub fn one_cell(x: Int, y: Int, speed: Int) -> Zone {
   Zone { name: "cell", speed, cells: [Cell { x, y }] }
+}
+
+pub fn rect(min_x: Coordinate, min_y: Coordinate, max_x: Coordinate, max_y: Coordinate) -> Rect {
+  Rect { min_x, min_y, max_x, max_y }
+}
+
+pub fn as_rectangles(speed: Int, rectangles: [Rect], active: hours.Hours = hours.all_day) -> Zone {
+  Zone { name: "plot", speed, hours: active.window(), rectangles: copy rectangles }
+}
+
+pub fn as_cells(speed: Int, area: Rect) -> Zone {
+  cells = List.filled_by(area.cell_count(), at => {
+    Cell { x: area.min_x + at % area.width(), y: area.min_y + at / area.width() }
+  })
+
+  Zone { name: "cells", speed, cells }
+}
+
+// Up to 8 cells a side.
+pub fn plot_inside(edit rng: random.Rng, outer: Rect) -> Rect {
+  (x, y) = (outer.min_x + rng.below(outer.width()), outer.min_y + rng.below(outer.height()))
+  (max_x, max_y) = (min(x + rng.below(8), outer.max_x), min(y + rng.below(8), outer.max_y))
+  Rect { min_x: x, min_y: y, max_x, max_y }
+}
+
+// Small plots that often touch and overlap. Some are drawn as cells, and some stick out of the
+// coverage.
+pub fn crowded_city(seed: u32) -> City {
+  var rng = random.new(seed), city = city_of([])
+  for _ in 0..2 + rng.below(10) {
+    (area, speed) = (plot_inside(edit rng, rect(0, 0, 9, 9)), rng.below(3))
+    var drawn = if rng.below(3) == 0 { as_cells(speed, area) } else { as_rectangles(speed, [area]) }
+    if rng.below(3) == 0 {
+      (start, length) = (period * rng.below(6), period * (1 + rng.below(5)))
+      drawn.hours = hours.Hours { start, length }.window()
+    }
+
+    city.zones.push(drawn)
+  }
+
+  city
 }
 
 pub fn speed_by_zones(city: City, x: Int, y: Int, minute: Int) -> Int {
