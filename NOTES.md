@@ -21,8 +21,9 @@
    if any candidate is good.
 9. The reach and fit that I'm shown are true of that pack, at that scooter's position.
 10. If my scooter reports a page size, every pack that it's sent is a whole number of those pages.
-11. If it reports none, its packs, ids and statuses are as they were before packs had padding, also
-    on old data.
+11. Up to 5,000 strokes in its coverage, a pack has no more extra cells than it would with every
+    hidden stroke erased.
+12. A pack's id never comes to name other bytes, even in a later release.
 
 ## Other rules
 - Coordinates run from 0 to 65,535, speeds from 0 to 255 km/h, and `reach` from 1 to 64.
@@ -46,8 +47,10 @@
   those zones are as at the last one. Any other makes its candidates, since a move of one cell can
   change the fit.
 - A reported pack that we don't know, of up to 64 bytes, is replaced like any other old one.
-- A rectangle is left out of a pack if one of the 256 largest has all of its ground and hours, at
-  its speed or less. One that's only hidden by several together still takes room.
+- If the packs with and without the hidden strokes have as many extra cells and rectangles, the one
+  that closes fewer extra cells is used, and then the one without.
+- Once strokes have been joined, a rectangle is left out if one of the 256 largest has all of its
+  ground and hours, at its speed or less. That goes on beyond 5,000 strokes.
 - In choosing merges, closing a cell counts ten times as much as the speed that it takes away.
 - A fleet may have 2,000 zones with 100,000 cells and rectangles in all, and 10,000 scooters, and
   gets 409 beyond those. One zone may have 10,000 cells and rectangles, and a name 200 bytes.

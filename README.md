@@ -53,6 +53,11 @@ Lists take `limit` and `from`. **A filtered page can be short or empty,** so pas
   to `min_reach`, so 32 and 5 give 32, 16, 8 and 5. Without `min_reach` there's only the first. The
   pack that's due is the `good` one with the largest reach, or else the `over_limit` one with the
   smallest share, or else the one with the smallest share. Ties go to the larger reach.
+- **Hidden strokes.** A *stroke* is one of a zone's cells or rectangles. It's *hidden* if, inside the
+  coverage, one other stroke has all of its ground and hours at its speed or less, or others
+  together are strictly slower in each of its cells and minutes. Of exact copies, one isn't hidden.
+  Each candidate is made both as drawn and with the hidden strokes erased, and is whichever has
+  fewer extra cells, or else fewer rectangles.
 - **Pages.** A `page_size`, from 1 to 4,096 bytes, has a pack padded to whole pages. It's shown in
   `last_check_in.report` if it was given, and the scooter's `/pack` and status go by it. A check-in
   or a preview gets 400 if the whole pages in its `memory` come to under 34 bytes.
@@ -76,6 +81,8 @@ Lists take `limit` and `from`. **A filtered page can be short or empty,** so pas
 - A closed area outside a pack's coverage gets the default speed, like any other cell there.
 - Controllers need a clock on city time, and have to read the format below. It holds at most 65,535
   rectangles, however much memory they have.
+- Hidden strokes are only erased from a coverage that has at most 5,000 strokes under the top speed.
+  One with more is packed as drawn, so a hidden stroke can cost it extra ground.
 - Controllers can't number their check-ins, so one that the network holds up replaces a newer one,
   until the scooter next checks in.
 - A refused check-in changes nothing, so a `current` scooter stays `current`.
@@ -122,7 +129,7 @@ the scooter next checks in. † and ‡ are explained under "Where the proofs st
 - It has just the padding that's described above, and none without a page size.
 - Outside its coverage, the limit is exactly the fleet's default speed.
 - A pack restricts nothing extra if the memory's whole pages have room for all that's drawn in its
-  coverage. That's one rectangle for each *stroke* (a zone's cell or rectangle), up to 65,535. With
+  coverage. That's one rectangle for each stroke, up to 65,535. With
   less room, that it restricts little extra is only tested.
 - Making a pack and measuring its extra ground always end, without a panic.
 
@@ -197,7 +204,7 @@ the scooter next checks in. † and ‡ are explained under "Where the proofs st
   was offered. Also that `?fit=` picks the right scooters.
 - That a check-in reads the zones as they are now, and is dated by when it arrived.
 - That an id names the same pack as in earlier releases, for three pinned packs, and that a
-  check-in from before packs had a fit, or padding, keeps its status.
+  check-in from before hidden strokes were erased is outdated, and is then sent a new pack.
 - That `/preview` and `/pack` use the right place, memory and page size, and that a padded pack has
   the rectangles of an unpadded one for the memory in its whole pages.
 - That a zone's hours, such as "07:30", are read rightly, and that a pack's JSON text, with its

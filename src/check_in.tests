@@ -21,7 +21,7 @@ test "a check-in that repeats the last one doesn't make its pack again" {
   expect second.extra == marked.extra
 }
 
-test "a check-in from before packs had a fit is still current, and the next one gets a fit" {
+test "a check-in from before packs had a fit is outdated, and the next one gets a fit" {
   city = two_closed_cells()
   id = "c662f93ebe68259b"  // as that release gave it
   carrying = Report { ..report, pack: id }
@@ -32,10 +32,11 @@ test "a check-in from before packs had a fit is still current, and the next one 
     extra: Extra { cells: 19, closed_cells: 19 },
   }
 
-  expect Scooter { name: "SN-1", last_check_in: last }.status(city) == :current
+  expect Scooter { name: "SN-1", last_check_in: last }.status(city) == :outdated
 
   (reply, saved) = answer(city, carrying, last, Moment.epoch())
-  expect reply == Answer { pack_id: id, reach: 32, fit: :stranded, pack: none }
+  expect reply.pack_id == "8cf2dff57549c779" and reply.pack is not none
+  expect reply.reach == 32 and reply.fit == :stranded
   expect saved.reach == 32 and saved.fit == :stranded
 }
 
@@ -49,7 +50,7 @@ test "a repeat that has to be sent its pack doesn't try the other candidates" {
   expect reply.reach == 4
 }
 
-test "a check-in from before packs had padding is still current, and is repeated as it was saved" {
+test "a check-in from before hidden strokes were erased is outdated, and the next gets a new pack" {
   // The id and the bases are as that release saved them.
   id = "e90627a98357969c"
   (min_reach, digest) =
@@ -67,6 +68,8 @@ test "a check-in from before packs had padding is still current, and is repeated
     basis: digest,
   }
 
-  expect Scooter { name: "SN-1", last_check_in: last }.status(city) == :current
-  expect answer(city, carrying, last, Moment.epoch()).1 == last
+  expect Scooter { name: "SN-1", last_check_in: last }.status(city) == :outdated
+
+  (reply, _) = answer(city, carrying, last, Moment.epoch())
+  expect reply.pack_id == "8a5793918a7e553e" and reply.pack is not none
 }

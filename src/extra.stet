@@ -36,21 +36,23 @@ pub spec fn Extra.is_of(self, rules: [Rule], drawn: [Rule], coverage: Rect) -> B
       .count(cell => any rule in rules { rule.speed == 0 and adds_to(rule, drawn, cell) })
 }
 
+pub fn measure(packed: Packed) -> Measured {
+  measure_rules(packed.pack.rules, packed.plan.drawn, packed.pack.coverage)
+}
+
 // Goes through the speeds from the slowest up, keeping the minutes in which each cell is zoned to
 // that speed or less.
-pub fn measure(packed: Packed) -> Measured {
-  spec drawn = packed.plan.drawn
+pub fn measure_rules(rules: [Rule], drawn: [Rule], coverage: Rect) -> Measured {
+  proved require every rule in rules { coverage.includes(rule.area) }
+  proved require every stroke in drawn { coverage.includes(stroke.area) }
   claim terminates
   claim never panics
-  claim result.total.is_of(packed.pack.rules, drawn, packed.pack.coverage)
-  claim result.by_rule.size == packed.pack.rules.size
-  claim every at, rule in packed.pack.rules {
-    result.by_rule[at].is_of([rule], drawn, packed.pack.coverage)
-  }
+  claim result.total.is_of(rules, drawn, coverage)
+  claim result.by_rule.size == rules.size
+  claim every at, rule in rules { result.by_rule[at].is_of([rule], drawn, coverage) }
 
-  (coverage, rules) = (packed.pack.coverage, packed.pack.rules)
   spec cells = coverage.cells()
-  (groups, strokes) = (by_kind(rules), by_kind(packed.plan.drawn))
+  (groups, strokes) = (by_kind(rules), by_kind(drawn))
   var strokes_done = 0
   var zoned = List.filled(coverage.cell_count(), day.empty())
   var is_slowed = List.filled(zoned.size, false), is_closed = List.filled(zoned.size, false)
@@ -115,7 +117,7 @@ pub spec fn is_outdone(stroke: Rule, drawn: [Rule]) -> Bool {
   }
 }
 
-// Which of the strokes are outdone. It goes through the speeds as `measure` does.
+// Which of the strokes are outdone. It goes through the speeds as `measure_rules` does.
 pub fn outdone(drawn: [Rule], coverage: Rect) -> List<Bool> {
   proved require every stroke in drawn { coverage.includes(stroke.area) }
   claim terminates
@@ -178,9 +180,8 @@ fn Group.mark_outdone(
 fn has_throughout(zoned: [Day], coverage: Rect, area: Rect, minutes: Day) -> Bool {
   proved require zoned.size == coverage.cells().size and coverage.includes(area)
   claim never panics
-  claim result == every at, cell in coverage.cells() {
-    not (area.has(cell) and minutes.exceeds(zoned[at]))
-  }
+  claim result
+    == every at, cell in coverage.cells() { not (area.has(cell) and minutes.exceeds(zoned[at])) }
 
   for y in area.min_y..area.max_y + 1 {
     invariant every at, cell in coverage.cells() {

@@ -635,7 +635,7 @@ test "a preview is padded to whole pages, and merged if they wouldn't fit" with 
     expect empty.int_at("size") == 24 and padding_of(empty) == 3
 
     plain = ann.get("/preview?x=110&y=101&memory=256")
-    expect plain.int_at("size") == 47 and plain.text_at("id") == "e90627a98357969c"
+    expect plain.int_at("size") == 47 and plain.text_at("id") == "8a5793918a7e553e"
   })
 }
 
@@ -694,7 +694,7 @@ test "a scooter's pack and status go by the page size of its last check-in" with
       registered.check_in_paged("null", carried: id),
       registered.check_in_at(110, 101, 256, id),
     ] {
-      expect plain.text_at("pack_id") == "e90627a98357969c" and plain.int_at("pack.size") == 47
+      expect plain.text_at("pack_id") == "8a5793918a7e553e" and plain.int_at("pack.size") == 47
     }
 
     expect not ann.get(registered.path).contains("page_size")

@@ -164,8 +164,8 @@ fn put_rule(edit out: List<u8>, next: Rule) {
   out.put_be16(u16(next.hours.length))
 }
 
-// For the end of what's hashed. It adds nothing for `unpaged`, so that the hashes from before packs
-// had padding still stand. Two bytes can't be taken for a rule, which has 13.
+// For the end of what's hashed. It adds nothing for `unpaged`, and two bytes can't be taken for a
+// rule, which has 13.
 pub fn put_page_size(edit out: List<u8>, page_size: PageSize) {
   claim out[..(old out).size] == old out and ends_with_page_size(out, (old out).size, page_size)
 

@@ -1,7 +1,9 @@
 // Decides which pack a scooter should have.
 import sha256
+import ./extra
 import ./fleet { Fleet, Reach }
 import ./grid { Cell, Coordinate, Rect }
+import ./hidden
 import ./merge
 import ./pack {
   Flash, Pack, PackId, PageSize, byte_at, controller_allows, holds_area, holds_rule, number_at,
@@ -117,7 +119,7 @@ pub fn Plan.pack_id(self) -> PackId {
 }
 
 // Add one to this whenever a plan comes to give other bytes, so that an old id names no new pack.
-pub const id_version = 1
+pub const id_version = 2
 
 // Memory beyond what the strokes need makes no difference.
 fn Plan.id_source(self) -> List<u8> {
@@ -155,15 +157,41 @@ fn Plan.pack(self) -> Pack {
     every ride: Ride { any_forbids(result.rules, ride) == any_forbids(@drawn, ride) }
   }
 
-  needed = rule.without_hidden(rule.join_all(@drawn))
   Pack {
     id: @pack_id(),
     coverage: @coverage,
     top_speed: @fleet.top_speed,
     default_speed: @fleet.default_speed,
-    rules: merge.to_fit(needed, @capacity, @fleet.top_speed),
+    rules: @best_rules(),
     page_size: @page_size,
   }
+}
+
+// Finding the hidden strokes compares each with every other, so it's skipped beyond this many.
+const max_strokes_to_erase = 5_000
+
+// A hidden stroke can mislead joining and merging, but erasing it can break up a rectangle. So this
+// tries both.
+fn Plan.best_rules(self) -> List<Rule> {
+  as_drawn = @fitted(@drawn)
+  if @drawn.size > max_strokes_to_erase { return as_drawn }
+  unhidden = hidden.erase(@drawn, @coverage)
+  if unhidden.size == @drawn.size { return as_drawn }
+
+  erased = @fitted(unhidden)
+  if @cost_of(as_drawn) < @cost_of(erased) { as_drawn } else { erased }
+}
+
+fn Plan.fitted(self, strokes: [Rule]) -> List<Rule> {
+  merge.to_fit(rule.without_hidden(rule.join_all(copy strokes)), @capacity, @fleet.top_speed)
+}
+
+// Extra cells count first, then rectangles, and then the extra cells that are closed.
+fn Plan.cost_of(self, rules: [Rule]) -> (Int, Int, Int) {
+  // With room to spare, nothing was merged.
+  if rules.size < @capacity { return (0, rules.size, 0) }
+  added = extra.measure_rules(rules, @drawn, @coverage).total
+  (added.cells, rules.size, added.closed_cells)
 }
 
 // A pack, with what it was made from and the bytes to send.

@@ -118,13 +118,15 @@ test "an id names the same pack as it did in earlier releases" {
     })
   }
 
-  (memory, id, digest) = each(
-    (64, "6226780ab1b7e3b4", "dc6117d3464da991"),
-    (1_024, "c7f8f412ba5b7d4c", "c916d1ff98108e97"),
-    (65_536, "51852a0b74650e65", "76151e6645d74eb1"),
+  // The last figure is the extra cells under `id_version` 1, which no later pack may go over.
+  (memory, id, digest, most_extra) = each(
+    (64, "34766c524048b23b", "5b061e22edc384f7", 9_064),
+    (1_024, "2e292b864cdd23a6", "d5a7bbcc13ff993d", 5_273),
+    (65_536, "c9169a31a92977d8", "220d01ab70db48f5", 0),
   )
   packed = City { fleet: fleet.initial, zones }.pack_for(here, Flash { memory }, 32)
   expect (pack.id_text(packed.pack.id), codec.hex(sha256.sha256(packed.bytes)[..8])) == (id, digest)
+  expect extra.measure(packed).total.cells <= most_extra
 }
 
 test "a zone at the top speed takes no memory" {
@@ -197,8 +199,10 @@ fn is_exactly(zones: [Zone], position: Cell, memory: Memory, areas: [Rect]) -> B
 
 test "slow zones inside closed ones take no room, whether one hides each or two hide one" {
   closed = [rect(100, 100, 109, 109), rect(110, 105, 119, 114)]
-  slow =
-    each<List<Rect>>([rect(105, 106, 109, 108), rect(110, 106, 114, 108)], [rect(105, 106, 114, 108)])
+  slow = each<List<Rect>>(
+    [rect(105, 106, 109, 108), rect(110, 106, 114, 108)],
+    [rect(105, 106, 114, 108)],
+  )
   zones = closed.map(area => as_rectangles(0, [area])) + slow.map(area => as_rectangles(10, [area]))
   expect is_exactly(zones, Cell { x: 112, y: 102 }, each(47, 60), closed)
 }
@@ -251,6 +255,14 @@ test "a pack has no more extra cells than joining and merging all that's drawn g
     expect samples.extra_ground(city, packed.bytes).cells
       <= samples.extra_ground(city, Pack { ..packed.pack, rules }.encode()).cells
   }
+}
+
+test "hidden strokes are erased from a coverage of 5,000" {
+  closed = [rect(100, 100, 109, 109), rect(110, 105, 119, 114)]
+  slow = List.filled(4_998, rect(105, 106, 114, 108))
+  far = samples.one_cell(160, 100, speed: 0)
+  zones = [as_rectangles(0, closed), as_rectangles(10, slow), far]
+  expect is_exactly(zones, Cell { x: 112, y: 102 }, 47, closed)
 }
 
 // Each cell is at one of two speeds, like a chessboard, so none can be joined to its neighbor. Once

@@ -230,7 +230,8 @@ pub fn with_hidden_erased(city: City, at: Cell) -> City {
 
   var zones = List<Zone>()
   for i, stroke in strokes {
-    is_inside_one = strokes.any(other => other != stroke and all_hold([other], stroke, stroke.speed))
+    is_inside_one =
+      strokes.any(other => other != stroke and all_hold([other], stroke, stroke.speed))
     is_copy = strokes[i + 1..].has(stroke)
     if not is_inside_one and not is_copy and not all_hold(strokes, stroke, stroke.speed - 1) {
       zones.push(stroke)
