@@ -242,6 +242,23 @@ fn add_minutes(edit zoned: List<Day>, group: Group, coverage: Rect) {
     }
   }
 
+  // A few small areas aren't worth a pass over the whole coverage.
+  if group.areas.all(area => area.cell_count() <= zoned.size / group.areas.size) {
+    for done, area in group.areas {
+      invariant zoned.size == (old zoned).size and every i, cell in coverage.cells() {
+        every minute: Minute {
+          zoned[i].has(minute)
+            == ((old zoned)[i].has(minute)
+              or (group.day.has(minute) and any seen in group.areas[..done] { seen.has(cell) }))
+        }
+      }
+
+      add_throughout(edit zoned, coverage, area, group.day)
+    }
+
+    return
+  }
+
   for at, is_under in tally.cells_under(coverage, group.areas) {
     invariant every i, cell in coverage.cells() {
       every minute: Minute {
@@ -251,6 +268,39 @@ fn add_minutes(edit zoned: List<Day>, group: Group, coverage: Rect) {
     }
 
     if is_under { zoned[at].add(group.day) }
+  }
+}
+
+fn add_throughout(edit zoned: List<Day>, coverage: Rect, area: Rect, minutes: Day) {
+  proved require zoned.size == coverage.cells().size and coverage.includes(area)
+  claim never panics
+  claim zoned.size == (old zoned).size
+  claim every at, cell in coverage.cells() {
+    every minute: Minute {
+      zoned[at].has(minute)
+        == ((old zoned)[at].has(minute) or (area.has(cell) and minutes.has(minute)))
+    }
+  }
+
+  for y in area.min_y..area.max_y + 1 {
+    invariant zoned.size == (old zoned).size and every at, cell in coverage.cells() {
+      spec is_done = area.has(cell) and cell.y < y
+      every minute: Minute {
+        zoned[at].has(minute) == ((old zoned)[at].has(minute) or (is_done and minutes.has(minute)))
+      }
+    }
+
+    for x in area.min_x..area.max_x + 1 {
+      invariant zoned.size == (old zoned).size and every at, cell in coverage.cells() {
+        spec is_done = area.has(cell) and (cell.y, cell.x) < (y, x)
+        every minute: Minute {
+          zoned[at].has(minute)
+            == ((old zoned)[at].has(minute) or (is_done and minutes.has(minute)))
+        }
+      }
+
+      zoned[coverage.position_of(Cell { x, y })].add(minutes)
+    }
   }
 }
 

@@ -21,10 +21,16 @@ pub fn Rect.has(self, cell: Cell) -> Bool {
 }
 
 pub fn Rect.includes(self, other: Rect) -> Bool {
-  @min_x <= other.min_x
-    and other.max_x <= @max_x
-    and @min_y <= other.min_y
-    and other.max_y <= @max_y
+  claim result
+    == (@min_x <= other.min_x
+      and other.max_x <= @max_x
+      and @min_y <= other.min_y
+      and other.max_y <= @max_y)
+
+  // A pack asks this millions of times, and four separate tests would often be mispredicted.
+  across = max(@min_x - other.min_x, other.max_x - @max_x)
+  down = max(@min_y - other.min_y, other.max_y - @max_y)
+  max(across, down) <= 0
 }
 
 pub fn Rect.width(self) -> Int { @max_x - @min_x + 1 }
