@@ -131,6 +131,11 @@ the scooter next checks in. † and ‡ are explained under "Where the proofs st
 - A pack restricts nothing extra if the memory's whole pages have room for all that's drawn in its
   coverage. That's one rectangle for each stroke, up to 65,535. With
   less room, that it restricts little extra is only tested.
+- Up to 5,000 strokes, a pack has no more extra cells than the one for the same coverage and room
+  with every hidden stroke erased, and no more rectangles if it has as many extra cells
+  (src/proofs/hidden_strokes.stet). That's with the first of exact copies kept, and is only tested
+  for another. Nor does any pack have more extra cells than joining and merging all that's drawn
+  gives.
 - Making a pack and measuring its extra ground always end, without a panic.
 
 **What's shown of a pack** (src/pack_view.stet and src/proofs/extra_ground.stet):
@@ -196,8 +201,8 @@ the scooter next checks in. † and ‡ are explained under "Where the proofs st
 
 ### Only tested
 - That merges are cheap. The search is greedy, and not always best. Also that cells in a row are
-  joined, that a rectangle inside a stricter one takes no room, and that an id stays the same after
-  a change that doesn't matter, such as a renaming.
+  joined, that a joined rectangle inside a stricter one takes no room, and that an id stays the same
+  after a change that doesn't matter, such as a renaming.
 - That a candidate has the id and bytes that a fleet with that `reach` gets, and that a basis stays
   the same after an edit outside every candidate's coverage.
 - That a status makes no candidates, and nor does a repeated check-in that reports the pack that it

@@ -28,6 +28,11 @@ pub fn Hours.has(self, minute: Minute) -> Bool {
 pub fn Hours.includes(self, other: Hours) -> Bool {
   claim result == every minute: Minute { @has(minute) or not other.has(minute) }
 
+  // If a minute is missed, then so is the first of `other`, or the first after these hours.
+  prove if @has(other.start) and not other.has((@start + @length) % minutes_per_day) {
+    @length_to_include(other) == @length
+  }
+
   @length == minutes_per_day or @length_to_include(other) == @length
 }
 

@@ -1,4 +1,6 @@
 // Decides which pack a scooter should have.
+part proofs/hidden_strokes
+
 import sha256
 import ./extra
 import ./fleet { Fleet, Reach }
@@ -145,6 +147,9 @@ pub fn Plan.collides_with(self, other: Plan) -> Bool {
 }
 
 fn Plan.pack(self) -> Pack {
+  claim terminates
+  claim never panics
+  claim result.rules == @best_rules()
   claim result.id == @pack_id() and result.coverage == @coverage
   claim result.top_speed == @fleet.top_speed and result.default_speed == @fleet.default_speed
   claim result.rules.size <= @capacity and result.page_size == @page_size
@@ -173,6 +178,13 @@ const max_strokes_to_erase = 5_000
 // A hidden stroke can mislead joining and merging, but erasing it can break up a rectangle. So this
 // tries both.
 fn Plan.best_rules(self) -> List<Rule> {
+  spec unhidden_strokes = hidden.erased(@drawn)
+  claim terminates
+  claim never panics
+  claim result == @fitted(@drawn) or result == @fitted(unhidden_strokes)
+  claim @extra_cells(result) <= @extra_cells(@fitted(@drawn))
+  claim if @drawn.size <= 5_000 { @is_no_worse(result, @fitted(unhidden_strokes)) }
+
   as_drawn = @fitted(@drawn)
   if @drawn.size > max_strokes_to_erase { return as_drawn }
   unhidden = hidden.erase(@drawn, @coverage)
@@ -182,21 +194,61 @@ fn Plan.best_rules(self) -> List<Rule> {
   if @cost_of(as_drawn) < @cost_of(erased) { as_drawn } else { erased }
 }
 
+spec fn Plan.extra_cells(self, rules: [Rule]) -> Int {
+  @coverage.cells().count(cell => any rule in rules { extra.adds_to(rule, @drawn, cell) })
+}
+
+spec fn Plan.is_no_worse(self, rules: [Rule], others: [Rule]) -> Bool {
+  (@extra_cells(rules), rules.size) <= (@extra_cells(others), others.size)
+}
+
 fn Plan.fitted(self, strokes: [Rule]) -> List<Rule> {
+  spec bounds = Bounds { coverage: @coverage, top_speed: @fleet.top_speed }
+  claim terminates
+  claim never panics
+  claim result.size <= @capacity
+  claim if strokes.size <= @capacity { result == rule.without_hidden(rule.join_all(copy strokes)) }
+  claim if bounds.admits_all(strokes) { bounds.admits_all(result) }
+  claim every ride: Ride {
+    if any_forbids(strokes, ride) { any_forbids(result, ride) }
+  }
+
+  claim if strokes.size <= @capacity or result.size < @capacity {
+    every ride: Ride { any_forbids(result, ride) == any_forbids(strokes, ride) }
+  }
+
   merge.to_fit(rule.without_hidden(rule.join_all(copy strokes)), @capacity, @fleet.top_speed)
+}
+
+// With room for every stroke, or room to spare, there's no extra ground to measure.
+fn Plan.is_unmerged(self, rules: [Rule]) -> Bool {
+  @drawn.size <= @capacity or rules.size < @capacity
 }
 
 // Extra cells count first, then rectangles, and then the extra cells that are closed.
 fn Plan.cost_of(self, rules: [Rule]) -> (Int, Int, Int) {
-  // With room to spare, nothing was merged.
-  if rules.size < @capacity { return (0, rules.size, 0) }
+  proved require Bounds { coverage: @coverage, top_speed: @fleet.top_speed }.admits_all(rules)
+  proved require if @is_unmerged(rules) {
+    every ride: Ride { any_forbids(rules, ride) == any_forbids(@drawn, ride) }
+  }
+
+  claim result.0 == @extra_cells(rules) and result.1 == rules.size
+
+  if @is_unmerged(rules) {
+    proof same_speeds_same_extra(rules, @drawn, rules, @fleet.top_speed)
+    return (0, rules.size, 0)
+  }
+
   added = extra.measure_rules(rules, @drawn, @coverage).total
   (added.cells, rules.size, added.closed_cells)
 }
 
+// To a proof, this is none if making the pack runs out of memory, so a Packed says that it didn't.
+fn Plan.finished_pack(self) -> Pack? { @pack() }
+
 // A pack, with what it was made from and the bytes to send.
 pub type Packed { pub readonly plan: Plan, pub readonly pack: Pack, pub readonly bytes: List<u8> }
-  claim @pack == @plan.pack() and @bytes == @pack.encode()
+  claim @plan.finished_pack() == @pack and @bytes == @pack.encode()
   claim @pack.coverage == @plan.coverage and @pack.page_size == @plan.page_size
   claim Bounds { coverage: @plan.coverage, top_speed: @plan.fleet.top_speed }.admits_all(
     @pack.rules
@@ -208,8 +260,12 @@ pub proof fn same_id_same_pack(a: Packed, b: Packed) {
   require pack.id_text(a.pack.id) == pack.id_text(b.pack.id) and not a.plan.collides_with(b.plan)
   claim a.bytes == b.bytes and a.pack == b.pack and a.plan.drawn == b.plan.drawn
 
+  prove a.plan.pack_id() == b.plan.pack_id()
   prove a.plan.id_source() == b.plan.id_source()
   prove every i in 0..a.plan.drawn.size { a.plan.drawn[i] == b.plan.drawn[i] }
+  prove a.plan.drawn == b.plan.drawn and a.plan.coverage == b.plan.coverage
+
+  same_strokes_same_rules(a.plan, b.plan)
 }
 
 // Every pack comes from here, so these claims reach from the zones as they were drawn to the bytes
