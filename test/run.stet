@@ -132,6 +132,50 @@ fn keep_checking_in(url: Url, manager: web.Client, span: Duration) {
   }
 }
 
+data Busy { manager: web.Client, scooters: List<web.Client> }
+
+fn busy_fleet(url: Url, name: Str) -> Busy {
+  manager = join(url, name)
+  draw_largest_city(manager)
+  set_fleet(manager, Fleet { ..widest, min_reach: 1, max_extra_percent: 0 })
+  Busy { manager, scooters: List.filled_by(4, _ => signed_in(url, register(manager).key)) }
+}
+
+// Four check-ins and four previews at once, which each take seconds.
+fn Busy.ask_for_large_packs(self) {
+  posted = web.Request { method: "POST", body: :json(report(524_288, none)) }
+  tasks.each_index(8, i => {
+    _ = match @scooters.get(i) {
+      some(scooter) => scooter.send("/check-in", posted)
+      none => @manager.send("/preview?x=100&y=100&memory=524288", web.Request {})
+    }
+  })
+}
+
+// A small fleet checks in while four others are busy. The server is then killed, to end their work.
+fn try_crowding(url: Url) {
+  var server = start()
+  crowd = tasks.map_index(4, i => busy_fleet(url, "busy{i}"))
+  manager = join(url, "small")
+  var rng = random.new(3)
+  _ = manager.post_json<Saved>("/zones", random_zone(edit rng, 1))
+  scooter = signed_in(url, register(manager).key)
+  (waited, _) = tasks.all(
+    () => {
+      _ = tasks.sleep(1s)
+      began = Clock.monotonic()
+      sent =
+        scooter.send("/check-in", web.Request { method: "POST", body: :json(report(256, none)) })
+      took = Clock.monotonic() - began
+      _ = exec.stop(server, :kill, 0s)
+      if sent is :response(reply) and reply.status == 200 { took } else { forever }
+    },
+    () => tasks.each_index(4, i => crowd[i].ask_for_large_packs()),
+  )
+
+  if waited > 2s { panic("four busy fleets held up another's check-in") }
+}
+
 // Returns how many scooters are listed, and on how many pages.
 fn count_listed(manager: web.Client, is_outdated: Bool) -> (Int, Int) {
   var count = 0, pages = 0, from = ""
@@ -200,6 +244,8 @@ fn join(url: Url, name: Str) -> web.Client {
 
 fn main() {
   url = settings.url("URL") else panic("URL isn't set")
+  try_crowding(url)
+
   var server = start()
   manager = join(url, "ann")
   draw_largest_city(manager)
