@@ -14,12 +14,13 @@ const max_wait = 10s
 // That work may use 40 times `cpu` in all, which has to outlast the time limit.
 pub const options = http.Options { time_limit: 30s, cpu: 1s }
 
-// Like `database.read`, once it's the caller's turn. A turn that comes free goes to the fleet that
-// has the fewest.
+// Like `database.read`, once it's the caller's turn.
 pub fn read<T: Copy + Owned>(request: Request, work: pure fn(State) -> T fails error.Error) -> T {
-  done = slots.run_when_free("turns", () => max_at_once, max_wait, max_per_fleet, () => {
-    database.read(request, work)
-  })
+  in_turn(() => database.read(request, work))
+    else fail error.with_retry_after(error.new(429, code: "busy"), max_wait)
+}
 
-  done else fail error.with_retry_after(error.new(429, code: "busy"), max_wait)
+// A turn that comes free goes to the fleet that has the fewest. Returns none if none came in time.
+fn in_turn<T, E>(work: fn() -> T fails E) -> T? fails E {
+  slots.run_when_free("turns", () => max_at_once, max_wait, max_per_fleet, work)
 }
