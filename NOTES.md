@@ -55,7 +55,8 @@
 - A fleet may have 2,000 zones with 100,000 cells and rectangles in all, and 10,000 scooters, and
   gets 409 beyond those. One zone may have 10,000 cells and rectangles, and a name 200 bytes.
 - The server works on 16 check-ins, packs or statuses at once. At most 4 are for one fleet's
-  scooters, and 4 for its manager.
+  scooters, and 4 for its manager. Ten of the turns are given just one to a fleet's scooters or its
+  manager, and the other six to whoever asks first, so busy fleets needn't get equal shares.
 - A page of scooters ends once 1,000 have been examined, however few matched.
 - A scooter's key lasts until it's retired. To replace a key, retire the scooter and register it again.
 - Deleting an account deletes its fleet and its keys.

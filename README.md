@@ -64,7 +64,8 @@ Lists take `limit` and `from`. **A filtered page can be short or empty,** so pas
 - **Retries.** A check-in is always answered afresh, whatever its `idempotency-key`. If two overlap,
   the one that arrived last is kept, so a scooter should ignore an answer once it has asked again.
 - **Turns.** Fleets take turns at check-ins, packs and statuses. A request that has waited 10 s gets
-  429 `busy` with a `Retry-After`, and isn't saved.
+  429 `busy` with a `Retry-After`, and isn't saved. While up to four other fleets are busy, there's
+  always a turn for a fleet's scooters and one for its manager.
 - **Status** is `current` (it reported the pack that's due), `sent` (it hasn't reported that one
   yet), `outdated` or `never_seen`. So a scooter should also check in once it has installed a pack.
   With `min_reach`, a change to the settings, or to the zones in any candidate's coverage, outdates
@@ -86,8 +87,12 @@ Lists take `limit` and `from`. **A filtered page can be short or empty,** so pas
 - Controllers can't number their check-ins, so one that the network holds up replaces a newer one,
   until the scooter next checks in.
 - A refused check-in changes nothing, so a `current` scooter stays `current`.
+- **It takes five busy accounts to shut others out** of check-ins, packs and statuses, on a server
+  with 1 GB of memory or more. Four fleets with the largest cities can use about 450 MB between them,
+  and once about half of memory is in use, other packs wait for theirs. With 512 MB, four such
+  fleets held up a check-in for as long as 20 s, and two didn't.
 - Anyone may join, and one account is one fleet. Quotas and turns are for each account, so someone
-  with many accounts can fill the server's memory, or slow other fleets' check-ins.
+  with many accounts can fill the server's memory.
 
 ## A pack's bytes
 
@@ -178,7 +183,7 @@ the scooter next checks in. † and ‡ are explained under "Where the proofs st
   may change that scooter's record. This is also checked on every write.
 - Those are only read for that fleet's manager or its scooters' keys.
 - A pack or a status waits for its fleet's turn before it reads the zones. That it keeps the turn
-  while it works, and that turns are fair, is only tested.
+  while it works, and that four fleets leave a turn for another, is only tested.
 - Other fleets' data makes no difference to the answer to a check-in or a preview, or to a read of
   the settings, one zone, one scooter or its pack. Their work can still delay an answer, or get it
   refused with 429 or a timeout.
@@ -219,5 +224,5 @@ the scooter next checks in. † and ‡ are explained under "Where the proofs st
 - That the two lists and the writes give away nothing about other fleets. How long a reply takes
   isn't tested, and nor is what the time at the start of an id shows.
 - That the server survives crashes and requests that race. test/run.stet tries the largest fleet,
-  the largest pack with and without padding, seven candidates in the largest city, and that a flood
-  of one fleet's check-ins doesn't hold up another's.
+  the largest pack with and without padding, seven candidates in the largest city, and that neither
+  a flood of one fleet's check-ins nor four busy fleets hold up another's.

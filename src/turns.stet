@@ -5,8 +5,16 @@ import server/http { Request }
 import server/slots
 import ./state { State, database }
 
-const max_at_once = 16
-const max_per_fleet = 4  // for its scooters, and as many again for its manager
+// A fleet's scooters are one tenant, and its manager is another.
+const max_per_tenant = 4
+
+// Work that has started isn't interrupted, so a newcomer needs a turn that the busy can't take. A
+// tenant may hold only one of these, so it takes five fleets to hold them all.
+const first_turns = 10
+
+// These let one fleet have all of its turns. Each turn may take 25 MB, so there are no more.
+const spare_turns = slots.Limit { name: "spare turns", max_per_key: 2 * (max_per_tenant - 1) }
+
 const max_wait = 10s
 
 // For the routes that take turns. With a time limit of its own, a request that's waiting doesn't
@@ -20,7 +28,18 @@ pub fn read<T: Copy + Owned>(request: Request, work: pure fn(State) -> T fails e
     else fail error.with_retry_after(error.new(429, code: "busy"), max_wait)
 }
 
-// A turn that comes free goes to the fleet that has the fewest. Returns none if none came in time.
+// Returns none if no turn came in time.
 fn in_turn<T, E>(work: fn() -> T fails E) -> T? fails E {
-  slots.run_when_free("turns", () => max_at_once, max_wait, max_per_fleet, work)
+  until = Clock.monotonic() + max_wait
+
+  // A tenant's other requests wait here, in order. This sets no limit on all tenants together.
+  try slots.run_when_free("tenants", () => Int.max_value(), max_wait, max_per_tenant, () => {
+    in_first_turn(0s, work)
+      else slots.try_run(spare_turns, "", work)
+      else in_first_turn(until - Clock.monotonic(), work)
+  })
+}
+
+fn in_first_turn<T, E>(wait: Duration, work: fn() -> T fails E) -> T? fails E {
+  slots.run_when_free("first turns", () => first_turns, wait, max_per_tenant: 1, work)
 }
