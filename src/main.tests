@@ -97,6 +97,52 @@ test "an old session needs the password to delete the account" with scenarios {
   })
 }
 
+const join_code = "Open sesame, 2027"
+
+// `code` is any JSON.
+fn join_with(name: Str, code: Str?) -> Reply {
+  login = json.object().put("name", name).put("password", "{name} password").finish()
+  given = code else return anonymous().post("/join", login)
+  anonymous().post("/join", login.trim_suffix(`}`) + `,"code":` + given + `}`)
+}
+
+test "with a join code, only those who have it can join, and old accounts work as before"
+    with scenarios {
+  with_server(() => {
+    ann = sign_up("ann")
+    since = scenarios.checkpoint()
+    start(["JOIN_CODE={join_code}"])
+    expect ann.get("/fleet").status() == 200 and log_in("ann").get("/fleet").status() == 200
+
+    near_misses = ["", "wrong", join_code.lower_ascii(), join_code[1..], "{join_code} "]
+    for code in near_misses.map(miss => some(json.quote(miss))) + [none, "null", "7", `"\u0000"`] {
+      (free, taken) = (join_with("bo", code), join_with("ann", code))
+      expect free.status() == 403 and taken.status() == 403 and free.body == taken.body
+      expect not free.contains(join_code)
+    }
+
+    expect anonymous().post("/login", "name=bo&password=bo+password", :form).status() == 401
+    expect join_with("ann", json.quote(join_code)).status() == 409
+
+    joined = join_with("bo", json.quote(join_code))
+    expect as_user("bo").with_login(joined).get("/fleet").status() == 200
+    by_form = "name=cy&password=cy+password&code={join_code.percent_encode()}"
+    expect anonymous().post("/join", by_form, :form).status() == 200
+
+    expect not joined.contains(join_code) and since.places_reached(join_code).is_empty()
+    expect scenarios.count_files_containing(join_code) == 0
+  })
+}
+
+test "with no join code, or an empty one, anyone may join" with scenarios {
+  with_server(() => {
+    if each(false, true) { start(["JOIN_CODE="]) }
+    for name, code in Map.of_pairs([("ann", none), ("bo", some(`"wrong"`)), ("cy", some("7"))]) {
+      expect join_with(name, code).status() == 200
+    }
+  })
+}
+
 test "a fleet's settings are its own, and survive a crash" with scenarios {
   with_server(() => {
     (ann, bo) = (sign_up("ann"), sign_up("bo"))
