@@ -4,6 +4,7 @@
 import cores
 import settings
 import system
+import server/account
 import server/auth
 import server/config
 import server/http
@@ -14,6 +15,7 @@ import ./access
 import ./accounts
 import ./check_in
 import ./fleet_routes
+import ./join_code
 import ./pack_routes
 import ./proofs/privacy
 import ./scooter_routes
@@ -26,6 +28,11 @@ claim never uses private_rows.read_as except [access.viewer_for, access.scooter_
 
 // Whatever goes through all of a fleet's zones waits for that fleet's turn.
 claim before access.Viewer.city(_, _) inside turns.read { true }
+
+// Nobody signs up unless the join code has let that very request in.
+claim before account.sign_up_with_rules(_, _, _, _, _) inside accounts.join {
+  join_code.admits returned true
+}
 
 fn add_routes(edit router: http.Router<Text>) {
   accounts.add_routes(edit router)

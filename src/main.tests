@@ -97,7 +97,7 @@ test "an old session needs the password to delete the account" with scenarios {
   })
 }
 
-const join_code = "Open sesame, 2027"
+const secret_code = "Open sesame, 2027"
 
 // `code` is any JSON.
 fn join_with(name: Str, code: Str?) -> Reply {
@@ -111,26 +111,26 @@ test "with a join code, only those who have it can join, and old accounts work a
   with_server(() => {
     ann = sign_up("ann")
     since = scenarios.checkpoint()
-    start(["JOIN_CODE={join_code}"])
+    start(["JOIN_CODE={secret_code}"])
     expect ann.get("/fleet").status() == 200 and log_in("ann").get("/fleet").status() == 200
 
-    near_misses = ["", "wrong", join_code.lower_ascii(), join_code[1..], "{join_code} "]
+    near_misses = ["", "wrong", secret_code.lower_ascii(), secret_code[1..], "{secret_code} "]
     for code in near_misses.map(miss => some(json.quote(miss))) + [none, "null", "7", `"\u0000"`] {
       (free, taken) = (join_with("bo", code), join_with("ann", code))
       expect free.status() == 403 and taken.status() == 403 and free.body == taken.body
-      expect not free.contains(join_code)
+      expect not free.contains(secret_code)
     }
 
     expect anonymous().post("/login", "name=bo&password=bo+password", :form).status() == 401
-    expect join_with("ann", json.quote(join_code)).status() == 409
+    expect join_with("ann", json.quote(secret_code)).status() == 409
 
-    joined = join_with("bo", json.quote(join_code))
+    joined = join_with("bo", json.quote(secret_code))
     expect as_user("bo").with_login(joined).get("/fleet").status() == 200
-    by_form = "name=cy&password=cy+password&code={join_code.percent_encode()}"
+    by_form = "name=cy&password=cy+password&code={secret_code.percent_encode()}"
     expect anonymous().post("/join", by_form, :form).status() == 200
 
-    expect not joined.contains(join_code) and since.places_reached(join_code).is_empty()
-    expect scenarios.count_files_containing(join_code) == 0
+    expect not joined.contains(secret_code) and since.places_reached(secret_code).is_empty()
+    expect scenarios.count_files_containing(secret_code) == 0
   })
 }
 
