@@ -24,6 +24,7 @@
 11. Up to 5,000 strokes in its coverage, a pack has no more extra cells than it would with every
     hidden stroke erased.
 12. A pack's id never comes to name other bytes, even in a later release.
+13. With a join code set, nobody gets an account without it.
 
 ## Other rules
 - Coordinates run from 0 to 65,535, speeds from 0 to 255 km/h, and `reach` from 1 to 64.
@@ -59,4 +60,5 @@
   manager, and the other six to whoever asks first, so busy fleets needn't get equal shares.
 - A page of scooters ends once 1,000 have been examined, however few matched.
 - A scooter's key lasts until it's retired. To replace a key, retire the scooter and register it again.
+- The join code is checked before the rest of a join, so a malformed one without it gets 403 too.
 - Deleting an account deletes its fleet and its keys.

@@ -10,7 +10,9 @@ at the lower speed, so it can only restrict more, and managers see how much more
     stet build && tmp/main
 
 It serves http://127.0.0.1:8080 and keeps its data in data/. `HOST`, `PORT` and `DATA` change those.
-In another shell:
+To keep strangers out, set `JOIN_CODE` to a long random text. `/join` then needs exactly that as `code`
+in its body, or it gets 403. The code is never shown, logged or saved, and existing accounts don't
+need it. In another shell:
 
     api=127.0.0.1:8080
     field() { python3 -c "import json, sys; print(json.load(sys.stdin)['$1'])"; }
@@ -91,8 +93,9 @@ Lists take `limit` and `from`. **A filtered page can be short or empty,** so pas
   with 1 GB of memory or more. Four fleets with the largest cities can use about 450 MB between them,
   and once about half of memory is in use, other packs wait for theirs. With 512 MB, four such
   fleets held up a check-in for as long as 20 s, and two didn't.
-- Anyone may join, and one account is one fleet. Quotas and turns are for each account, so someone
-  with many accounts can fill the server's memory.
+- Without `JOIN_CODE`, anyone may join. Quotas and turns are for each account, so someone with many
+  accounts can fill the server's memory. Setting a code removes no account that's there already, and
+  wrong guesses at it aren't limited.
 
 ## A pack's bytes
 
@@ -187,6 +190,8 @@ the scooter next checks in. † and ‡ are explained under "Where the proofs st
 - Other fleets' data makes no difference to the answer to a check-in or a preview, or to a read of
   the settings, one zone, one scooter or its pack. Their work can still delay an answer, or get it
   refused with 429 or a timeout.
+- The server library's sign-up is only reached by `/join`, and only if there's no join code or the
+  request sent a text with the code's SHA-256 (src/join_code.stet).
 
 ### Where the proofs stop
 - † An id or a basis is 64 bits of SHA-256, and these assume that two different inputs don't share
@@ -221,6 +226,8 @@ the scooter next checks in. † and ‡ are explained under "Where the proofs st
   times of day, matches its bytes.
 - That the managers' routes save what was sent, and pass the caller and the inputs on to the proved
   functions. Generated runs of the whole server are compared with a plain model of a fleet.
+- That the join code is read from `JOIN_CODE`, that the right one is accepted, and that it isn't
+  shown, logged or saved.
 - That the two lists and the writes give away nothing about other fleets. How long a reply takes
   isn't tested, and nor is what the time at the start of an id shows.
 - That the server survives crashes and requests that race. test/run.stet tries the largest fleet,

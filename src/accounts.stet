@@ -1,8 +1,10 @@
 // Signing up, logging in and leaving.
+import error
 import server/account
 import server/http { Anyone, NoLimit, Request, Response, SignedIn }
 import server/members
 import server/verbs { Verbs }
+import ./join_code
 import ./state { database, State }
 
 pub fn add_routes(edit router: http.Router<Text>) {
@@ -20,6 +22,11 @@ pub fn add_routes(edit router: http.Router<Text>) {
 
 // server/members limits these two itself.
 fn join(_: Anyone<NoLimit>, request: Request) -> Response {
+  // This comes first, or a 409 would tell a stranger which names are taken.
+  if not join_code.admits(request) {
+    fail error.forbidden("joining needs this server's code", code: "wrong_code")
+  }
+
   members.sign_up_by_name(request, database)
 }
 
