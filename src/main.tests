@@ -781,6 +781,72 @@ test "a check-in with a bad page size, or whose whole pages hold no rectangle, c
   })
 }
 
+test "a scooter that's refused for lack of room is outdated until a check-in is answered"
+    with scenarios {
+  with_server(() => {
+    ann = sign_up("ann")
+    _ = (choose(ann, each(`"reach":32`, `"reach":32,"min_reach":4`)), close_two_cells(ann))
+    registered = register(ann, "SN-1")
+    id = registered.check_in_at(110, 101, 256).text_at("pack_id")
+    _ = registered.check_in_at(110, 101, 256, id)
+    before = ann.get(registered.path)
+    expect before.text_at("status") == "current" and not before.contains("refused_at")
+
+    wait(1h)
+    cramped = `{"position":{"x":1000,"y":1000},"memory":40,"page_size":32}`
+    refusal = registered.client.post("/check-in", cramped)
+    expect refusal.status() == 400 and refusal.contains("whole pages")
+    shown = ann.get(registered.path)
+    expect shown.text_at("status") == "outdated" and shown.is_time_near("refused_at", 0s)
+    expect shown.json_at("last_check_in") == before.json_at("last_check_in")
+
+    kill()
+    start([])
+    expect ann.get(registered.path).body == shown.body
+    expect ann.get("/scooters?outdated=true").json_at("scooters.0") == shown.body
+
+    expect registered.check_in_at(110, 101, 256, id).body == answer_without_pack(id, 32, "good")
+    after = ann.get(registered.path)
+    expect after.text_at("status") == "current" and not after.contains("refused_at")
+  })
+}
+
+test "a new scooter that's refused for lack of room is still never seen" with scenarios {
+  with_server(() => {
+    ann = sign_up("ann")
+    registered = register(ann, "SN-1")
+    (memory, page_size) = each((33, "null"), (0, "null"), (33, "1"), (4_095, "4096"))
+    expect registered.check_in_paged(page_size, memory).status() == 400
+    shown = ann.get(registered.path)
+    expect shown.text_at("status") == "never_seen" and shown.is_time_near("refused_at", 0s)
+  })
+}
+
+test "a check-in with any fault but a lack of room changes nothing" with scenarios {
+  with_server(() => {
+    ann = sign_up("ann")
+    registered = register(ann, "SN-1")
+    _ = registered.update(256)
+    if each(false, true) { _ = registered.check_in(33) }
+    before = ann.get(registered.path).body
+    wait(1h)
+    for reply in [
+      registered.check_in(-1),
+      registered.check_in_paged("32", memory: -1),
+      registered.check_in_paged("0"),
+      registered.check_in_paged("0", memory: 33),
+      registered.check_in_at(65_536, 0, memory: 33),
+      registered.check_in(33, carried: "x".repeat(65)),
+      registered.check_in_paged(`32,"pagesize":32`, memory: 33),
+      registered.client.post("/check-in", `{"memory":33}`),
+    ] {
+      expect reply.status() == 400
+    }
+
+    expect ann.get(registered.path).body == before
+  })
+}
+
 // A pack has no names in it, so the access test can't recognize one that leaks.
 test "a preview shows none of another fleet's zones" with scenarios {
   with_server(() => {
