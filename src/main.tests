@@ -933,6 +933,7 @@ fn with_limits(chosen: Fleet, limits: Limits) -> Fleet {
 }
 
 type SmallPage = Int where 1 <= it <= 40
+type SmallMemory = Int where 0 <= it <= 40
 
 // A Bool says whether it's the second of the fleet's two scooters.
 type Step =
@@ -942,6 +943,7 @@ type Step =
   | settings(Pace, Pace, Limits)
   | travel(Bool, Spot, Spot, Room)
   | set_page_size(Bool, SmallPage?)
+  | shrink_memory(Bool, SmallMemory)
   | check_in(Bool)
   | install_and_check_in(Bool)
   | crash
@@ -960,6 +962,7 @@ data ModelScooter {
   offered: List<u8>? = none,
   fit: Text? = none,
   city: City? = none,
+  was_refused: Bool = false,  // at its latest check-in
 }
 
 fn bytes_at(reply: Reply, path: Str) -> List<u8> {
@@ -985,10 +988,11 @@ fn ModelScooter.send_report(self) -> Reply {
   @registered.client.post("/check-in", report.put("page_size", @page_size).finish())
 }
 
-// It checks in as `changed`, and stays as it was if that has no room for a rectangle.
+// It checks in as `changed`, and is refused if that has no room for a rectangle.
 fn ModelScooter.become(edit self, take changed: ModelScooter, manager: TestClient, city: City) {
   if changed.usable_memory() < 34 {
     expect changed.send_report().status() == 400
+    @was_refused = true
   } else {
     self = changed
     @check_in(manager, city)
@@ -1012,6 +1016,7 @@ fn ModelScooter.check_in(edit self, manager: TestClient, city: City) {
   expect stored == due.stored and choice_in(reply) == "{due.reach} {due.fit}"
   expect choice_in(saved, "last_check_in.") == choice_in(reply)
   (@reported, @offered, @fit, @city) = (copy @installed, stored, copy due.fit, copy city)
+  @was_refused = false
 }
 
 // Worked out from whole packs, where the server compares ids.
@@ -1025,6 +1030,7 @@ fn ModelScooter.status(self, manager: TestClient, city: City) -> Text {
 
   is_unchanged = earlier.fleet == city.fleet
     and samples.strokes_near(earlier, @position) == samples.strokes_near(city, @position)
+  if @was_refused { return "outdated" }
   if offered != due.stored or (city.fleet.min_reach is not none and not is_unchanged) {
     return "outdated"
   }
@@ -1086,6 +1092,10 @@ test "the server agrees with a plain model of a fleet" (
             city,
           )
         }
+        :shrink_memory(is_second, memory) => {
+          edit shrunk = scooters[Int(is_second)]
+          shrunk.become(ModelScooter { ..shrunk, memory }, ann, city)
+        }
         :check_in(is_second) => scooters[Int(is_second)].check_in(ann, city)
         :install_and_check_in(is_second) => {
           edit updated = scooters[Int(is_second)]
@@ -1101,7 +1111,9 @@ test "the server agrees with a plain model of a fleet" (
       var not_current = List<Text>()
       for modeled in scooters {
         status = modeled.status(ann, city)
-        expect ann.get(modeled.registered.path).text_at("status") == status
+        shown = ann.get(modeled.registered.path)
+        expect shown.text_at("status") == status
+        expect shown.contains("refused_at") == modeled.was_refused
         if status != "current" { not_current.push(modeled.registered.path) }
       }
 
