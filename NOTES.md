@@ -1,10 +1,9 @@
 # Notes
 
 ## Open questions
-- **What should a scooter get if its whole pages can't hold one rectangle,** as with 40 bytes of
-  memory and pages of 64, or of 32? Padding would overrun its memory, and leaving out the rectangle
-  would lose a restriction. So its check-in or preview gets 400, even where no zone is near, as one
-  with under 34 bytes of memory does.
+- **Should a pack that strands a rider win because it has fewer extra cells?** Of the packs with and
+  without the hidden strokes, the one with fewer extra cells has to be used. It may close a cell that
+  the other only slows, so a hidden stroke can still change a fit. That's shown as `stranded`.
 
 ## What must always hold
 1. Inside a pack's coverage, I can never ride faster than the zones allow, in any cell at any time.
@@ -25,6 +24,7 @@
     hidden stroke erased.
 12. A pack's id never comes to name other bytes, even in a later release.
 13. With a join code set, nobody gets an account without it.
+14. A scooter whose latest check-in was refused for lack of room is never `current`.
 
 ## Other rules
 - Coordinates run from 0 to 65,535, speeds from 0 to 255 km/h, and `reach` from 1 to 64.
@@ -37,7 +37,10 @@
   with no hours applies all day.
 - Where zones overlap, the lowest speed applies. A zone at or over the top speed is kept, but is in
   no pack.
-- A check-in with under 34 bytes of memory, too little for one rectangle, gets 400.
+- If a check-in is answered after a later one was refused for lack of room, it's saved as
+  `last_check_in`, and `refused_at` stays.
+- A refusal for lack of room waits for no turn. A refused scooter's `/pack`, and `?fit=`, still go
+  by its `last_check_in`.
 - An empty `?page_size=` gets 400.
 - A pack is outdated by a change to the fleet's speeds, to its coverage, or to the zones inside that
   coverage, even if the merged rectangles come out the same. Renaming a zone doesn't outdate it. A

@@ -38,7 +38,7 @@ need it. In another shell:
 | `GET`, `PUT /fleet` | `top_speed`, `default_speed` and `reach`, at first 25 km/h, 6 km/h and 32 cells. `min_reach` (1 to `reach`) and `max_extra_percent` (0 to 100) are unset unless the last PUT gave them |
 | `GET`, `POST /zones`; `GET`, `PUT`, `DELETE /zones/:id` | A zone is any `cells` and `rectangles`, a `speed` (0 closes it) and optional `hours` |
 | `POST /scooters`, `DELETE /scooters/:id` | Registers a scooter and shows its `key` once, or retires it |
-| `GET /scooters`, `GET /scooters/:id` | Status, last check-in and that pack's extra ground. `?outdated=true` lists all but the `current` ones, and `?fit=` those whose last check-in had that fit |
+| `GET /scooters`, `GET /scooters/:id` | Status, any `refused_at`, last check-in and that pack's extra ground. `?outdated=true` lists all but the `current` ones, and `?fit=` those whose last check-in had that fit |
 | `GET /scooters/:id/pack` | The pack that it should have now, with its `reach`, its `fit` and the extra ground of each rectangle |
 | `GET /preview?x=&y=&memory=` | The same for any place and memory, and an optional `page_size` |
 | `POST /check-in` | For a scooter's key. Takes `position`, `memory` in bytes, the id of its `pack`, if it has one, and an optional `page_size`. Returns `pack_id`, `reach` and `fit`, and `pack` unless it already has that one |
@@ -62,7 +62,12 @@ Lists take `limit` and `from`. **A filtered page can be short or empty,** so pas
   fewer extra cells, or else fewer rectangles.
 - **Pages.** A `page_size`, from 1 to 4,096 bytes, has a pack padded to whole pages. It's shown in
   `last_check_in.report` if it was given, and the scooter's `/pack` and status go by it. A check-in
-  or a preview gets 400 if the whole pages in its `memory` come to under 34 bytes.
+  or a preview gets 400 if the whole pages in its `memory` come to under 34 bytes, even where no
+  zone is near.
+- **No room.** If a check-in's only fault is that its whole pages come to between 0 and 33 bytes,
+  the scooter gains `refused_at`, the time when that arrived. It's then `outdated`, or still
+  `never_seen`, and keeps its `last_check_in`. The next check-in that's answered removes
+  `refused_at`. Any other refused check-in changes nothing.
 - **Retries.** A check-in is always answered afresh, whatever its `idempotency-key`. If two overlap,
   the one that arrived last is kept, so a scooter should ignore an answer once it has asked again.
 - **Turns.** Fleets take turns at check-ins, packs and statuses. A request that has waited 10 s gets
@@ -88,7 +93,7 @@ Lists take `limit` and `from`. **A filtered page can be short or empty,** so pas
   One with more is packed as drawn, so a hidden stroke can cost it extra ground.
 - Controllers can't number their check-ins, so one that the network holds up replaces a newer one,
   until the scooter next checks in.
-- A refused check-in changes nothing, so a `current` scooter stays `current`.
+- A check-in that's refused for anything but a lack of room leaves a `current` scooter `current`.
 - **It takes five busy accounts to shut others out** of check-ins, packs and statuses, on a server
   with 1 GB of memory or more. Four fleets with the largest cities can use about 450 MB between them,
   and once about half of memory is in use, other packs wait for theirs. With 512 MB, four such
@@ -171,13 +176,17 @@ the scooter next checks in. † and ‡ are explained under "Where the proofs st
 - A retry gets an answer of its own, and never a replay of an earlier response.
 - An answered check-in is saved as that scooter's last, unless a later one is saved already. One
   that's dated in the future, as after the clock is set back, doesn't count as later.
+- A check-in that can be read as a report with no room, and no other, is saved as `refused_at`,
+  unless a later check-in or refusal is saved already, or saving fails. An answered one removes
+  `refused_at`, unless a later check-in or refusal is saved already.
 - A check-in is answered with the id, reach and fit of the pack that's due. It's saved with those,
   its report, its basis and that pack's extra ground. † ‡
 
 **Status** (src/scooter.stet, `page_of` and src/proofs/following_next.stet):
-- A scooter that has checked in is `outdated` just when the id that it was last offered isn't due
-  now or, with `min_reach`, when its basis has changed. Otherwise it's `current` if it reported that
-  id, and `sent` if it didn't. † ‡
+- A scooter with a `refused_at` is never `current`.
+- A scooter that has had a check-in answered is `outdated` just when it has a `refused_at`, when the
+  id that it was last offered isn't due now or, with `min_reach`, when its basis has changed.
+  Otherwise it's `current` if it reported that id, and `sent` if it didn't. † ‡
 - While nothing changes, following `next` through `?outdated=true` ends, and gives each scooter that
   isn't `current` exactly once, and no other.
 
@@ -217,7 +226,8 @@ the scooter next checks in. † and ‡ are explained under "Where the proofs st
   the same after an edit outside every candidate's coverage.
 - That a status makes no candidates, and nor does a repeated check-in that reports the pack that it
   was offered. Also that `?fit=` picks the right scooters.
-- That a check-in reads the zones as they are now, and is dated by when it arrived.
+- That a check-in reads the zones as they are now, and that it or its refusal is dated by when it
+  arrived. Also which bodies count as a report whose only fault is a lack of room.
 - That an id names the same pack as in earlier releases, for three pinned packs, and that a
   check-in from before hidden strokes were erased is outdated, and is then sent a new pack.
 - That `/preview` and `/pack` use the right place, memory and page size, and that a padded pack has

@@ -1,7 +1,7 @@
 // The one route that scooters call.
 import error
 import json { Json }
-import server/http { Request, Response, SignedIn }
+import server/http { Later, Request, Response, SignedIn }
 import server/private_rows { Private }
 import server/verbs { Verbs }
 import ./access { Viewer }
@@ -10,7 +10,7 @@ import ./fleet { Reach }
 import ./pack_view { PackView }
 import ./plan { City, Packed }
 import ./rule { Ride }
-import ./scooter { CheckIn, Report, Scooter }
+import ./scooter { CheckIn, CrampedReport, Report, Scooter }
 import ./state { State, database, key_prefix }
 import ./basis
 import ./choice
@@ -122,12 +122,17 @@ pub proof fn unsent_means_due_bytes(
 // The pack is made before the change, so that merging doesn't hold up other writers. If a zone is
 // edited in between, the scooter is listed as outdated, just as if the edit had come a moment
 // later.
-fn check_in(caller: SignedIn<Text>, request: Request, report: Report) -> Response {
+fn check_in(
+  caller: SignedIn<Text>,
+  request: Request,
+  cramped: Later<CrampedReport>,
+  body: Later<Report>,
+) -> Response {
   // It's answered from the rows of the fleet that its key belongs to, and saved in its own row.
-  claim before answer_from(_, viewer, id, asked, _) { asked == report and is_caller(viewer, id) }
+  claim before answer_from(_, viewer, id, asked, _) { was_sent(asked) and is_caller(viewer, id) }
   claim before record(_, viewer, id, saved, _) {
     is_caller(viewer, id)
-      and saved.report == report
+      and was_sent(saved.report)
       and any answer_from returned made { saved == made.1 }
   }
 
@@ -140,9 +145,23 @@ fn check_in(caller: SignedIn<Text>, request: Request, report: Report) -> Respons
     record returned _ and any http.json_of<Answer> returned made { identical(made, result) }
   }
 
+  // A refusal is saved for a lack of room and nothing else, and always is unless saving fails.
+  claim before save_refusal(_, viewer, id, _) {
+    is_caller(viewer, id) and Later<CrampedReport>.read returned _
+  }
+
+  claim after Later<Report>.read(_) failed _ { Later<CrampedReport>.read called }
+  claim after Later<CrampedReport>.read(_) returned _ { save_refusal called }
+
   // A quick check-in can overtake a slow one, so they're put in order by when they arrived.
   arrived = Clock.now()
   (viewer, id) = access.scooter_calling(database.members(), caller)
+  report = body.read() catch refusal {
+    _ = cramped.read() catch _ { fail refusal }
+    save_refusal(caller, viewer, id, arrived)
+    fail refusal
+  }
+
   (reply, made) = turns.read(request, state => answer_from(state, viewer, id, report, arrived))
 
   // `database.write` would give a retry the first answer, which may lack a zone that's been drawn
@@ -155,6 +174,20 @@ fn check_in(caller: SignedIn<Text>, request: Request, report: Report) -> Respons
   })
 
   http.json_of(200, reply)
+}
+
+// This needs no turn, since it doesn't read the zones.
+fn save_refusal(caller: SignedIn<Text>, viewer: Viewer, id: Str, arrived: Moment) {
+  claim if succeeds { record_refusal returned _ }
+
+  database.change(caller, (state, tx) => {
+    if tx.user_id != "{key_prefix}{id}" { panic("a change is made for its caller") }
+    record_refusal(edit state, viewer, id, arrived, Clock.now())
+  })
+}
+
+spec fn was_sent(report: Report) -> Bool {
+  any Later<Report>.read returned sent { sent == report }
 }
 
 spec fn is_caller(viewer: Viewer, id: Str) -> Bool {
@@ -199,19 +232,48 @@ fn record(edit state: State, viewer: Viewer, id: Str, last_check_in: CheckIn, no
   claim if succeeds {
     (was, kept) = (viewer.scooter(old state, id), viewer.scooter(state, id))
 
-    // It's saved unless a later one has been. A time that's still to come isn't a later one's, but
-    // is from before the clock was set back.
-    if was.last_check_in is some(other) and last_check_in.at < other.at <= now {
+    // It's saved unless a later one has been, and it removes a refusal unless that came later.
+    if is_later(was.last_check_in?.at, last_check_in.at, now) {
       kept == was
-    } else {
+    } else if is_later(was.refused_at, last_check_in.at, now) {
       kept == Scooter { ..was, last_check_in }
+    } else {
+      kept == Scooter { ..was, last_check_in, refused_at: none }
     }
   }
 
   claim state.scooters.differs_only_at(old state.scooters, (viewer.fleet_id(), id))
 
+  var known = viewer.scooter(state, id)
+  if is_later(known.last_check_in?.at, last_check_in.at, now) { return }
+  if not is_later(known.refused_at, last_check_in.at, now) { known.refused_at = none }
+  known.last_check_in = last_check_in
+  state.scooters.put((viewer.fleet_id(), id), Private(viewer.fleet_id(), known))
+}
+
+// Saves that a check-in which arrived `at` that time had no room for a pack.
+fn record_refusal(edit state: State, viewer: Viewer, id: Str, at: Moment, now: Moment) {
+  claim fails == not (old state).scooters.has((viewer.fleet_id(), id))
+  claim if succeeds {
+    (was, kept) = (viewer.scooter(old state, id), viewer.scooter(state, id))
+    if is_later(was.last_check_in?.at, at, now) or is_later(was.refused_at, at, now) {
+      kept == was
+    } else {
+      kept == Scooter { ..was, refused_at: at }
+    }
+  }
+
+  claim state.scooters.differs_only_at(old state.scooters, (viewer.fleet_id(), id))
+
+  if not state.scooters.has((viewer.fleet_id(), id)) { fail access.key_revoked() }
   known = viewer.scooter(state, id)
-  if known.last_check_in is some(other) and last_check_in.at < other.at <= now { return }
-  updated = Scooter { ..known, last_check_in }
+  if is_later(known.last_check_in?.at, at, now) or is_later(known.refused_at, at, now) { return }
+  updated = Scooter { ..known, refused_at: at }
   state.scooters.put((viewer.fleet_id(), id), Private(viewer.fleet_id(), updated))
+}
+
+// Whether a saved time is that of a check-in which arrived after `at`. One that's still to come
+// isn't, but is from before the clock was set back.
+fn is_later(saved: Moment?, at: Moment, now: Moment) -> Bool {
+  saved is some(other) and at < other <= now
 }

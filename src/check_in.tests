@@ -1,3 +1,4 @@
+import random
 import ./extra { Extra }
 import ./grid { Cell }
 import ./samples
@@ -72,4 +73,31 @@ test "a check-in from before hidden strokes were erased is outdated, and the nex
 
   (reply, _) = answer(city, carrying, last, Moment.epoch())
   expect reply.pack_id == "8a5793918a7e553e" and reply.pack is not none
+}
+
+// Whether each check-in, in the order that they arrived, was refused for lack of room.
+type Arrivals = List<Bool> where it.size <= 6
+
+test "however check-ins overlap, the one that arrived last counts" (refused: Arrivals, seed: u32) {
+  (_, answered) = answer(two_closed_cells(), report, none, Moment.epoch())
+  viewer = access.test_viewer("ann")
+  var state = State {}
+  state.scooters.put(("ann", "s1"), Private("ann", Scooter { name: "SN-1" }))
+
+  // They're saved in any order, once they have all arrived.
+  var order = List.filled_by(refused.size, i => i), rng = random.new(seed)
+  rng.shuffle(edit order)
+  for i in order {
+    (at, now) = (Moment.from_seconds(i), Moment.from_seconds(refused.size))
+    if refused[i] {
+      record_refusal(edit state, viewer, "s1", at, now)
+    } else {
+      record(edit state, viewer, "s1", CheckIn { ..answered, at }, now)
+    }
+  }
+
+  known = viewer.scooter(state, "s1")
+  expect known.last_check_in?.at == refused.find_last_where(it => not it).map(Moment.from_seconds)
+  expect known.refused_at
+    == if refused.last() == true { Moment.from_seconds(refused.size - 1) } else { none }
 }

@@ -761,23 +761,24 @@ test "a new page size gets a new pack, even with room for just as many rectangle
   })
 }
 
-test "a check-in with a bad page size, or whose whole pages hold no rectangle, changes nothing"
+test "a bad page size changes nothing, and whole pages with no room leave the last check-in"
     with scenarios {
   with_server(() => {
     ann = sign_up("ann")
     registered = register(ann, "SN-1")
     _ = registered.update(256)
-    before = ann.get(registered.path).body
+    before = ann.get(registered.path)
     for page_size in ["0", "4097", "2.5", "-1", `"64"`] {
       expect registered.check_in_paged(page_size, memory: 9_000).status() == 400
     }
 
+    expect ann.get(registered.path).body == before.body
     for page_size in ["32", "64"] {
       refusal = registered.check_in_paged(page_size, memory: 63)
       expect refusal.status() == 400 and refusal.contains("whole pages")
     }
 
-    expect ann.get(registered.path).body == before
+    expect ann.get(registered.path).json_at("last_check_in") == before.json_at("last_check_in")
   })
 }
 
@@ -844,6 +845,36 @@ test "a check-in with any fault but a lack of room changes nothing" with scenari
     }
 
     expect ann.get(registered.path).body == before
+  })
+}
+
+test "a refusal that races a retirement doesn't bring the scooter back" with scenarios {
+  with_server(() => {
+    ann = sign_up("ann")
+    registered = register(ann, "SN-1")
+    replies = simulate(only: [], () => {
+      tasks.map_index(2, i => if i == 0 {
+        registered.check_in(33)
+      } else {
+        ann.delete(registered.path)
+      })
+    })
+
+    expect replies[0].status() is 400 | 401
+    expect replies[1].status() == 204 and ann.get("/scooters").int_at("scooters.size") == 0
+  })
+}
+
+test "a refusal is saved, and is removed, even if the clock has been set back" with scenarios {
+  with_server(() => {
+    ann = sign_up("ann")
+    registered = register(ann, "SN-1")
+    id = registered.update(256)
+    for (memory, status) in [(33, "outdated"), (256, "current")] {
+      scenarios.move_clock(-30s)
+      _ = registered.check_in(memory, id)
+      expect ann.get(registered.path).text_at("status") == status
+    }
   })
 }
 

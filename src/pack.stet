@@ -27,9 +27,9 @@ pub const unpaged = 1
 pub data Flash { memory: Memory, page_size: PageSize = unpaged } where has_room(memory, page_size)
 
 // A pack is padded to whole pages and still has to fit, so a part of a page is no use.
-fn usable_bytes(memory: Memory, page_size: PageSize) -> Int { memory - memory % page_size }
+fn usable_bytes(memory: Int, page_size: PageSize) -> Int { memory - memory % page_size }
 
-pub fn has_room(memory: Memory, page_size: PageSize) -> Bool {
+pub fn has_room(memory: Int, page_size: PageSize) -> Bool {
   claim result == (padded_size(1, page_size) <= memory)
 
   usable_bytes(memory, page_size) >= header_size + rule_size

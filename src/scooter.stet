@@ -28,6 +28,16 @@ pub data Report {
 
 pub Report is Json
 
+// What would be a Report, but for its lack of room.
+pub data CrampedReport {
+  position: Cell,
+  memory: Int,
+  pack: ReportedPack? = none,
+  page_size: PageSize? = none,
+} where memory >= 0 and not has_room(memory, page_size else unpaged)
+
+pub CrampedReport is Json
+
 pub data CheckIn {
   at: Moment,  // when it arrived
   report: Report,
@@ -43,7 +53,11 @@ pub data CheckIn {
 pub CheckIn is Json { skip basis }
 pub CheckIn is store.Row
 
-pub data Scooter { name: Name, last_check_in: CheckIn? = none }
+pub data Scooter {
+  name: Name,
+  last_check_in: CheckIn? = none,
+  refused_at: Moment? = none,  // when its latest check-in arrived, if that had no room for a pack
+}
 
 pub fn Report.flash(self) -> Flash {
   claim result.memory == @memory and result.page_size == (@page_size else 1)
@@ -78,7 +92,7 @@ pub spec fn Report.carries(self, made: Packed) -> Bool { @pack == pack.id_text(m
 pub type Status =
   | current   // it reported the pack that's due
   | sent      // it was sent that pack, but hasn't reported it yet
-  | outdated  // the zones or settings behind its pack have changed since it checked in
+  | outdated  // its zones or settings have changed since it checked in, or it has been refused
   | never_seen
 
 pub Status is Json
@@ -87,7 +101,9 @@ pub fn Scooter.status(self, city: City) -> Status {
   claim (result == :never_seen) == (@last_check_in is none)
   claim if @last_check_in is some(last) {
     due = city.plan(last.report.position, last.report.flash(), city.fleet.reach)
-    stands = if city.fleet.min_reach is none {
+    stands = if @refused_at is not none {
+      false
+    } else if city.fleet.min_reach is none {
       last.offered == pack.id_text(due.pack_id())
     } else {
       last.basis == basis.of(city, last.report.position, last.report.flash()).digest()
@@ -98,7 +114,11 @@ pub fn Scooter.status(self, city: City) -> Status {
       and (result == :outdated) == not stands
   }
 
+  // The harm: nobody goes looking for a scooter that can get no pack.
+  claim if @refused_at is not none { result != :current }
+
   last = @last_check_in else return :never_seen
+  if @refused_at is not none { return :outdated }
 
   // This comes first because a scooter may have installed what it was offered. If that edit was
   // then undone, the pack that it reported is due again, but it may no longer have it.

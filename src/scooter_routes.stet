@@ -26,10 +26,23 @@ pub fn add_routes(edit router: http.Router<Text>) {
 }
 
 data NewScooter is Json { name: Name }
-pub data ScooterView is Json { id: Text, name: Text, status: Status, last_check_in: CheckIn? }
+
+pub data ScooterView is Json {
+  id: Text,
+  name: Text,
+  status: Status,
+  last_check_in: CheckIn?,
+  refused_at: Moment?,
+}
 
 fn view(id: Str, known: Scooter, status: Status) -> ScooterView {
-  ScooterView { id, name: known.name, status, last_check_in: known.last_check_in }
+  ScooterView {
+    id,
+    name: known.name,
+    status,
+    last_check_in: known.last_check_in,
+    refused_at: known.refused_at,
+  }
 }
 
 // Each scooter gets one key, which belongs to its fleet, and takes that key's id as its own. The
@@ -80,6 +93,7 @@ spec fn is_match(
   viewer.saved_scooter(state, shown.id) is some(known)
     and shown.name == known.name
     and shown.last_check_in == known.last_check_in
+    and shown.refused_at == known.refused_at
     and shown.status == known.status(city)
     and filter.keeps(known, shown.status)
 }

@@ -197,11 +197,24 @@ fn try_every_reach(manager: web.Client, scooter: web.Client, id: Str) {
   expect_quick_repeats(manager, id, choosing, () => check_in(scooter, 128, chosen.pack_id))
 }
 
-// The most rectangles, in the largest pages. A repeat and a status make no pack.
+// The most rectangles, in the largest pages. A repeat and a status make no pack. While it's being
+// made, the scooter is refused for lack of room, and that counts since it arrived last.
 fn try_largest_pages(manager: web.Client, scooter: web.Client, id: Str) {
   began = Clock.monotonic()
-  answer = check_in(scooter, 2_000_000, none, page_size: 4_096)
+  (answer, _) = tasks.all(
+    () => check_in(scooter, 2_000_000, none, page_size: 4_096),
+    () => {
+      _ = tasks.sleep(1s)
+      scooter.send("/check-in", web.Request { method: "POST", body: :json(report(33, none)) })
+    },
+  )
+
   making = Clock.monotonic() - began
+  shown = manager.get_json<Scooter>("/scooters/{id}")
+  if shown.status != "outdated" or shown.last_check_in.offered != answer.pack_id {
+    panic("a slow check-in and a later refusal weren't saved in order")
+  }
+
   padded = answer.pack else panic("no pack was sent")
   if padded.bytes[21 + 13 * 65_535..] != List.filled(4_088, u8(255)) {
     panic("the largest pack isn't padded to 209 pages")
