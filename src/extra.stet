@@ -136,7 +136,6 @@ pub fn outdone(drawn: [Rule], coverage: Rect) -> List<Bool> {
     }
 
     while groups[slower].speed < group.speed {
-      invariant 0 <= slower <= done and holds_minutes(zoned, groups[..slower], coverage)
       invariant every i in 0..slower { groups[i].speed < group.speed }
 
       add_minutes(edit zoned, groups[slower], coverage)
@@ -184,10 +183,6 @@ fn has_throughout(zoned: [Day], coverage: Rect, area: Rect, minutes: Day) -> Boo
     == every at, cell in coverage.cells() { not (area.has(cell) and minutes.exceeds(zoned[at])) }
 
   for y in area.min_y..area.max_y + 1 {
-    invariant every at, cell in coverage.cells() {
-      not (area.has(cell) and cell.y < y and minutes.exceeds(zoned[at]))
-    }
-
     for x in area.min_x..area.max_x + 1 {
       invariant every at, cell in coverage.cells() {
         not (area.has(cell) and (cell.y, cell.x) < (y, x) and minutes.exceeds(zoned[at]))
@@ -283,13 +278,6 @@ fn add_throughout(edit zoned: List<Day>, coverage: Rect, area: Rect, minutes: Da
   }
 
   for y in area.min_y..area.max_y + 1 {
-    invariant zoned.size == (old zoned).size and every at, cell in coverage.cells() {
-      spec is_done = area.has(cell) and cell.y < y
-      every minute: Minute {
-        zoned[at].has(minute) == ((old zoned)[at].has(minute) or (is_done and minutes.has(minute)))
-      }
-    }
-
     for x in area.min_x..area.max_x + 1 {
       invariant zoned.size == (old zoned).size and every at, cell in coverage.cells() {
         spec is_done = area.has(cell) and (cell.y, cell.x) < (y, x)

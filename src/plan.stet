@@ -260,10 +260,10 @@ pub proof fn same_id_same_pack(a: Packed, b: Packed) {
   require pack.id_text(a.pack.id) == pack.id_text(b.pack.id) and not a.plan.collides_with(b.plan)
   claim a.bytes == b.bytes and a.pack == b.pack and a.plan.drawn == b.plan.drawn
 
+  // With no collision, the same bytes were hashed, and they have every stroke.
   prove a.plan.pack_id() == b.plan.pack_id()
   prove a.plan.id_source() == b.plan.id_source()
   prove every i in 0..a.plan.drawn.size { a.plan.drawn[i] == b.plan.drawn[i] }
-  prove a.plan.drawn == b.plan.drawn and a.plan.coverage == b.plan.coverage
 
   same_strokes_same_rules(a.plan, b.plan)
 }

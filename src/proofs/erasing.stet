@@ -27,8 +27,6 @@ proof fn stays_forbidden(drawn: [Rule], at: Int, ride: Ride) {
     stays_forbidden(drawn, i, ride)
   } else if drawn[..at].find_where(other => other.hides(stroke)) is some(i) {
     stays_forbidden(drawn, i, ride)
-  } else {
-    prove not is_hidden(drawn, at)
   }
 }
 

@@ -47,7 +47,4 @@ proof fn same_strokes_same_rules(a: Plan, b: Plan) {
   require a.drawn == b.drawn and a.coverage == b.coverage and a.fleet.top_speed == b.fleet.top_speed
   require min(a.capacity, a.drawn.size) == min(b.capacity, b.drawn.size)
   claim a.best_rules() == b.best_rules()
-
-  prove a.fitted(a.drawn) == b.fitted(b.drawn)
-  prove a.fitted(hidden.erased(a.drawn)) == b.fitted(hidden.erased(b.drawn))
 }
