@@ -233,9 +233,9 @@ fn record(edit state: State, viewer: Viewer, id: Str, last_check_in: CheckIn, no
     (was, kept) = (viewer.scooter(old state, id), viewer.scooter(state, id))
 
     // It's saved unless a later one has been, and it removes a refusal unless that came later.
-    if is_later(was.last_check_in?.at, last_check_in.at, now) {
+    if was.last_check_in is some(other) and last_check_in.at < other.at <= now {
       kept == was
-    } else if is_later(was.refused_at, last_check_in.at, now) {
+    } else if was.refused_at is some(refused) and last_check_in.at < refused <= now {
       kept == Scooter { ..was, last_check_in }
     } else {
       kept == Scooter { ..was, last_check_in, refused_at: none }
@@ -256,7 +256,9 @@ fn record_refusal(edit state: State, viewer: Viewer, id: Str, at: Moment, now: M
   claim fails == not (old state).scooters.has((viewer.fleet_id(), id))
   claim if succeeds {
     (was, kept) = (viewer.scooter(old state, id), viewer.scooter(state, id))
-    if is_later(was.last_check_in?.at, at, now) or is_later(was.refused_at, at, now) {
+    if was.last_check_in is some(other) and at < other.at <= now {
+      kept == was
+    } else if was.refused_at is some(refused) and at < refused <= now {
       kept == was
     } else {
       kept == Scooter { ..was, refused_at: at }

@@ -1,4 +1,5 @@
-// Measures the ground that a pack restricts beyond the zones that it was made from.
+// Measures the ground that a pack restricts beyond the zones that it was made from, and finds the
+// strokes that restrict none beyond slower ones.
 import json { Json }
 import ./day { Day }
 import ./fleet { Speed }
@@ -37,6 +38,15 @@ pub spec fn Extra.is_of(self, rules: [Rule], drawn: [Rule], coverage: Rect) -> B
 }
 
 pub fn measure(packed: Packed) -> Measured {
+  spec drawn = packed.plan.drawn
+  claim terminates
+  claim never panics
+  claim result.total.is_of(packed.pack.rules, drawn, packed.pack.coverage)
+  claim result.by_rule.size == packed.pack.rules.size
+  claim every at, rule in packed.pack.rules {
+    result.by_rule[at].is_of([rule], drawn, packed.pack.coverage)
+  }
+
   measure_rules(packed.pack.rules, packed.plan.drawn, packed.pack.coverage)
 }
 
