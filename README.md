@@ -10,9 +10,7 @@ at the lower speed, so it can only restrict more, and managers see how much more
     stet build && tmp/main
 
 It serves http://127.0.0.1:8080 and keeps its data in data/. `HOST`, `PORT` and `DATA` change those.
-To keep strangers out, set `JOIN_CODE` to a long random text. `/join` then needs exactly that as `code`
-in its body, or it gets 403. The code is never shown, logged or saved, and existing accounts don't
-need it. In another shell:
+In another shell:
 
     api=127.0.0.1:8080
     field() { python3 -c "import json, sys; print(json.load(sys.stdin)['$1'])"; }
@@ -29,6 +27,10 @@ need it. In another shell:
     curl "$api/scooters?outdated=true" -H "$manager"
 
 34 bytes hold one rectangle, so the two zones become one closed area, with 8 extra cells.
+
+To keep strangers out, start the server with a long random `JOIN_CODE`. `/join` then needs exactly
+that text as `code` in its body, or it gets 403. The code is never shown, logged or saved, and
+existing accounts don't need it.
 
 ## Routes
 
@@ -90,13 +92,14 @@ Lists take `limit` and `from`. **A filtered page can be short or empty,** so pas
 - Controllers need a clock on city time, and have to read the format below. It holds at most 65,535
   rectangles, however much memory they have.
 - Hidden strokes are only erased from a coverage that has at most 5,000 strokes under the top speed.
-  One with more is packed as drawn, so a hidden stroke can cost it extra ground.
+  One with more is packed as drawn, so a hidden stroke can cost it extra ground. Erasing takes up to
+  3 s, for 5,000 strokes that each fill the widest coverage.
 - Controllers can't number their check-ins, so one that the network holds up replaces a newer one,
   until the scooter next checks in.
 - A check-in that's refused for anything but a lack of room leaves a `current` scooter `current`.
 - **It takes five busy accounts to shut others out** of check-ins, packs and statuses, on a server
-  with 1 GB of memory or more. Four fleets with the largest cities can use about 450 MB between them,
-  and once about half of memory is in use, other packs wait for theirs. With 512 MB, four such
+  with 1 GB of memory or more. Four fleets with the largest cities can use about 450 MB between
+  them, and once about half of memory is in use, other packs wait for theirs. With 512 MB, four such
   fleets held up a check-in for as long as 20 s, and two didn't.
 - Without `JOIN_CODE`, anyone may join. Quotas and turns are for each account, so someone with many
   accounts can fill the server's memory. Setting a code removes no account that's there already, and
@@ -142,8 +145,8 @@ the scooter next checks in. † and ‡ are explained under "Where the proofs st
 - It has just the padding that's described above, and none without a page size.
 - Outside its coverage, the limit is exactly the fleet's default speed.
 - A pack restricts nothing extra if the memory's whole pages have room for all that's drawn in its
-  coverage. That's one rectangle for each stroke, up to 65,535. With
-  less room, that it restricts little extra is only tested.
+  coverage. That's one rectangle for each stroke, up to 65,535. With less room, that it restricts
+  little extra is only tested.
 - Up to 5,000 strokes, a pack has no more extra cells than the one for the same coverage and room
   with every hidden stroke erased, and no more rectangles if it has as many extra cells
   (src/proofs/hidden_strokes.stet). That's with the first of exact copies kept, and is only tested

@@ -179,6 +179,9 @@ fn check_in(
 // This needs no turn, since it doesn't read the zones.
 fn save_refusal(caller: SignedIn<Text>, viewer: Viewer, id: Str, arrived: Moment) {
   claim if succeeds { record_refusal returned _ }
+  claim before record_refusal(_, owner, refused_id, at, _) {
+    owner.fleet_id() == viewer.fleet_id() and refused_id == id and at == arrived
+  }
 
   database.change(caller, (state, tx) => {
     if tx.user_id != "{key_prefix}{id}" { panic("a change is made for its caller") }
