@@ -1,11 +1,5 @@
 # Notes
 
-## Open questions
-- **Should a pack that strands a rider win because it has fewer extra cells?** Of the packs with and
-  without the hidden strokes, the one with fewer extra cells has to be used. It may close a cell
-  that the other leaves open, so a hidden stroke can still strand a rider. That's shown as
-  `stranded`.
-
 ## What must always hold
 1. Inside a pack's coverage, I can never ride faster than the zones allow, in any cell at any time.
 2. A pack always fits my scooter's memory, padding included.

@@ -94,6 +94,8 @@ Lists take `limit` and `from`. **A filtered page can be short or empty,** so pas
 - Hidden strokes are only erased from a coverage that has at most 5,000 strokes under the top speed.
   One with more is packed as drawn, so a hidden stroke can cost it extra ground. Erasing takes up to
   3 s, for 5,000 strokes that each fill the widest coverage.
+- Of the packs with and without the hidden strokes, the one with fewer extra cells is used, even if
+  it strands a rider and the other wouldn't. That's shown as `stranded`.
 - Controllers can't number their check-ins, so one that the network holds up replaces a newer one,
   until the scooter next checks in.
 - A check-in that's refused for anything but a lack of room leaves a `current` scooter `current`.
