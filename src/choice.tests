@@ -2,6 +2,7 @@ import random
 import ./fleet { Fleet }
 import ./grid { Rect }
 import ./hours { Hours }
+import ./model
 import ./pack { Memory }
 import ./samples { one_cell }
 import ./zone { Zone }
@@ -106,8 +107,8 @@ test "the choice agrees with the plain model" (seed: u32) {
     position = Cell { x: rng.below(samples.side), y: rng.below(samples.side) }
     memory = 34 + 13 * rng.below(2)
     shown = due(city, position, Flash { memory })
-    expect samples.Chosen { reach: shown.reach, fit: shown.fit.name, stored: shown.bytes }
-      == samples.choose(
+    expect model.Chosen { reach: shown.reach, fit: shown.fit.name, stored: shown.bytes }
+      == model.choose(
         city,
         position,
         other => other.pack_for(position, Flash { memory }, other.fleet.reach).bytes,

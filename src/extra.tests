@@ -1,4 +1,5 @@
 import ./grid { Cell, Coordinate }
+import ./model
 import ./plan { City }
 import ./samples { Sketch, Spot }
 import ./zone { Zone }
@@ -36,11 +37,11 @@ test "the extra ground agrees with a plain count" (
   packed =
     city.pack_for(Cell { x: at.0, y: at.1 }, Flash { memory: 34 + spare % 52 }, city.fleet.reach)
   measured = measure(packed)
-  expect measured.total == samples.extra_ground(city, packed.bytes)
+  expect measured.total == model.extra_ground(city, packed.bytes)
 
   expect measured.by_rule.size == packed.pack.rules.size
   for position, one in packed.pack.rules {
     alone = pack.Pack { ..packed.pack, rules: [one] }
-    expect measured.by_rule[position] == samples.extra_ground(city, alone.encode())
+    expect measured.by_rule[position] == model.extra_ground(city, alone.encode())
   }
 }

@@ -1,5 +1,6 @@
 import ./fleet { Fleet, Percent }
 import ./pack_view
+import ./model
 import ./pack { Flash }
 import ./plan { City }
 import ./samples { Sketch, Spot }
@@ -58,5 +59,5 @@ test "a fit agrees with the plain model" (
   city.fleet.max_extra_percent = limit
   position = Cell { x: at.0, y: at.1 }
   shown = pack_view.of(city.pack_for(position, Flash { memory: 34 }, city.fleet.reach), position)
-  expect shown.fit.name == samples.fit_of(city, shown.bytes, position)
+  expect shown.fit.name == model.fit_of(city, shown.bytes, position)
 }

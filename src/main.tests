@@ -8,6 +8,7 @@ import server/scenarios { Reply, TestClient, anonymous, as_user, day, kill, star
 import server/two_worlds
 import ./fleet { Fleet }
 import ./grid { Cell }
+import ./model
 import ./pack { Flash }
 import ./plan { City }
 import ./samples { Pace, Sketch, Spot }
@@ -1000,18 +1001,18 @@ fn bytes_at(reply: Reply, path: Str) -> List<u8> {
   codec.from_base64(reply.text_at(path)) else panic("a pack's bytes are in base64")
 }
 
-fn ModelScooter.due(self, city: City) -> samples.Chosen {
+fn ModelScooter.due(self, city: City) -> model.Chosen {
   page_size = @page_size else 1
   (paged, unpaged) = (Flash { memory: @memory, page_size }, Flash { memory: @usable_memory() })
-  samples.choose(city, @position, plain => {
+  model.choose(city, @position, plain => {
     // Only its id is taken from the program's padded pack.
     id = plain.plan(@position, paged, plain.fleet.reach).pack_id()
     stored = plain.pack_for(@position, unpaged, plain.fleet.reach).bytes
-    samples.padded(concat([stored[..1], id.be_bytes(), stored[9..]]), page_size)
+    model.padded(concat([stored[..1], id.be_bytes(), stored[9..]]), page_size)
   })
 }
 
-fn ModelScooter.usable_memory(self) -> Int { samples.whole_pages(@memory, @page_size else 1) }
+fn ModelScooter.usable_memory(self) -> Int { model.whole_pages(@memory, @page_size else 1) }
 
 fn ModelScooter.send_report(self) -> Reply {
   carried = @installed.map(stored => codec.hex(stored[1..9]))
@@ -1040,10 +1041,10 @@ fn ModelScooter.check_in(edit self, manager: TestClient, city: City) {
     copy @installed else panic("it has no pack, and was sent none")
   }
 
-  expect stored.size <= @memory and samples.is_covered(stored, @position.x, @position.y)
-  expect samples.is_safe(city, stored) and stored[17] == city.fleet.top_speed
+  expect stored.size <= @memory and model.is_covered(stored, @position.x, @position.y)
+  expect model.is_safe(city, stored) and stored[17] == city.fleet.top_speed
   (saved, due) = (manager.get(@registered.path), @due(city))
-  expect saved.json_at("last_check_in.extra") == json.encode(samples.extra_ground(city, stored))
+  expect saved.json_at("last_check_in.extra") == json.encode(model.extra_ground(city, stored))
   expect stored == due.stored and choice_in(reply) == "{due.reach} {due.fit}"
   expect choice_in(saved, "last_check_in.") == choice_in(reply)
   (@reported, @offered, @fit, @city) = (copy @installed, stored, copy due.fit, copy city)
@@ -1060,7 +1061,7 @@ fn ModelScooter.status(self, manager: TestClient, city: City) -> Text {
   expect manager.get("{@registered.path}/pack").body == preview.body
 
   is_unchanged = earlier.fleet == city.fleet
-    and samples.strokes_near(earlier, @position) == samples.strokes_near(city, @position)
+    and model.strokes_near(earlier, @position) == model.strokes_near(city, @position)
   if @was_refused { return "outdated" }
   if offered != due.stored or (city.fleet.min_reach is not none and not is_unchanged) {
     return "outdated"

@@ -2,6 +2,7 @@ import codec
 import random
 import ./choice
 import ./extra
+import ./model
 import ./pack { Memory }
 import ./samples { Pace, Sketch, Spot, as_cells, as_rectangles, crowded_city, plot_inside, rect }
 import ./hours
@@ -150,7 +151,7 @@ test "zones that a stricter one hides don't get a street closed for want of room
   // Three rectangles are enough: downtown and the two plazas.
   city = City { fleet: fleet.initial, zones }
   stored = city.pack_for(here, Flash { memory: 21 + 13 * 3 }, 32).bytes
-  expect samples.speed_by_pack(stored, 151, 150, 0) == 25
+  expect model.speed_by_pack(stored, 151, 150, 0) == 25
 }
 
 fn hours_inside(edit rng: random.Rng, outer: hours.Hours) -> hours.Hours {
@@ -235,15 +236,15 @@ test "hidden cells are kept where erasing them would break up a rectangle" {
 
 test "hidden strokes cost a pack no extra cells, nor rectangles if those are equal" (seed: u32) {
   (city, position) = (crowded_city(seed), Cell { x: 4, y: 4 })
-  erased = samples.with_hidden_erased(city, position)
+  erased = model.with_hidden_erased(city, position)
   for room in [1, 2, 3, 4, 6, 9, 500] {
     (mine, theirs) = (
       city.pack_for(position, Flash { memory: 21 + 13 * room }, 3).bytes,
       erased.pack_for(position, Flash { memory: 21 + 13 * room }, 3).bytes,
     )
 
-    expect (samples.extra_ground(city, mine).cells, mine.size)
-      <= (samples.extra_ground(erased, theirs).cells, theirs.size)
+    expect (model.extra_ground(city, mine).cells, mine.size)
+      <= (model.extra_ground(erased, theirs).cells, theirs.size)
   }
 }
 
@@ -252,8 +253,8 @@ test "a pack has no more extra cells than joining and merging all that's drawn g
   for room in [1, 2, 3, 4, 6, 9] {
     packed = city.pack_for(position, Flash { memory: 21 + 13 * room }, 3)
     rules = merge.to_fit(rule.without_hidden(rule.join_all(packed.plan.drawn)), room, 3)
-    expect samples.extra_ground(city, packed.bytes).cells
-      <= samples.extra_ground(city, Pack { ..packed.pack, rules }.encode()).cells
+    expect model.extra_ground(city, packed.bytes).cells
+      <= model.extra_ground(city, Pack { ..packed.pack, rules }.encode()).cells
   }
 }
 
@@ -294,16 +295,16 @@ test "a pack holds 65,535 rectangles as drawn, and merges beyond that whatever t
 test "a pack agrees with the plain model" (sketches: List<Sketch>, at: (Spot, Spot), spare: u8) {
   (city, memory) = (samples.city_of(sketches), 34 + Int(spare))
   stored = city.pack_for(Cell { x: at.0, y: at.1 }, Flash { memory }, city.fleet.reach).bytes
-  expect stored.size <= memory and samples.is_covered(stored, at.0, at.1)
+  expect stored.size <= memory and model.is_covered(stored, at.0, at.1)
 
   // If there's room for another rule, then nothing should have been simplified.
   has_room = stored.size + 13 <= memory
   for x in 0..samples.side {
     for y in 0..samples.side {
       for minute in 0..1_440 by samples.period {
-        given = samples.speed_by_pack(stored, x, y, minute)
-        drawn = samples.speed_by_zones(city, x, y, minute)
-        if not samples.is_covered(stored, x, y) {
+        given = model.speed_by_pack(stored, x, y, minute)
+        drawn = model.speed_by_zones(city, x, y, minute)
+        if not model.is_covered(stored, x, y) {
           expect given == city.fleet.default_speed
         } else {
           expect if has_room { given == drawn } else { given <= drawn }
@@ -326,8 +327,8 @@ test "a pack for a page size is the one for its whole pages, padded, under an id
   for size in [Int(page_size), 1 + page_size % 64] {
     memory = 34.round_up(size) + spare
     paged = city.pack_for(position, Flash { memory, page_size: size }, 3)
-    plain = city.pack_for(position, Flash { memory: samples.whole_pages(memory, size) }, 3)
-    expect paged.bytes.size <= memory and paged.bytes[9..] == samples.padded(plain.bytes, size)[9..]
+    plain = city.pack_for(position, Flash { memory: model.whole_pages(memory, size) }, 3)
+    expect paged.bytes.size <= memory and paged.bytes[9..] == model.padded(plain.bytes, size)[9..]
     expect (paged.pack.id == plain.pack.id) == (size == 1)
     expect extra.measure(paged) == extra.measure(plain)
   }
