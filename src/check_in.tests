@@ -1,15 +1,8 @@
 import random
 import ./extra { Extra }
-import ./grid { Cell }
-import ./samples
-import ./zone { Zone }
+import ./samples { off_street, on_street, two_closed_cells }
 
-const report = Report { position: Cell { x: 110, y: 100 }, memory: 34 }
-
-fn two_closed_cells() -> City {
-  zones: List<Zone> = [samples.one_cell(100, 100, speed: 0), samples.one_cell(120, 100, speed: 0)]
-  City { fleet: fleet.initial, zones }
-}
+const report = Report { position: on_street, memory: 34 }
 
 test "a check-in that repeats the last one doesn't make its pack again" {
   city = two_closed_cells()
@@ -42,8 +35,7 @@ test "a check-in from before packs had a fit is outdated, and the next one gets 
 }
 
 test "a repeat that has to be sent its pack doesn't try the other candidates" {
-  var city = two_closed_cells()
-  city.fleet.min_reach = 4
+  city = two_closed_cells(min_reach: 4)
   (_, first) = answer(city, report, none, Moment.epoch())
   expect first.reach == 8
 
@@ -56,9 +48,8 @@ test "a check-in from before hidden strokes were erased is outdated, and the nex
   id = "e90627a98357969c"
   (min_reach, digest) =
     each<(Reach?, basis.Digest)>((none, 0x3b9fe21dd58ef8fd), (4, 0x033bcacb45094468))
-  var city = two_closed_cells()
-  city.fleet.min_reach = min_reach
-  carrying = Report { position: Cell { x: 110, y: 101 }, memory: 256, pack: id }
+  city = two_closed_cells(min_reach)
+  carrying = Report { position: off_street, memory: 256, pack: id }
   last = CheckIn {
     at: Moment.epoch(),
     report: carrying,

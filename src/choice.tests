@@ -4,7 +4,7 @@ import ./grid { Rect }
 import ./hours { Hours }
 import ./model
 import ./pack { Memory }
-import ./samples { one_cell }
+import ./samples { on_street, one_cell, two_closed_cells }
 import ./zone { Zone }
 
 // Such as "8 good".
@@ -13,14 +13,9 @@ fn outcome(city: City, x: Int, y: Int, memory: Memory = 34) -> Text {
   "{chosen.reach} {chosen.fit.name}"
 }
 
-fn two_closed_cells(min_reach: Reach) -> City {
-  zones: List<Zone> = [one_cell(100, 100, speed: 0), one_cell(120, 100, speed: 0)]
-  City { fleet: Fleet { ..fleet.initial, min_reach }, zones }
-}
-
 test "a pack shrinks until it doesn't strand its scooter, and only if it must" {
   city = two_closed_cells(min_reach: 4)
-  chosen = due(city, Cell { x: 110, y: 100 }, Flash { memory: 34 })
+  chosen = due(city, on_street, Flash { memory: 34 })
   expect chosen.coverage == Rect { min_x: 96, min_y: 88, max_x: 119, max_y: 111 }
   expect chosen.rectangles.map(shown => shown.area) == [Cell { x: 100, y: 100 }.rect()]
   expect outcome(city, 110, 100) == "8 good"
@@ -29,7 +24,7 @@ test "a pack shrinks until it doesn't strand its scooter, and only if it must" {
 
 test "if every candidate strands the scooter, it gets the one with the smallest share" {
   city = two_closed_cells(min_reach: 12)
-  shown = candidate(city, Cell { x: 110, y: 100 }, Flash { memory: 34 }, each(32, 16, 12))
+  shown = candidate(city, on_street, Flash { memory: 34 }, each(32, 16, 12))
   expect shown.fit == :stranded and shown.extra.cells == 19
   expect outcome(city, 110, 100) == "32 stranded"
 

@@ -14,7 +14,7 @@ fn fit_at(x: Int, y: Int, chosen: Fleet, zones: [Zone]) -> Fit {
 }
 
 test "a scooter is stranded just where a merge closes an open cell" {
-  zones = [samples.one_cell(100, 100, speed: 0), samples.one_cell(120, 100, speed: 0)]
+  zones = samples.two_closed_cells().zones
   expect fit_at(110, 100, fleet.initial, zones) == :stranded
   expect fit_at(110, 101, fleet.initial, zones) == :good
   expect fit_at(100, 100, fleet.initial, zones) == :good
@@ -25,10 +25,7 @@ test "a scooter is stranded just where a merge closes an open cell" {
 }
 
 test "one open minute is enough to strand a scooter, unless another zone closes it" {
-  var zones: List<Zone> = [
-    samples.one_cell(100, 100, speed: 0),
-    samples.one_cell(120, 100, speed: 0),
-  ]
+  var zones = samples.two_closed_cells().zones
   zones[0].hours = hours.Hours { start: 600, length: 1_439 }.window()
   expect fit_at(100, 100, fleet.initial, zones) == :stranded
 

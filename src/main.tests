@@ -462,7 +462,7 @@ test "a scooter that checks in as its choice changes either gets the new one or 
   with_server(() => {
     ann = sign_up("ann")
     _ = choose(ann, `"reach":32,"min_reach":4`)
-    (_, second_zone) = close_two_cells(ann)
+    second_zone = close_two_cells(ann)[1]
     registered = register(ann, "SN-1")
     id = registered.check_in_at(110, 100).text_at("pack_id")
     replies = simulate(only: [], () => {
@@ -517,10 +517,9 @@ test "a preview says whether a pack is over the fleet's limit" with scenarios {
   })
 }
 
-// With room for one rectangle, these two become one, which closes the street between them. Returns
-// their paths.
-fn close_two_cells(manager: TestClient) -> (Text, Text) {
-  (draw_cell(manager, 100, 100, speed: 0), draw_cell(manager, 120, 100, speed: 0))
+// Returns the two zones' paths.
+fn close_two_cells(manager: TestClient) -> List<Text> {
+  samples.two_closed_cells().zones.map(closed => draw(manager, json.encode(closed)))
 }
 
 // The reach and the fit, such as "8 good", in a reply or under `prefix`.
@@ -632,7 +631,7 @@ test "a scooter gets a smaller pack rather than be stranded, until the zones cha
   with_server(() => {
     ann = sign_up("ann")
     _ = choose(ann, `"reach":32,"min_reach":4`)
-    (_, second_zone) = close_two_cells(ann)
+    second_zone = close_two_cells(ann)[1]
     registered = register(ann, "SN-1")
     for (y, memory, expected) in [(100, 47, "32 good"), (101, 34, "32 good"), (100, 34, "8 good")] {
       reply = registered.check_in_at(110, y, memory)

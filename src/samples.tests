@@ -1,6 +1,6 @@
 // Builds the zones and the small cities that tests use.
 import random
-import ./fleet { Fleet }
+import ./fleet { Fleet, Reach }
 import ./grid { Cell, Coordinate, Rect }
 import ./hours { ClockTime, Window }
 import ./plan { City }
@@ -43,6 +43,18 @@ pub fn zone_of(sketch: Sketch) -> Zone {
 pub fn one_cell(x: Int, y: Int, speed: Int) -> Zone {
   Zone { name: "cell", speed, cells: [Cell { x, y }] }
 }
+
+// With room for one rectangle, these become one, which closes the street between them.
+pub fn two_closed_cells(min_reach: Reach? = none) -> City {
+  City {
+    fleet: Fleet { ..fleet.initial, min_reach },
+    zones: [one_cell(100, 100, speed: 0), one_cell(120, 100, speed: 0)],
+  }
+}
+
+// Halfway between those two cells, and one cell to the side of that.
+pub const on_street = Cell { x: 110, y: 100 }
+pub const off_street = Cell { x: 110, y: 101 }
 
 pub fn rect(min_x: Coordinate, min_y: Coordinate, max_x: Coordinate, max_y: Coordinate) -> Rect {
   Rect { min_x, min_y, max_x, max_y }
