@@ -11,7 +11,7 @@ import ./grid { Cell }
 import ./model
 import ./pack { Flash }
 import ./plan { City }
-import ./samples { Pace, Sketch, Spot }
+import ./samples { Pace, Sketch, Spot, off_street, on_street }
 
 fn with_server(scenario: fn()) { scenarios.run(main, scenario) }
 
@@ -30,6 +30,9 @@ const school = `{"name":"school","speed":10,"hours":{"from":"07:30","until":"09:
 const market = `{"name":"market","speed":0,"cells":[],`
   + `"rectangles":[{"min_x":104,"min_y":100,"max_x":105,"max_y":101}]}`
 
+// Between the school and the market.
+const by_school = Cell { x: 102, y: 100 }
+
 // Returns the new zone's path.
 fn draw(manager: TestClient, drawn: Str) -> Text {
   "/zones/{manager.post("/zones", drawn).text_at("id")}"
@@ -45,15 +48,28 @@ fn register(manager: TestClient, name: Str) -> Registered {
   }
 }
 
-// Checks in from between the school and the market.
-fn Registered.check_in(self, memory: Int, carried: Str? = none) -> Reply {
-  @check_in_at(102, 100, memory, carried)
+// Adds a member to a JSON object. `value` is any JSON.
+fn with_member(object: Str, name: Str, value: Str) -> Text {
+  object.trim_suffix(`}`) + "," + json.quote(name) + ":" + value + `}`
 }
 
-fn Registered.check_in_at(self, x: Int, y: Int, memory: Int = 34, carried: Str? = none) -> Reply {
-  position = json.object().put("x", x).put("y", y)
-  report = json.object().object("position", position).put("memory", memory).put("pack", carried)
-  @client.post("/check-in", report.finish())
+// The body of a check-in.
+fn report(position: Cell, memory: Int, carried: Str? = none, page_size: Int? = none) -> Text {
+  said = json.object().put("position", position).put("memory", memory).put("pack", carried)
+  if page_size is some(size) { said.put("page_size", size).finish() } else { said.finish() }
+}
+
+fn Registered.send(self, body: Str) -> Reply { @client.post("/check-in", body) }
+
+// 34 bytes hold one rectangle.
+fn Registered.check_in(
+  self,
+  position: Cell,
+  memory: Int = 34,
+  carried: Str? = none,
+  page_size: Int? = none,
+) -> Reply {
+  @send(report(position, memory, carried, page_size))
 }
 
 fn answer_without_pack(id: Str, reach: Int, fit: Str) -> Text {
@@ -61,9 +77,9 @@ fn answer_without_pack(id: Str, reach: Int, fit: Str) -> Text {
 }
 
 // Fetches a pack and then reports it, as a scooter does once it has installed one.
-fn Registered.update(self, memory: Int) -> Text {
-  id = @check_in(memory).text_at("pack_id")
-  expect @check_in(memory, id).status() == 200
+fn Registered.update(self, position: Cell, memory: Int) -> Text {
+  id = @check_in(position, memory).text_at("pack_id")
+  expect @check_in(position, memory, id).status() == 200
   id
 }
 
@@ -73,7 +89,7 @@ fn set_up_customer(name: Str) -> Customer {
   drawn = school.replace("school", "{name} school")
   expect manager.put(draw(manager, drawn), drawn).status() == 200
   registered = register(manager, "{name} scooter")
-  expect registered.check_in(34).status() == 200
+  expect registered.check_in(by_school, 34).status() == 200
   Customer {
     people: [manager, registered.client],
     leavers: [(spare, spare.new_request("POST", "/logout", ""))],
@@ -104,7 +120,7 @@ const secret_code = "Open sesame, 2027"
 fn join_with(name: Str, code: Str?) -> Reply {
   login = json.object().put("name", name).put("password", "{name} password").finish()
   given = code else return anonymous().post("/join", login)
-  anonymous().post("/join", login.trim_suffix(`}`) + `,"code":` + given + `}`)
+  anonymous().post("/join", with_member(login, "code", given))
 }
 
 test "with a join code, only those who have it can join, and old accounts work as before"
@@ -295,7 +311,7 @@ test "a scooter with room gets the zones as they are, and one without gets them 
     _ = (draw(ann, school), draw(ann, market))
     registered = register(ann, "SN-1")
 
-    roomy = registered.check_in(47)
+    roomy = registered.check_in(by_school, 47)
     expect roomy.int_at("pack.size") == 47 and roomy.int_at("pack.default_speed") == 6
     expect roomy.json_at("pack.coverage") == `{"min_x":64,"min_y":64,"max_x":159,"max_y":159}`
     expect roomy.json_at("pack.rectangles")
@@ -304,13 +320,13 @@ test "a scooter with room gets the zones as they are, and one without gets them 
         + `{"area":{"min_x":100,"min_y":100,"max_x":101,"max_y":100},"speed":10,`
         + `"hours":{"from":"07:30","until":"09:00"},"extra":{"cells":0,"closed_cells":0}}]`
 
-    cramped = registered.check_in(46, roomy.text_at("pack_id"))
+    cramped = registered.check_in(by_school, 46, roomy.text_at("pack_id"))
     expect cramped.int_at("pack.size") == 34
     expect cramped.json_at("pack.rectangles")
       == `[{"area":{"min_x":100,"min_y":100,"max_x":105,"max_y":101},"speed":0,`
         + `"extra":{"cells":8,"closed_cells":8}}]`
 
-    expect registered.check_in(33).status() == 400
+    expect registered.check_in(by_school, 33).status() == 400
   })
 }
 
@@ -320,16 +336,16 @@ test "a pack is sent again only once something nearby has changed, even after a 
     ann = sign_up("ann")
     zone_path = draw(ann, school)
     registered = register(ann, "SN-1")
-    id = registered.check_in(100, "factory pack").text_at("pack.id")
+    id = registered.check_in(by_school, 100, "factory pack").text_at("pack.id")
 
     _ = draw(ann, market.replace("10", "90"))
     _ = draw(sign_up("bo"), market)
     kill()
     start([])
-    expect registered.check_in(100, id).body == answer_without_pack(id, 32, "good")
+    expect registered.check_in(by_school, 100, id).body == answer_without_pack(id, 32, "good")
 
     expect ann.delete(zone_path).status() == 204
-    expect registered.check_in(100, id).int_at("pack.rectangles.size") == 0
+    expect registered.check_in(by_school, 100, id).int_at("pack.rectangles.size") == 0
   })
 }
 
@@ -342,10 +358,10 @@ test "a check-in that's retried under its idempotency key gets the zones as they
   with_server(() => {
     ann = sign_up("ann")
     retrying = register(ann, "SN-1").with_idempotency_key("first-check-in")
-    expect retrying.check_in(34).int_at("pack.rectangles.size") == 0
+    expect retrying.check_in(by_school, 34).int_at("pack.rectangles.size") == 0
 
     _ = draw(ann, market)
-    expect retrying.check_in(34).int_at("pack.rectangles.size") == 1
+    expect retrying.check_in(by_school, 34).int_at("pack.rectangles.size") == 1
     expect ann.get(retrying.path).text_at("status") == "sent"
   })
 }
@@ -354,11 +370,12 @@ test "only a scooter that's still in a fleet can check in" with scenarios {
   with_server(() => {
     ann = sign_up("ann")
     (first, second) = (register(ann, "SN-1"), register(ann, "SN-2"))
-    expect Registered { ..first, client: ann }.check_in(34).status() == 401
+    expect Registered { ..first, client: ann }.check_in(by_school, 34).status() == 401
     expect ann.delete(first.path).status() == 204
-    expect first.check_in(34).status() == 401 and second.check_in(34).status() == 200
+    expect first.check_in(by_school, 34).status() == 401
+      and second.check_in(by_school, 34).status() == 200
     expect ann.delete("/me").status() == 204
-    expect second.check_in(34).status() == 401
+    expect second.check_in(by_school, 34).status() == 401
   })
 }
 
@@ -368,7 +385,7 @@ test "a scooter that's retired as it checks in doesn't come back" with scenarios
     registered = register(ann, "SN-1")
     replies = simulate(only: [], () => {
       tasks.map_index(2, i => if i == 0 {
-        registered.check_in(34)
+        registered.check_in(by_school, 34)
       } else {
         ann.delete(registered.path)
       })
@@ -386,9 +403,9 @@ test "a scooter is current only from when it reports its pack until that's out o
     zone_path = draw(ann, school)
     registered = register(ann, "SN-1")
     expect ann.get(registered.path).text_at("status") == "never_seen"
-    id = registered.check_in(100).text_at("pack_id")
+    id = registered.check_in(by_school, 100).text_at("pack_id")
     expect ann.get(registered.path).text_at("status") == "sent"
-    _ = registered.check_in(100, id)
+    _ = registered.check_in(by_school, 100, id)
     expect ann.get(registered.path).text_at("status") == "current"
 
     _ = draw(ann, market.replace("10", "90"))
@@ -411,9 +428,9 @@ test "a scooter that was sent an edit isn't current when that edit is undone" wi
     ann = sign_up("ann")
     zone_path = draw(ann, market)
     registered = register(ann, "SN-1")
-    id = registered.update(100)
+    id = registered.update(by_school, 100)
     _ = ann.put(zone_path, school)
-    _ = registered.check_in(100, id)
+    _ = registered.check_in(by_school, 100, id)
     _ = ann.put(zone_path, market)
     expect ann.get(registered.path).text_at("status") == "outdated"
   })
@@ -422,10 +439,10 @@ test "a scooter that was sent an edit isn't current when that edit is undone" wi
 test "the outdated list has every scooter that isn't current" with scenarios {
   with_server(() => {
     ann = sign_up("ann")
-    _ = register(ann, "stale").update(34)
+    _ = register(ann, "stale").update(by_school, 34)
     _ = draw(ann, market)
-    _ = register(ann, "fresh").update(34)
-    _ = register(ann, "unconfirmed").check_in(34)
+    _ = register(ann, "fresh").update(by_school, 34)
+    _ = register(ann, "unconfirmed").check_in(by_school, 34)
     _ = register(ann, "boxed")
 
     page = ann.get("/scooters?outdated=true&limit=2")
@@ -446,7 +463,7 @@ test "a scooter that checks in as a zone is drawn either gets it or is shown as 
     registered = register(ann, "SN-1")
     replies = simulate(only: [], () => {
       tasks.map_index(2, i => if i == 0 {
-        registered.check_in(34)
+        registered.check_in(by_school, 34)
       } else {
         ann.post("/zones", market)
       })
@@ -464,10 +481,10 @@ test "a scooter that checks in as its choice changes either gets the new one or 
     _ = choose(ann, `"reach":32,"min_reach":4`)
     second_zone = close_two_cells(ann)[1]
     registered = register(ann, "SN-1")
-    id = registered.check_in_at(110, 100).text_at("pack_id")
+    id = registered.check_in(on_street).text_at("pack_id")
     replies = simulate(only: [], () => {
       tasks.map_index(2, i => if i == 0 {
-        registered.check_in_at(110, 100, carried: id)
+        registered.check_in(on_street, carried: id)
       } else {
         ann.delete(second_zone)
       })
@@ -486,13 +503,13 @@ test "a manager sees the extra ground of the pack that a scooter was sent" with 
     registered = register(ann, "SN-1")
     expect ann.get("{registered.path}/pack").status() == 409
 
-    sent = registered.check_in(34).json_at("pack")
+    sent = registered.check_in(by_school, 34).json_at("pack")
     expect ann.get("{registered.path}/pack").body == sent
     expect ann.get("/preview?x=102&y=100&memory=34").body == sent
     expect ann.get("{registered.path}/pack").int_at("reach") == 32
 
     // The list goes on showing what was sent, while the pack that's due follows the zones.
-    _ = registered.update(34)
+    _ = registered.update(by_school, 34)
     expect ann.delete(zone_path).status() == 204
     expect ann.get("/scooters").int_at("scooters.0.last_check_in.extra.cells") == 8
     expect ann.get("{registered.path}/pack").int_at("extra.cells") == 0
@@ -532,14 +549,14 @@ test "a scooter that steps off a closed street keeps its pack, and gets a new fi
     ann = sign_up("ann")
     _ = close_two_cells(ann)
     registered = register(ann, "SN-1")
-    first = registered.check_in_at(110, 100)
+    first = registered.check_in(on_street)
     id = first.text_at("pack_id")
     expect choice_in(first) == "32 stranded" and first.int_at("pack.extra.cells") == 19
 
     kill()
     start([])
     expect choice_in(ann.get(registered.path), "last_check_in.") == "32 stranded"
-    expect registered.check_in_at(110, 101, carried: id).body == answer_without_pack(id, 32, "good")
+    expect registered.check_in(off_street, carried: id).body == answer_without_pack(id, 32, "good")
 
     shown = ann.get(registered.path)
     expect shown.text_at("status") == "current" and choice_in(shown, "last_check_in.") == "32 good"
@@ -553,13 +570,13 @@ test "a new limit leaves a scooter current, and changes the fit of its next chec
     ann = sign_up("ann")
     _ = close_two_cells(ann)
     registered = register(ann, "SN-1")
-    id = registered.check_in_at(110, 101).text_at("pack_id")
-    expect registered.check_in_at(110, 101, carried: id).text_at("fit") == "good"
+    id = registered.check_in(off_street).text_at("pack_id")
+    expect registered.check_in(off_street, carried: id).text_at("fit") == "good"
 
     _ = choose(ann, `"reach":32,"max_extra_percent":0`)
     expect ann.get(registered.path).text_at("status") == "current"
     expect choice_in(ann.get("{registered.path}/pack")) == "32 over_limit"
-    expect registered.check_in_at(110, 101, carried: id).body
+    expect registered.check_in(off_street, carried: id).body
       == answer_without_pack(id, 32, "over_limit")
   })
 }
@@ -579,19 +596,19 @@ test "scooters are listed by the fit of their last check-in" with scenarios {
     ann = sign_up("ann")
     _ = (close_two_cells(ann), register(ann, "boxed"))
     (first, second) = (register(ann, "SN-1"), register(ann, "SN-2"))
-    id = first.check_in_at(110, 100).text_at("pack_id")
-    _ = second.check_in_at(111, 100, carried: id)
+    id = first.check_in(on_street).text_at("pack_id")
+    _ = second.check_in(Cell { x: 111, y: 100 }, carried: id)
     expect listed_paths(ann, "fit=stranded") == [first.path, second.path]
     expect listed_paths(ann, "fit=stranded&outdated=true") == [first.path]
     expect listed_paths(ann, "fit=stranded&outdated=false") == [second.path]
     expect listed_paths(ann, "fit=good").is_empty()
 
-    _ = first.check_in_at(110, 101, carried: id)
+    _ = first.check_in(off_street, carried: id)
     _ = choose(ann, `"reach":32,"max_extra_percent":0`)
     expect listed_paths(ann, "fit=stranded") == [second.path]
     expect listed_paths(ann, "fit=good") == [first.path]
 
-    _ = first.check_in_at(110, 101, carried: id)
+    _ = first.check_in(off_street, carried: id)
     expect listed_paths(ann, "fit=over_limit") == [first.path]
     expect ann.get("/scooters?fit=bad").status() == 400
   })
@@ -603,10 +620,11 @@ test "with min_reach, an edit in any candidate's coverage outdates a scooter, an
     ann = sign_up("ann")
 
     // The coverages are x 32 to 127 by y 64 to 159, and x 62 to 154 by y 62 to 154.
+    position = Cell { x: 95, y: 100 }
     _ = choose(ann, `"reach":32,"min_reach":31`)
     registered = register(ann, "SN-1")
-    id = registered.check_in_at(95, 100).text_at("pack_id")
-    _ = registered.check_in_at(95, 100, carried: id)
+    id = registered.check_in(position).text_at("pack_id")
+    _ = registered.check_in(position, carried: id)
 
     _ = (draw_cell(ann, 155, 100, speed: 0), draw_cell(ann, 128, 155, speed: 0))
     _ = choose(ann, `"reach":32,"min_reach":31`)
@@ -621,7 +639,7 @@ test "with min_reach, an edit in any candidate's coverage outdates a scooter, an
     }
 
     expect ann.get(registered.path).text_at("status") == "outdated"
-    expect registered.check_in_at(95, 100, carried: id).body == answer_without_pack(id, 32, "good")
+    expect registered.check_in(position, carried: id).body == answer_without_pack(id, 32, "good")
     expect ann.get(registered.path).text_at("status") == "current"
   })
 }
@@ -634,13 +652,13 @@ test "a scooter gets a smaller pack rather than be stranded, until the zones cha
     second_zone = close_two_cells(ann)[1]
     registered = register(ann, "SN-1")
     for (y, memory, expected) in [(100, 47, "32 good"), (101, 34, "32 good"), (100, 34, "8 good")] {
-      reply = registered.check_in_at(110, y, memory)
+      reply = registered.check_in(Cell { x: 110, y }, memory)
       expect choice_in(reply) == expected
       expect ann.get("/preview?x=110&y={y}&memory={memory}").body == reply.json_at("pack")
     }
 
-    id = registered.check_in_at(110, 100).text_at("pack.id")
-    expect registered.check_in_at(110, 100, carried: id).body == answer_without_pack(id, 8, "good")
+    id = registered.check_in(on_street).text_at("pack.id")
+    expect registered.check_in(on_street, carried: id).body == answer_without_pack(id, 8, "good")
     _ = draw_cell(ann, 300, 300, speed: 0)
     expect ann.get(registered.path).text_at("status") == "current"
 
@@ -700,28 +718,16 @@ test "a preview is refused for a bad page size, or if its whole pages hold no re
   })
 }
 
-// Checks in from just off the street between `close_two_cells`. `page_size` is any JSON.
-fn Registered.check_in_paged(
-  self,
-  page_size: Str,
-  memory: Int = 256,
-  carried: Str? = none,
-  y: Int = 101,
-) -> Reply {
-  report =
-    json.object().put("position", Cell { x: 110, y }).put("memory", memory).put("pack", carried)
-  @client.post("/check-in", report.finish().trim_suffix(`}`) + `,"page_size":` + page_size + `}`)
-}
-
 test "a scooter's pack and status go by the page size of its last check-in" with scenarios {
   with_server(() => {
     ann = sign_up("ann")
     _ = (choose(ann, each(`"reach":32`, `"reach":32,"min_reach":4`)), close_two_cells(ann))
     registered = register(ann, "SN-1")
-    first = registered.check_in_paged("64")
+    first = registered.check_in(off_street, 256, page_size: 64)
     id = first.text_at("pack_id")
     expect first.int_at("pack.size") == 64 and padding_of(first, "pack.") == 17
-    expect registered.check_in_paged("64", carried: id).body == answer_without_pack(id, 32, "good")
+    expect registered.check_in(off_street, 256, id, page_size: 64).body
+      == answer_without_pack(id, 32, "good")
 
     kill()
     start([])
@@ -730,15 +736,16 @@ test "a scooter's pack and status go by the page size of its last check-in" with
     expect shown.int_at("last_check_in.report.page_size") == 64
     expect ann.get("{registered.path}/pack").body == first.json_at("pack")
     expect ann.get("/preview?x=110&y=101&memory=256&page_size=64").body == first.json_at("pack")
-    expect registered.check_in_paged("64", carried: id).body == answer_without_pack(id, 32, "good")
+    expect registered.check_in(off_street, 256, id, page_size: 64).body
+      == answer_without_pack(id, 32, "good")
 
-    larger = registered.check_in_paged("128", carried: id)
+    larger = registered.check_in(off_street, 256, id, page_size: 128)
     expect larger.text_at("pack_id") != id and larger.int_at("pack.size") == 128
     expect ann.get(registered.path).text_at("status") == "sent"
 
     for plain in [
-      registered.check_in_paged("null", carried: id),
-      registered.check_in_at(110, 101, 256, id),
+      registered.send(with_member(report(off_street, 256, id), "page_size", "null")),
+      registered.check_in(off_street, 256, id),
     ] {
       expect plain.text_at("pack_id") == "8a5793918a7e553e" and plain.int_at("pack.size") == 47
     }
@@ -752,9 +759,9 @@ test "a new page size gets a new pack, even with room for just as many rectangle
     ann = sign_up("ann")
     _ = (choose(ann, `"reach":32,"min_reach":4`), close_two_cells(ann))
     registered = register(ann, "SN-1")
-    id = registered.check_in_at(110, 100, 40).text_at("pack_id")
+    id = registered.check_in(on_street, 40).text_at("pack_id")
 
-    paged = registered.check_in_paged("8", 40, id, y: 100)
+    paged = registered.check_in(on_street, 40, id, page_size: 8)
     expect choice_in(paged) == "8 good" and paged.text_at("pack_id") != id
     expect paged.json_at("pack.rectangles.0.area") == json.encode(Cell { x: 100, y: 100 }.rect())
     expect paged.int_at("pack.size") == 40 and padding_of(paged, "pack.") == 6
@@ -766,15 +773,16 @@ test "a bad page size changes nothing, and whole pages with no room leave the la
   with_server(() => {
     ann = sign_up("ann")
     registered = register(ann, "SN-1")
-    _ = registered.update(256)
+    _ = registered.update(by_school, 256)
     before = ann.get(registered.path)
     for page_size in ["0", "4097", "2.5", "-1", `"64"`] {
-      expect registered.check_in_paged(page_size, memory: 9_000).status() == 400
+      malformed = with_member(report(off_street, 9_000), "page_size", page_size)
+      expect registered.send(malformed).status() == 400
     }
 
     expect ann.get(registered.path).body == before.body
-    for page_size in ["32", "64"] {
-      refusal = registered.check_in_paged(page_size, memory: 63)
+    for page_size in [32, 64] {
+      refusal = registered.check_in(off_street, 63, none, page_size)
       expect refusal.status() == 400 and refusal.contains("whole pages")
     }
 
@@ -788,14 +796,13 @@ test "a scooter that's refused for lack of room is outdated until a check-in is 
     ann = sign_up("ann")
     _ = (choose(ann, each(`"reach":32`, `"reach":32,"min_reach":4`)), close_two_cells(ann))
     registered = register(ann, "SN-1")
-    id = registered.check_in_at(110, 101, 256).text_at("pack_id")
-    _ = registered.check_in_at(110, 101, 256, id)
+    id = registered.check_in(off_street, 256).text_at("pack_id")
+    _ = registered.check_in(off_street, 256, id)
     before = ann.get(registered.path)
     expect before.text_at("status") == "current" and not before.contains("refused_at")
 
     wait(1h)
-    cramped = `{"position":{"x":1000,"y":1000},"memory":40,"page_size":32}`
-    refusal = registered.client.post("/check-in", cramped)
+    refusal = registered.check_in(Cell { x: 1_000, y: 1_000 }, 40, page_size: 32)
     expect refusal.status() == 400 and refusal.contains("whole pages")
     shown = ann.get(registered.path)
     expect shown.text_at("status") == "outdated" and shown.is_time_near("refused_at", 0s)
@@ -806,7 +813,7 @@ test "a scooter that's refused for lack of room is outdated until a check-in is 
     expect ann.get(registered.path).body == shown.body
     expect ann.get("/scooters?outdated=true").json_at("scooters.0") == shown.body
 
-    expect registered.check_in_at(110, 101, 256, id).body == answer_without_pack(id, 32, "good")
+    expect registered.check_in(off_street, 256, id).body == answer_without_pack(id, 32, "good")
     after = ann.get(registered.path)
     expect after.text_at("status") == "current" and not after.contains("refused_at")
   })
@@ -817,7 +824,8 @@ test "a new scooter that's refused for lack of room is still never seen" with sc
     ann = sign_up("ann")
     registered = register(ann, "SN-1")
     (memory, page_size) = each((33, "null"), (0, "null"), (33, "1"), (4_095, "4096"))
-    expect registered.check_in_paged(page_size, memory).status() == 400
+    cramped = with_member(report(off_street, memory), "page_size", page_size)
+    expect registered.send(cramped).status() == 400
     shown = ann.get(registered.path)
     expect shown.text_at("status") == "never_seen" and shown.is_time_near("refused_at", 0s)
   })
@@ -827,19 +835,19 @@ test "a check-in with any fault but a lack of room changes nothing" with scenari
   with_server(() => {
     ann = sign_up("ann")
     registered = register(ann, "SN-1")
-    _ = registered.update(256)
-    if each(false, true) { _ = registered.check_in(33) }
+    _ = registered.update(by_school, 256)
+    if each(false, true) { _ = registered.check_in(by_school, 33) }
     before = ann.get(registered.path).body
     wait(1h)
     for reply in [
-      registered.check_in(-1),
-      registered.check_in_paged("32", memory: -1),
-      registered.check_in_paged("0"),
-      registered.check_in_paged("0", memory: 33),
-      registered.check_in_at(65_536, 0, memory: 33),
-      registered.check_in(33, carried: "x".repeat(65)),
-      registered.check_in_paged(`32,"pagesize":32`, memory: 33),
-      registered.client.post("/check-in", `{"memory":33}`),
+      registered.check_in(by_school, -1),
+      registered.check_in(off_street, -1, page_size: 32),
+      registered.check_in(off_street, 256, page_size: 0),
+      registered.check_in(off_street, 33, page_size: 0),
+      registered.send(report(Cell { x: 65_535, y: 0 }, 33).replace("65535", "65536")),
+      registered.check_in(by_school, 33, carried: "x".repeat(65)),
+      registered.send(with_member(report(off_street, 33, page_size: 32), "pagesize", "32")),
+      registered.send(`{"memory":33}`),
     ] {
       expect reply.status() == 400
     }
@@ -854,7 +862,7 @@ test "a refusal that races a retirement doesn't bring the scooter back" with sce
     registered = register(ann, "SN-1")
     replies = simulate(only: [], () => {
       tasks.map_index(2, i => if i == 0 {
-        registered.check_in(33)
+        registered.check_in(by_school, 33)
       } else {
         ann.delete(registered.path)
       })
@@ -869,10 +877,10 @@ test "a refusal is saved, and is removed, even if the clock has been set back" w
   with_server(() => {
     ann = sign_up("ann")
     registered = register(ann, "SN-1")
-    id = registered.update(256)
+    id = registered.update(by_school, 256)
     for (memory, status) in [(33, "outdated"), (256, "current")] {
       scenarios.move_clock(-30s)
-      _ = registered.check_in(memory, id)
+      _ = registered.check_in(by_school, memory, id)
       expect ann.get(registered.path).text_at("status") == status
     }
   })
@@ -891,9 +899,9 @@ test "a scooter that already has the pack that's due isn't sent it, but it's sti
   with_server(() => {
     ann = sign_up("ann")
     _ = (draw(ann, school), draw(ann, market))
-    id = register(ann, "SN-1").update(34)
+    id = register(ann, "SN-1").update(by_school, 34)
     second = register(ann, "SN-2")
-    expect second.check_in(34, id).body == answer_without_pack(id, 32, "stranded")
+    expect second.check_in(by_school, 34, id).body == answer_without_pack(id, 32, "stranded")
     expect ann.get(second.path).int_at("last_check_in.extra.closed_cells") == 8
   })
 }
@@ -907,14 +915,14 @@ test "a fleet can't tell that another has zones, scooters or settings" with scen
     outsiders = [bo, his.client]
     hidden = worlds.secretly(owner: ann, outsiders, () => ann.post("/zones", market))
     _ = worlds.secretly(owner: ann, outsiders, () => ann.post("/scooters", `{"name":"SN-2"}`))
-    _ = worlds.secretly(owner: ann, outsiders, () => hers.check_in(34))
+    _ = worlds.secretly(owner: ann, outsiders, () => hers.check_in(by_school, 34))
     _ = worlds.secretly(
       owner: ann,
       outsiders,
       () => ann.put("/fleet", `{"top_speed":20,"default_speed":5,"reach":8}`),
     )
 
-    _ = (register(bo, "SN-2"), his.update(34))
+    _ = (register(bo, "SN-2"), his.update(by_school, 34))
     for client in outsiders { _ = client.put("/zones/{hidden.text_at("id")}", school) }
     _ = bo.put(draw(bo, school), market)
     worlds.also_get([
@@ -929,7 +937,8 @@ test "a scooter that checks in twice at once is saved with all of one check-in" 
     _ = (draw(ann, school), draw(ann, market))
     registered = register(ann, "SN-1")
     memories = [34, 47]
-    replies = simulate(only: [], () => tasks.map_index(2, i => registered.check_in(memories[i])))
+    replies =
+      simulate(only: [], () => tasks.map_index(2, i => registered.check_in(by_school, memories[i])))
 
     saved = ann.get(registered.path)
     reply = replies[if saved.int_at("last_check_in.report.memory") == 34 { 0 } else { 1 }]
@@ -943,9 +952,9 @@ test "a check-in is saved even if the clock has been set back since the one befo
   with_server(() => {
     ann = sign_up("ann")
     registered = register(ann, "SN-1")
-    _ = registered.check_in(34)
+    _ = registered.check_in(by_school, 34)
     scenarios.move_clock(each(-30s, -1h))
-    _ = registered.check_in(47)
+    _ = registered.check_in(by_school, 47)
     expect ann.get(registered.path).int_at("last_check_in.report.memory") == 47
   })
 }
@@ -1015,8 +1024,7 @@ fn ModelScooter.usable_memory(self) -> Int { model.whole_pages(@memory, @page_si
 
 fn ModelScooter.send_report(self) -> Reply {
   carried = @installed.map(stored => codec.hex(stored[1..9]))
-  report = json.object().put("position", @position).put("memory", @memory).put("pack", carried)
-  @registered.client.post("/check-in", report.put("page_size", @page_size).finish())
+  @registered.check_in(@position, @memory, carried, @page_size)
 }
 
 // It checks in as `changed`, and is refused if that has no room for a rectangle.
