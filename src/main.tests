@@ -1,87 +1,18 @@
 // These tests run the real server on a simulated network, disk and clock.
-import codec
 import json
 import tasks
 import server/access_test { Customer }
 import server/request_search
 import server/scenarios { Reply, TestClient, anonymous, as_user, day, kill, start, wait }
 import server/two_worlds
-import ./fleet { Fleet }
 import ./grid { Cell }
-import ./model
-import ./pack { Flash }
-import ./plan { City }
+import ./scenes/steps {
+  Registered, answer_without_pack, by_school, bytes_at, choice_in, choose, close_two_cells, draw,
+  draw_cell, listed_paths, log_in, market, register, report, school, sign_up, with_member,
+}
 import ./samples { Pace, Sketch, Spot, off_street, on_street }
 
-fn with_server(scenario: fn()) { scenarios.run(main, scenario) }
-
-fn sign_up(name: Str) -> TestClient {
-  as_user(name).with_login(anonymous().post("/join", "name={name}&password={name}+password", :form))
-}
-
-fn log_in(name: Str) -> TestClient {
-  as_user(name)
-    .with_login(anonymous().post("/login", "name={name}&password={name}+password", :form))
-}
-
-const school = `{"name":"school","speed":10,"hours":{"from":"07:30","until":"09:00"},`
-  + `"cells":[{"x":100,"y":100},{"x":101,"y":100}],"rectangles":[]}`
-
-const market = `{"name":"market","speed":0,"cells":[],`
-  + `"rectangles":[{"min_x":104,"min_y":100,"max_x":105,"max_y":101}]}`
-
-// Between the school and the market.
-const by_school = Cell { x: 102, y: 100 }
-
-// Returns the new zone's path.
-fn draw(manager: TestClient, drawn: Str) -> Text {
-  "/zones/{manager.post("/zones", drawn).text_at("id")}"
-}
-
-data Registered { path: Text, client: TestClient }
-
-fn register(manager: TestClient, name: Str) -> Registered {
-  reply = manager.post("/scooters", json.object().put("name", name).finish())
-  Registered {
-    path: "/scooters/{reply.text_at("id")}",
-    client: as_user(name).with_header("authorization", "Bearer {reply.text_at("key")}"),
-  }
-}
-
-// Adds a member to a JSON object. `value` is any JSON.
-fn with_member(object: Str, name: Str, value: Str) -> Text {
-  object.trim_suffix(`}`) + "," + json.quote(name) + ":" + value + `}`
-}
-
-// The body of a check-in.
-fn report(position: Cell, memory: Int, carried: Str? = none, page_size: Int? = none) -> Text {
-  said = json.object().put("position", position).put("memory", memory).put("pack", carried)
-  if page_size is some(size) { said.put("page_size", size).finish() } else { said.finish() }
-}
-
-fn Registered.send(self, body: Str) -> Reply { @client.post("/check-in", body) }
-
-// 34 bytes hold one rectangle.
-fn Registered.check_in(
-  self,
-  position: Cell,
-  memory: Int = 34,
-  carried: Str? = none,
-  page_size: Int? = none,
-) -> Reply {
-  @send(report(position, memory, carried, page_size))
-}
-
-fn answer_without_pack(id: Str, reach: Int, fit: Str) -> Text {
-  json.object().put("pack_id", id).put("reach", reach).put("fit", fit).finish()
-}
-
-// Fetches a pack and then reports it, as a scooter does once it has installed one.
-fn Registered.update(self, position: Cell, memory: Int) -> Text {
-  id = @check_in(position, memory).text_at("pack_id")
-  expect @check_in(position, memory, id).status() == 200
-  id
-}
+pub fn with_server(scenario: fn()) { scenarios.run(main, scenario) }
 
 fn set_up_customer(name: Str) -> Customer {
   (manager, spare) = (sign_up(name), log_in(name))
@@ -180,11 +111,6 @@ test "a default speed over the top speed, or a reach out of range, is refused" w
     expect ann.put("/fleet", `{"top_speed":20,"default_speed":5,"reach":0}`).status() == 400
     expect ann.put("/fleet", `{"top_speed":20,"default_speed":5,"reach":65}`).status() == 400
   })
-}
-
-// Sets a top speed of 25 and a default speed of 6, with these other settings.
-fn choose(manager: TestClient, others: Str) -> Reply {
-  manager.put("/fleet", `{"top_speed":25,"default_speed":6,` + others + `}`)
 }
 
 test "an optional setting is kept until a PUT leaves it out or gives null" with scenarios {
@@ -516,10 +442,6 @@ test "a manager sees the extra ground of the pack that a scooter was sent" with 
   })
 }
 
-fn draw_cell(manager: TestClient, x: Int, y: Int, speed: Int) -> Text {
-  draw(manager, json.encode(samples.one_cell(x, y, speed)))
-}
-
 test "a preview says whether a pack is over the fleet's limit" with scenarios {
   with_server(() => {
     ann = sign_up("ann")
@@ -532,16 +454,6 @@ test "a preview says whether a pack is over the fleet's limit" with scenarios {
     _ = ann.put(second, json.encode(samples.one_cell(111, 100, speed: 10)))
     expect ann.get("/preview?x=105&y=105&memory=34").text_at("fit") == "over_limit"
   })
-}
-
-// Returns the two zones' paths.
-fn close_two_cells(manager: TestClient) -> List<Text> {
-  samples.two_closed_cells().zones.map(closed => draw(manager, json.encode(closed)))
-}
-
-// The reach and the fit, such as "8 good", in a reply or under `prefix`.
-fn choice_in(reply: Reply, prefix: Str = "") -> Text {
-  "{reply.int_at("{prefix}reach")} {reply.text_at("{prefix}fit")}"
 }
 
 test "a scooter that steps off a closed street keeps its pack, and gets a new fit" with scenarios {
@@ -579,16 +491,6 @@ test "a new limit leaves a scooter current, and changes the fit of its next chec
     expect registered.check_in(off_street, carried: id).body
       == answer_without_pack(id, 32, "over_limit")
   })
-}
-
-// Follows `next`, a scooter at a time.
-fn listed_paths(manager: TestClient, filter: Str) -> List<Text> {
-  var paths = List<Text>(), from = ""
-  loop {
-    page = json.parse(manager.get("/scooters?{filter}&limit=1&from={from}").body)
-    for listed in page.at("scooters").items() { paths.push("/scooters/{listed.at("id").text()}") }
-    from = page.at("next").opt_text() else return paths
-  }
 }
 
 test "scooters are listed by the fit of their last check-in" with scenarios {
@@ -956,212 +858,5 @@ test "a check-in is saved even if the clock has been set back since the one befo
     scenarios.move_clock(each(-30s, -1h))
     _ = registered.check_in(by_school, 47)
     expect ann.get(registered.path).int_at("last_check_in.report.memory") == 47
-  })
-}
-
-type Room = Int where 1 <= it <= 4  // in rectangles
-
-// A sample's `min_reach` is one more than the first, and its limit is three times the second.
-type Limits = (Pace?, Pace?)
-
-fn with_limits(chosen: Fleet, limits: Limits) -> Fleet {
-  Fleet {
-    ..chosen,
-    min_reach: limits.0.map(pace => min(1 + pace, chosen.reach)),
-    max_extra_percent: limits.1.map(pace => 3 * pace),
-  }
-}
-
-type SmallPage = Int where 1 <= it <= 40
-type SmallMemory = Int where 0 <= it <= 40
-
-// A Bool says whether it's the second of the fleet's two scooters.
-type Step =
-  | draw(Sketch)
-  | redraw_first(Sketch)
-  | delete_last
-  | settings(Pace, Pace, Limits)
-  | travel(Bool, Spot, Spot, Room)
-  | set_page_size(Bool, SmallPage?)
-  | shrink_memory(Bool, SmallMemory)
-  | check_in(Bool)
-  | install_and_check_in(Bool)
-  | crash
-
-type Steps = List<Step> where it.size <= 12
-
-// A scooter as it really is. `offered` is the pack that it was last told to carry, and `reported`
-// the one that it had then. `fit` and `city` are from that check-in too.
-data ModelScooter {
-  registered: Registered,
-  position: Cell = Cell { x: 4, y: 4 },
-  memory: Int = 34,
-  page_size: Int? = none,
-  installed: List<u8>? = none,
-  reported: List<u8>? = none,
-  offered: List<u8>? = none,
-  fit: Text? = none,
-  city: City? = none,
-  was_refused: Bool = false,  // at its latest check-in
-}
-
-fn bytes_at(reply: Reply, path: Str) -> List<u8> {
-  codec.from_base64(reply.text_at(path)) else panic("a pack's bytes are in base64")
-}
-
-fn ModelScooter.due(self, city: City) -> model.Chosen {
-  page_size = @page_size else 1
-  (paged, unpaged) = (Flash { memory: @memory, page_size }, Flash { memory: @usable_memory() })
-  model.choose(city, @position, plain => {
-    // Only its id is taken from the program's padded pack.
-    id = plain.plan(@position, paged, plain.fleet.reach).pack_id()
-    stored = plain.pack_for(@position, unpaged, plain.fleet.reach).bytes
-    model.padded(concat([stored[..1], id.be_bytes(), stored[9..]]), page_size)
-  })
-}
-
-fn ModelScooter.usable_memory(self) -> Int { model.whole_pages(@memory, @page_size else 1) }
-
-fn ModelScooter.send_report(self) -> Reply {
-  carried = @installed.map(stored => codec.hex(stored[1..9]))
-  @registered.check_in(@position, @memory, carried, @page_size)
-}
-
-// It checks in as `changed`, and is refused if that has no room for a rectangle.
-fn ModelScooter.become(edit self, take changed: ModelScooter, manager: TestClient, city: City) {
-  if changed.usable_memory() < 34 {
-    expect changed.send_report().status() == 400
-    @was_refused = true
-  } else {
-    self = changed
-    @check_in(manager, city)
-  }
-}
-
-// Whether or not it's sent a pack, the one that it's to carry has to be right for the fleet's
-// zones.
-fn ModelScooter.check_in(edit self, manager: TestClient, city: City) {
-  reply = @send_report()
-  stored = if reply.contains(`"bytes"`) {
-    bytes_at(reply, "pack.bytes")
-  } else {
-    copy @installed else panic("it has no pack, and was sent none")
-  }
-
-  expect stored.size <= @memory and model.is_covered(stored, @position.x, @position.y)
-  expect model.is_safe(city, stored) and stored[17] == city.fleet.top_speed
-  (saved, due) = (manager.get(@registered.path), @due(city))
-  expect saved.json_at("last_check_in.extra") == json.encode(model.extra_ground(city, stored))
-  expect stored == due.stored and choice_in(reply) == "{due.reach} {due.fit}"
-  expect choice_in(saved, "last_check_in.") == choice_in(reply)
-  (@reported, @offered, @fit, @city) = (copy @installed, stored, copy due.fit, copy city)
-  @was_refused = false
-}
-
-// Worked out from whole packs, where the server compares ids.
-fn ModelScooter.status(self, manager: TestClient, city: City) -> Text {
-  (some(offered), some(earlier)) = (@offered, @city) else return "never_seen"
-  due = @due(city)
-  pages = if @page_size is some(size) { "&page_size={size}" } else { "" }
-  preview = manager.get("/preview?x={@position.x}&y={@position.y}&memory={@memory}{pages}")
-  expect bytes_at(preview, "bytes") == due.stored and choice_in(preview) == "{due.reach} {due.fit}"
-  expect manager.get("{@registered.path}/pack").body == preview.body
-
-  is_unchanged = earlier.fleet == city.fleet
-    and model.strokes_near(earlier, @position) == model.strokes_near(city, @position)
-  if @was_refused { return "outdated" }
-  if offered != due.stored or (city.fleet.min_reach is not none and not is_unchanged) {
-    return "outdated"
-  }
-
-  if @reported == due.stored { "current" } else { "sent" }
-}
-
-test "the server agrees with a plain model of a fleet" (
-  sketch: Sketch,
-  limits: Limits,
-  steps: Steps,
-) with scenarios {
-  with_server(() => {
-    // Bo's closed area would show in any pack of Ann's that it leaked into.
-    _ = draw(sign_up("bo"), market.replace("104", "0").replace("100", "0"))
-
-    ann = sign_up("ann")
-    var city = samples.city_of([sketch])
-    city.fleet = with_limits(city.fleet, limits)
-    var zone_paths: List<Text> = [draw(ann, json.encode(city.zones[0]))]
-    var scooters = ["SN-1", "SN-2"].map(name => ModelScooter { registered: register(ann, name) })
-    expect ann.put("/fleet", json.encode(city.fleet)).status() == 200
-
-    // The first scooter starts out current, so that few steps are needed to outdate it.
-    for step in [Step.check_in(false), :install_and_check_in(false)] + steps {
-      match step {
-        :draw(drawn) => {
-          city.zones.push(samples.zone_of(drawn))
-          zone_paths.push(draw(ann, json.encode(samples.zone_of(drawn))))
-        }
-        :redraw_first(drawn) => if zone_paths.first() is some(path) {
-          city.zones[0] = samples.zone_of(drawn)
-          expect ann.put(path, json.encode(city.zones[0])).status() == 200
-        }
-        :delete_last => if zone_paths.pop() is some(path) {
-          _ = city.zones.pop()
-          expect ann.delete(path).status() == 204
-        }
-        :settings(a, b, new_limits) => {
-          chosen = Fleet { top_speed: max(a, b), default_speed: min(a, b), reach: 1 + b }
-          city.fleet = with_limits(chosen, new_limits)
-          expect ann.put("/fleet", json.encode(city.fleet)).status() == 200
-        }
-        :travel(is_second, x, y, room) => {
-          edit moved = scooters[Int(is_second)]
-          moved.become(
-            ModelScooter { ..moved, position: Cell { x, y }, memory: 21 + 13 * room },
-            ann,
-            city,
-          )
-        }
-        :set_page_size(is_second, size) => {
-          edit paged = scooters[Int(is_second)]
-
-          // With 34 bytes, nearly every size would be refused.
-          paged.become(
-            ModelScooter { ..paged, memory: max(paged.memory, 50), page_size: size },
-            ann,
-            city,
-          )
-        }
-        :shrink_memory(is_second, memory) => {
-          edit shrunk = scooters[Int(is_second)]
-          shrunk.become(ModelScooter { ..shrunk, memory }, ann, city)
-        }
-        :check_in(is_second) => scooters[Int(is_second)].check_in(ann, city)
-        :install_and_check_in(is_second) => {
-          edit updated = scooters[Int(is_second)]
-          updated.installed = copy updated.offered
-          updated.check_in(ann, city)
-        }
-        :crash => {
-          kill()
-          start([])
-        }
-      }
-
-      var not_current = List<Text>()
-      for modeled in scooters {
-        status = modeled.status(ann, city)
-        shown = ann.get(modeled.registered.path)
-        expect shown.text_at("status") == status
-        expect shown.contains("refused_at") == modeled.was_refused
-        if status != "current" { not_current.push(modeled.registered.path) }
-      }
-
-      expect listed_paths(ann, "outdated=true") == not_current
-      for fit in ["good", "over_limit", "stranded"] {
-        matching = scooters.filter(modeled => modeled.fit == fit)
-        expect listed_paths(ann, "fit={fit}")
-          == matching.map(modeled => copy modeled.registered.path)
-      }
-    }
   })
 }
