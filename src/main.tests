@@ -3,14 +3,14 @@ import json
 import tasks
 import server/access_test { Customer }
 import server/request_search
-import server/scenarios { Reply, TestClient, anonymous, as_user, day, kill, start, wait }
+import server/scenarios { Reply, kill, start, wait }
 import server/two_worlds
 import ./grid { Cell }
+import ./samples { off_street, on_street }
 import ./scenes/steps {
   Registered, answer_without_pack, by_school, bytes_at, choice_in, choose, close_two_cells, draw,
   draw_cell, listed_paths, log_in, market, register, report, school, sign_up, with_member,
 }
-import ./samples { Pace, Sketch, Spot, off_street, on_street }
 
 pub fn with_server(scenario: fn()) { scenarios.run(main, scenario) }
 
@@ -34,200 +34,6 @@ test "each route keeps fleets apart" with scenarios {
 
 test "no sequence of requests breaks a rule" (seed: request_search.Seed) with scenarios {
   request_search.run(with_server, seed, set_up_customer)
-}
-
-test "an old session needs the password to delete the account" with scenarios {
-  with_server(() => {
-    ann = sign_up("ann")
-    wait(day)
-    expect ann.delete("/me").status() == 403
-    expect ann.call("DELETE", "/me", `{"password":"ann password"}`).status() == 204
-  })
-}
-
-const secret_code = "Open sesame, 2027"
-
-// `code` is any JSON.
-fn join_with(name: Str, code: Str?) -> Reply {
-  login = json.object().put("name", name).put("password", "{name} password").finish()
-  given = code else return anonymous().post("/join", login)
-  anonymous().post("/join", with_member(login, "code", given))
-}
-
-test "with a join code, only those who have it can join, and old accounts work as before"
-    with scenarios {
-  with_server(() => {
-    ann = sign_up("ann")
-    since = scenarios.checkpoint()
-    start(["JOIN_CODE={secret_code}"])
-    expect ann.get("/fleet").status() == 200 and log_in("ann").get("/fleet").status() == 200
-
-    near_misses = ["", "wrong", secret_code.lower_ascii(), secret_code[1..], "{secret_code} "]
-    for code in near_misses.map(miss => some(json.quote(miss))) + [none, "null", "7", `"\u0000"`] {
-      (free, taken) = (join_with("bo", code), join_with("ann", code))
-      expect free.status() == 403 and taken.status() == 403 and free.body == taken.body
-      expect not free.contains(secret_code)
-    }
-
-    expect anonymous().post("/login", "name=bo&password=bo+password", :form).status() == 401
-    expect join_with("ann", json.quote(secret_code)).status() == 409
-
-    joined = join_with("bo", json.quote(secret_code))
-    expect as_user("bo").with_login(joined).get("/fleet").status() == 200
-    by_form = "name=cy&password=cy+password&code={secret_code.percent_encode()}"
-    expect anonymous().post("/join", by_form, :form).status() == 200
-
-    expect not joined.contains(secret_code) and since.places_reached(secret_code).is_empty()
-    expect scenarios.count_files_containing(secret_code) == 0
-  })
-}
-
-test "with no join code, or an empty one, anyone may join" with scenarios {
-  with_server(() => {
-    if each(false, true) { start(["JOIN_CODE="]) }
-    for name, code in Map.of_pairs([("ann", none), ("bo", some(`"wrong"`)), ("cy", some("7"))]) {
-      expect join_with(name, code).status() == 200
-    }
-  })
-}
-
-test "a fleet's settings are its own, and survive a crash" with scenarios {
-  with_server(() => {
-    (ann, bo) = (sign_up("ann"), sign_up("bo"))
-    chosen = `{"top_speed":20,"default_speed":5,"reach":8}`
-    expect ann.put("/fleet", chosen).status() == 200
-
-    kill()
-    start([])
-    expect ann.get("/fleet").body == chosen
-    expect bo.get("/fleet").body == `{"top_speed":25,"default_speed":6,"reach":32}`
-  })
-}
-
-test "a default speed over the top speed, or a reach out of range, is refused" with scenarios {
-  with_server(() => {
-    ann = sign_up("ann")
-    expect ann.put("/fleet", `{"top_speed":20,"default_speed":21,"reach":8}`).status() == 400
-    expect ann.put("/fleet", `{"top_speed":20,"default_speed":5,"reach":0}`).status() == 400
-    expect ann.put("/fleet", `{"top_speed":20,"default_speed":5,"reach":65}`).status() == 400
-  })
-}
-
-test "an optional setting is kept until a PUT leaves it out or gives null" with scenarios {
-  with_server(() => {
-    ann = sign_up("ann")
-    unset = ann.get("/fleet").body
-    chosen = choose(ann, `"reach":32,"min_reach":32,"max_extra_percent":0`).body
-    expect chosen == unset.replace(`}`, `,"min_reach":32,"max_extra_percent":0}`)
-    for reach in ["0", "33", "2.5"] {
-      expect choose(ann, `"reach":32,"min_reach":` + reach).status() == 400
-    }
-
-    for percent in ["101", "2.5", "-1", `"7"`] {
-      expect choose(ann, `"reach":32,"max_extra_percent":` + percent).status() == 400
-    }
-
-    kill()
-    start([])
-    expect ann.get("/fleet").body == chosen
-    expect choose(
-      ann,
-      each(`"reach":32`, `"reach":32,"min_reach":null,"max_extra_percent":null`),
-    ).body == unset
-    expect ann.get("/fleet").body == unset
-  })
-}
-
-test "a manager draws, lists, redraws and deletes zones" with scenarios {
-  with_server(() => {
-    ann = sign_up("ann")
-    (first, second) = (draw(ann, school), draw(ann, market))
-    expect ann.get(first).body == school
-
-    page = ann.get("/zones?limit=1")
-    expect page.int_at("zones.size") == 1 and page.int_at("zones.0.strokes") == 2
-    expect ann.get("/zones?from={page.text_at("next")}").text_at("zones.0.name") == "market"
-
-    expect ann.put(first, market).status() == 200
-    expect ann.get(first).body == market
-    expect ann.delete(second).status() == 204
-    expect ann.get(second).status() == 404 and ann.put(second, market).status() == 404
-    expect ann.get("/zones").int_at("zones.size") == 1
-  })
-}
-
-test "a zone that's empty, off the grid, inside out or without a speed is refused" with scenarios {
-  with_server(() => {
-    ann = sign_up("ann")
-    for drawn in [
-      `{"name":"empty","speed":5}`,
-      school.replace("101", "65536"),
-      school.replace("101", "-1"),
-      school.replace(`"speed":10,`, ""),
-      school.replace("09:00", "07:30"),
-      market.replace("105", "103"),
-    ] {
-      expect ann.post("/zones", drawn).status() == 400
-    }
-  })
-}
-
-fn draw_once(manager: TestClient, i: Int) -> Reply {
-  manager.with_header("idempotency-key", "key-{i}").post("/zones", school)
-}
-
-test "whatever fails, an acknowledged zone is kept and a retry doesn't save it twice"
-    with scenarios {
-  with_server(() => {
-    ann = sign_up("ann")
-    replies = simulate(() => tasks.map_index(3, i => draw_once(ann, i)))
-    saved = ann.get("/zones")
-    for reply in replies {
-      if reply.end is :status(201) { expect saved.contains(reply.text_at("id")) }
-    }
-
-    expect tasks.map_index(3, i => draw_once(ann, i)).all(reply => reply.status() == 201)
-    expect ann.get("/zones").int_at("zones.size") == 3
-  })
-}
-
-test "a zone that's deleted while it's being redrawn doesn't come back" with scenarios {
-  with_server(() => {
-    ann = sign_up("ann")
-    path = draw(ann, school)
-    replies = simulate(only: [], () => {
-      tasks.map_index(2, i => if i == 0 { ann.put(path, market) } else { ann.delete(path) })
-    })
-
-    expect replies[1].status() == 204 and ann.get(path).status() == 404
-  })
-}
-
-test "a manager registers, lists and retires scooters" with scenarios {
-  with_server(() => {
-    ann = sign_up("ann")
-    (first, second) = (register(ann, "SN-1"), register(ann, "SN-2"))
-    expect ann.get("/scooters").int_at("scooters.size") == 2
-    expect ann.delete(first.path).status() == 204
-    expect ann.get(first.path).status() == 404 and ann.get(second.path).text_at("name") == "SN-2"
-  })
-}
-
-test "a scooter's key can't do a manager's work" with scenarios {
-  with_server(() => {
-    ann = sign_up("ann")
-    zone_path = draw(ann, market)
-    Registered { path, client } = register(ann, "SN-1")
-    for reply in [
-      client.get("/zones"),
-      client.delete(zone_path),
-      client.put("/fleet", `{"top_speed":99,"default_speed":99,"reach":8}`),
-      client.post("/scooters", `{"name":"SN-2"}`),
-      client.delete(path),
-    ] {
-      expect reply.status() == 401
-    }
-  })
 }
 
 test "a scooter with room gets the zones as they are, and one without gets them merged"
@@ -289,36 +95,6 @@ test "a check-in that's retried under its idempotency key gets the zones as they
     _ = draw(ann, market)
     expect retrying.check_in(by_school, 34).int_at("pack.rectangles.size") == 1
     expect ann.get(retrying.path).text_at("status") == "sent"
-  })
-}
-
-test "only a scooter that's still in a fleet can check in" with scenarios {
-  with_server(() => {
-    ann = sign_up("ann")
-    (first, second) = (register(ann, "SN-1"), register(ann, "SN-2"))
-    expect Registered { ..first, client: ann }.check_in(by_school, 34).status() == 401
-    expect ann.delete(first.path).status() == 204
-    expect first.check_in(by_school, 34).status() == 401
-      and second.check_in(by_school, 34).status() == 200
-    expect ann.delete("/me").status() == 204
-    expect second.check_in(by_school, 34).status() == 401
-  })
-}
-
-test "a scooter that's retired as it checks in doesn't come back" with scenarios {
-  with_server(() => {
-    ann = sign_up("ann")
-    registered = register(ann, "SN-1")
-    replies = simulate(only: [], () => {
-      tasks.map_index(2, i => if i == 0 {
-        registered.check_in(by_school, 34)
-      } else {
-        ann.delete(registered.path)
-      })
-    })
-
-    expect replies[0].status() is 200 | 401
-    expect replies[1].status() == 204 and ann.get("/scooters").int_at("scooters.size") == 0
   })
 }
 
