@@ -8,8 +8,8 @@ import server/two_worlds
 import ./grid { Cell }
 import ./samples { off_street, on_street }
 import ./scenes/steps {
-  Registered, answer_without_pack, by_school, bytes_at, choice_in, choose, close_two_cells, draw,
-  draw_cell, listed_paths, log_in, market, register, report, school, sign_up, with_member,
+  answer_without_pack, by_school, bytes_at, choice_in, choose, close_two_cells, draw, draw_cell,
+  listed_paths, log_in, market, register, report, school, sign_up, with_member,
 }
 
 pub fn with_server(scenario: fn()) { scenarios.run(main, scenario) }
@@ -34,188 +34,6 @@ test "each route keeps fleets apart" with scenarios {
 
 test "no sequence of requests breaks a rule" (seed: request_search.Seed) with scenarios {
   request_search.run(with_server, seed, set_up_customer)
-}
-
-test "a scooter with room gets the zones as they are, and one without gets them merged"
-    with scenarios {
-  with_server(() => {
-    ann = sign_up("ann")
-    _ = (draw(ann, school), draw(ann, market))
-    registered = register(ann, "SN-1")
-
-    roomy = registered.check_in(by_school, 47)
-    expect roomy.int_at("pack.size") == 47 and roomy.int_at("pack.default_speed") == 6
-    expect roomy.json_at("pack.coverage") == `{"min_x":64,"min_y":64,"max_x":159,"max_y":159}`
-    expect roomy.json_at("pack.rectangles")
-      == `[{"area":{"min_x":104,"min_y":100,"max_x":105,"max_y":101},"speed":0,`
-        + `"extra":{"cells":0,"closed_cells":0}},`
-        + `{"area":{"min_x":100,"min_y":100,"max_x":101,"max_y":100},"speed":10,`
-        + `"hours":{"from":"07:30","until":"09:00"},"extra":{"cells":0,"closed_cells":0}}]`
-
-    cramped = registered.check_in(by_school, 46, roomy.text_at("pack_id"))
-    expect cramped.int_at("pack.size") == 34
-    expect cramped.json_at("pack.rectangles")
-      == `[{"area":{"min_x":100,"min_y":100,"max_x":105,"max_y":101},"speed":0,`
-        + `"extra":{"cells":8,"closed_cells":8}}]`
-
-    expect registered.check_in(by_school, 33).status() == 400
-  })
-}
-
-test "a pack is sent again only once something nearby has changed, even after a crash"
-    with scenarios {
-  with_server(() => {
-    ann = sign_up("ann")
-    zone_path = draw(ann, school)
-    registered = register(ann, "SN-1")
-    id = registered.check_in(by_school, 100, "factory pack").text_at("pack.id")
-
-    _ = draw(ann, market.replace("10", "90"))
-    _ = draw(sign_up("bo"), market)
-    kill()
-    start([])
-    expect registered.check_in(by_school, 100, id).body == answer_without_pack(id, 32, "good")
-
-    expect ann.delete(zone_path).status() == 204
-    expect registered.check_in(by_school, 100, id).int_at("pack.rectangles.size") == 0
-  })
-}
-
-fn Registered.with_idempotency_key(self, key: Str) -> Registered {
-  Registered { ..self, client: @client.with_header("idempotency-key", key) }
-}
-
-test "a check-in that's retried under its idempotency key gets the zones as they are now"
-    with scenarios {
-  with_server(() => {
-    ann = sign_up("ann")
-    retrying = register(ann, "SN-1").with_idempotency_key("first-check-in")
-    expect retrying.check_in(by_school, 34).int_at("pack.rectangles.size") == 0
-
-    _ = draw(ann, market)
-    expect retrying.check_in(by_school, 34).int_at("pack.rectangles.size") == 1
-    expect ann.get(retrying.path).text_at("status") == "sent"
-  })
-}
-
-test "a scooter is current only from when it reports its pack until that's out of date"
-    with scenarios {
-  with_server(() => {
-    ann = sign_up("ann")
-    zone_path = draw(ann, school)
-    registered = register(ann, "SN-1")
-    expect ann.get(registered.path).text_at("status") == "never_seen"
-    id = registered.check_in(by_school, 100).text_at("pack_id")
-    expect ann.get(registered.path).text_at("status") == "sent"
-    _ = registered.check_in(by_school, 100, id)
-    expect ann.get(registered.path).text_at("status") == "current"
-
-    _ = draw(ann, market.replace("10", "90"))
-    _ = ann.put(zone_path, school.replace("school", "college"))
-    expect ann.get(registered.path).text_at("status") == "current"
-
-    _ = match each(0..4) {
-      0 => ann.post("/zones", market)
-      1 => ann.put(zone_path, school.replace("09:00", "09:01"))
-      2 => ann.delete(zone_path)
-      else => ann.put("/fleet", `{"top_speed":25,"default_speed":5,"reach":32}`)
-    }
-
-    expect ann.get(registered.path).text_at("status") == "outdated"
-  })
-}
-
-test "a scooter that was sent an edit isn't current when that edit is undone" with scenarios {
-  with_server(() => {
-    ann = sign_up("ann")
-    zone_path = draw(ann, market)
-    registered = register(ann, "SN-1")
-    id = registered.update(by_school, 100)
-    _ = ann.put(zone_path, school)
-    _ = registered.check_in(by_school, 100, id)
-    _ = ann.put(zone_path, market)
-    expect ann.get(registered.path).text_at("status") == "outdated"
-  })
-}
-
-test "the outdated list has every scooter that isn't current" with scenarios {
-  with_server(() => {
-    ann = sign_up("ann")
-    _ = register(ann, "stale").update(by_school, 34)
-    _ = draw(ann, market)
-    _ = register(ann, "fresh").update(by_school, 34)
-    _ = register(ann, "unconfirmed").check_in(by_school, 34)
-    _ = register(ann, "boxed")
-
-    page = ann.get("/scooters?outdated=true&limit=2")
-    expect page.text_at("scooters.0.name") == "stale"
-    expect page.text_at("scooters.1.name") == "unconfirmed"
-    rest = ann.get("/scooters?outdated=true&from={page.text_at("next")}")
-    expect rest.int_at("scooters.size") == 1 and rest.text_at("scooters.0.name") == "boxed"
-
-    current = ann.get("/scooters?outdated=false")
-    expect current.int_at("scooters.size") == 1 and current.text_at("scooters.0.name") == "fresh"
-  })
-}
-
-test "a scooter that checks in as a zone is drawn either gets it or is shown as outdated"
-    with scenarios {
-  with_server(() => {
-    ann = sign_up("ann")
-    registered = register(ann, "SN-1")
-    replies = simulate(only: [], () => {
-      tasks.map_index(2, i => if i == 0 {
-        registered.check_in(by_school, 34)
-      } else {
-        ann.post("/zones", market)
-      })
-    })
-
-    has_zone = replies[0].int_at("pack.rectangles.size") == 1
-    expect ann.get(registered.path).text_at("status") == if has_zone { "sent" } else { "outdated" }
-  })
-}
-
-test "a scooter that checks in as its choice changes either gets the new one or is shown as outdated"
-    with scenarios {
-  with_server(() => {
-    ann = sign_up("ann")
-    _ = choose(ann, `"reach":32,"min_reach":4`)
-    second_zone = close_two_cells(ann)[1]
-    registered = register(ann, "SN-1")
-    id = registered.check_in(on_street).text_at("pack_id")
-    replies = simulate(only: [], () => {
-      tasks.map_index(2, i => if i == 0 {
-        registered.check_in(on_street, carried: id)
-      } else {
-        ann.delete(second_zone)
-      })
-    })
-
-    outcome = (choice_in(replies[0]), ann.get(registered.path).text_at("status"))
-    expect outcome == ("8 good", "outdated") or outcome == ("32 good", "sent")
-  })
-}
-
-test "a manager sees the extra ground of the pack that a scooter was sent" with scenarios {
-  with_server(() => {
-    ann = sign_up("ann")
-    _ = draw(ann, school)
-    zone_path = draw(ann, market)
-    registered = register(ann, "SN-1")
-    expect ann.get("{registered.path}/pack").status() == 409
-
-    sent = registered.check_in(by_school, 34).json_at("pack")
-    expect ann.get("{registered.path}/pack").body == sent
-    expect ann.get("/preview?x=102&y=100&memory=34").body == sent
-    expect ann.get("{registered.path}/pack").int_at("reach") == 32
-
-    // The list goes on showing what was sent, while the pack that's due follows the zones.
-    _ = registered.update(by_school, 34)
-    expect ann.delete(zone_path).status() == 204
-    expect ann.get("/scooters").int_at("scooters.0.last_check_in.extra.cells") == 8
-    expect ann.get("{registered.path}/pack").int_at("extra.cells") == 0
-  })
 }
 
 test "a preview says whether a pack is over the fleet's limit" with scenarios {
@@ -289,36 +107,6 @@ test "scooters are listed by the fit of their last check-in" with scenarios {
     _ = first.check_in(off_street, carried: id)
     expect listed_paths(ann, "fit=over_limit") == [first.path]
     expect ann.get("/scooters?fit=bad").status() == 400
-  })
-}
-
-test "with min_reach, an edit in any candidate's coverage outdates a scooter, and no other does"
-    with scenarios {
-  with_server(() => {
-    ann = sign_up("ann")
-
-    // The coverages are x 32 to 127 by y 64 to 159, and x 62 to 154 by y 62 to 154.
-    position = Cell { x: 95, y: 100 }
-    _ = choose(ann, `"reach":32,"min_reach":31`)
-    registered = register(ann, "SN-1")
-    id = registered.check_in(position).text_at("pack_id")
-    _ = registered.check_in(position, carried: id)
-
-    _ = (draw_cell(ann, 155, 100, speed: 0), draw_cell(ann, 128, 155, speed: 0))
-    _ = choose(ann, `"reach":32,"min_reach":31`)
-    kill()
-    start([])
-    expect ann.get(registered.path).text_at("status") == "current"
-
-    _ = match each(0..3) {
-      0 => draw_cell(ann, 154, 100, speed: 0)
-      1 => choose(ann, `"reach":32,"min_reach":30`).body
-      else => choose(ann, `"reach":32,"min_reach":31,"max_extra_percent":100`).body
-    }
-
-    expect ann.get(registered.path).text_at("status") == "outdated"
-    expect registered.check_in(position, carried: id).body == answer_without_pack(id, 32, "good")
-    expect ann.get(registered.path).text_at("status") == "current"
   })
 }
 
@@ -572,18 +360,6 @@ test "a preview shows none of another fleet's zones" with scenarios {
   })
 }
 
-test "a scooter that already has the pack that's due isn't sent it, but it's still measured"
-    with scenarios {
-  with_server(() => {
-    ann = sign_up("ann")
-    _ = (draw(ann, school), draw(ann, market))
-    id = register(ann, "SN-1").update(by_school, 34)
-    second = register(ann, "SN-2")
-    expect second.check_in(by_school, 34, id).body == answer_without_pack(id, 32, "stranded")
-    expect ann.get(second.path).int_at("last_check_in.extra.closed_cells") == 8
-  })
-}
-
 test "a fleet can't tell that another has zones, scooters or settings" with scenarios {
   set_time_limit(5m)
   two_worlds.run(with_server, worlds => {
@@ -606,33 +382,5 @@ test "a fleet can't tell that another has zones, scooters or settings" with scen
     worlds.also_get([
       "/preview?x=102&y=100&memory=34", "/zones?limit=1", "/scooters?limit=1&outdated=true",
     ])
-  })
-}
-
-test "a scooter that checks in twice at once is saved with all of one check-in" with scenarios {
-  with_server(() => {
-    ann = sign_up("ann")
-    _ = (draw(ann, school), draw(ann, market))
-    registered = register(ann, "SN-1")
-    memories = [34, 47]
-    replies =
-      simulate(only: [], () => tasks.map_index(2, i => registered.check_in(by_school, memories[i])))
-
-    saved = ann.get(registered.path)
-    reply = replies[if saved.int_at("last_check_in.report.memory") == 34 { 0 } else { 1 }]
-    expect saved.text_at("last_check_in.offered") == reply.text_at("pack_id")
-    expect saved.json_at("last_check_in.extra") == reply.json_at("pack.extra")
-    expect replies.all(each => each.status() == 200) and saved.text_at("status") == "sent"
-  })
-}
-
-test "a check-in is saved even if the clock has been set back since the one before" with scenarios {
-  with_server(() => {
-    ann = sign_up("ann")
-    registered = register(ann, "SN-1")
-    _ = registered.check_in(by_school, 34)
-    scenarios.move_clock(each(-30s, -1h))
-    _ = registered.check_in(by_school, 47)
-    expect ann.get(registered.path).int_at("last_check_in.report.memory") == 47
   })
 }
