@@ -69,3 +69,16 @@ test "a basis changes with each setting, the position, the room and the page siz
 
   expect of(City { fleet: chosen, zones: [] }, position, flash).digest() != before
 }
+
+// Saved check-ins hold these, so a release that changed one would outdate scooters.
+test "a basis and a padded pack's id are as they were in earlier releases" {
+  city = samples.two_closed_cells(min_reach: 4)
+  (page_size, saved_basis, id) = each<(Int, u64, u64)>(
+    (1, 0x0c69629f44a1274c, 0x8a5793918a7e553e),
+    (64, 0x8f4b6b9e94d226d2, 0x0837735a23a90e52),
+  )
+
+  flash = Flash { memory: 256, page_size }
+  expect of(city, samples.off_street, flash).digest() == saved_basis
+  expect city.plan(samples.off_street, flash, 32).pack_id() == id
+}

@@ -1,5 +1,6 @@
 // A scene runs the real server on a simulated network, disk and clock. Those here are about the
 // server as a whole, and src/scenes/ has a file for each other subject.
+import json
 import server/access_test { Customer }
 import server/request_search
 import server/scenarios
@@ -60,5 +61,26 @@ test "a fleet can't tell that another has zones, scooters or settings" with scen
     worlds.also_get([
       "/preview?x=102&y=100&memory=34", "/zones?limit=1", "/scooters?limit=1&outdated=true",
     ])
+  })
+}
+
+test "a page of either list may have 1 to 200 items" with scenarios {
+  with_server(() => {
+    ann = sign_up("ann")
+    for path in ["/scooters", "/zones"] {
+      for (limit, status) in [(0, 400), (200, 200), (201, 400)] {
+        expect ann.get("{path}?limit={limit}").status() == status
+      }
+    }
+  })
+}
+
+test "a scooter's or a zone's name may have 1 to 200 bytes" with scenarios {
+  with_server(() => {
+    (ann, longest) = (sign_up("ann"), "é".repeat(100))
+    for (name, status) in [(longest, 201), ("{longest}x", 400), ("", 400)] {
+      expect ann.post("/scooters", json.object().put("name", name).finish()).status() == status
+      expect ann.post("/zones", market.replace("market", name)).status() == status
+    }
   })
 }

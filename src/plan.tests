@@ -266,6 +266,33 @@ test "hidden strokes are erased from a coverage of 5,000" {
   expect is_exactly(zones, Cell { x: 112, y: 102 }, 47, closed)
 }
 
+test "a coverage of 5,001 strokes is packed as drawn" {
+  closed = [rect(100, 100, 109, 109), rect(110, 105, 119, 114)]
+  slow = List.filled(4_999, rect(105, 106, 114, 108))
+  city = City { fleet: fleet.initial, zones: [as_rectangles(0, closed), as_rectangles(10, slow)] }
+  shown = choice.due(city, Cell { x: 112, y: 102 }, Flash { memory: 47 })
+  expect shown.fit == :stranded and shown.extra.cells == 25
+}
+
+test "of two packs with as many extra cells and rectangles, the one that closes fewer is used" {
+  closed = [
+    rect(101, 102, 106, 103),
+    rect(105, 101, 107, 103),
+    rect(104, 100, 106, 100),
+    rect(107, 102, 107, 103),
+  ]
+
+  slow = [rect(108, 100, 109, 106), rect(101, 102, 106, 104)]
+  city = City { fleet: fleet.initial, zones: [as_rectangles(0, closed), as_rectangles(10, slow)] }
+  shown = choice.due(city, Cell { x: 110, y: 110 }, Flash { memory: 60 })
+  expect shown.extra == extra.Extra { cells: 23, closed_cells: 2 }
+
+  listed = shown.rectangles.sorted_by(it => (it.speed, it.area.min_x))
+  expect listed.map(it => it.speed) == [0, 0, 10]
+  expect listed.map(it => it.area)
+    == [rect(101, 102, 107, 103), rect(104, 100, 107, 103), rect(101, 100, 109, 106)]
+}
+
 // Each cell is at one of two speeds, like a chessboard, so none can be joined to its neighbor. Once
 // a board is full, the next starts a minute later.
 fn city_of_separate_cells(count: Size) -> City {

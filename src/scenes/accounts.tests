@@ -42,6 +42,17 @@ test "with a join code, only those who have it can join, and old accounts work a
   })
 }
 
+test "the join code is checked before the password, and a health check needs no code" {
+  with_server(() => {
+    start(["JOIN_CODE={secret_code}"])
+    weak = `{"name":"ann","password":"x"}`
+    with_code = with_member(weak, "code", json.quote(secret_code))
+    expect anonymous().post("/join", weak).status() == 403
+    expect anonymous().post("/join", with_code).status() == 400
+    expect anonymous().get("/healthz").status() == 200
+  })
+}
+
 test "with no join code, or an empty one, anyone may join" {
   with_server(() => {
     if each(false, true) { start(["JOIN_CODE="]) }

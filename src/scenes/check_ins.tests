@@ -126,3 +126,10 @@ test "a check-in is saved even if the clock has been set back since the one befo
     expect ann.get(registered.path).int_at("last_check_in.report.memory") == 47
   })
 }
+
+test "an unknown pack whose id has 64 bytes is replaced like any other" {
+  with_server(() => {
+    reply = register(sign_up("ann"), "SN-1").check_in(by_school, carried: "x".repeat(64))
+    expect reply.text_at("pack.id") == reply.text_at("pack_id")
+  })
+}

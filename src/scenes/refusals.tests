@@ -3,9 +3,10 @@ import tasks
 import server/scenarios { kill, start, wait }
 import ../grid { Cell }
 import ../main { with_server }
-import ../samples { off_street }
+import ../samples { off_street, on_street }
 import ./steps {
-  answer_without_pack, by_school, choose, close_two_cells, register, report, sign_up, with_member,
+  answer_without_pack, by_school, choose, close_two_cells, listed_paths, register, report, sign_up,
+  with_member,
 }
 
 with scenarios
@@ -47,6 +48,24 @@ test "a new scooter that's refused for lack of room is still never seen" {
     expect registered.send(cramped).status() == 400
     shown = ann.get(registered.path)
     expect shown.text_at("status") == "never_seen" and shown.is_time_near("refused_at", 0s)
+  })
+}
+
+test "after a refusal, a scooter's pack and its fit still go by its last check-in" {
+  with_server(() => {
+    ann = sign_up("ann")
+    _ = close_two_cells(ann)
+    (seen, unseen) = (register(ann, "SN-1"), register(ann, "SN-2"))
+    sent = seen.check_in(on_street)
+    expect sent.text_at("fit") == "stranded"
+    for registered in [seen, unseen] {
+      expect registered.check_in(Cell { x: 1_000, y: 1_000 }, 33).status() == 400
+    }
+
+    expect ann.get("{seen.path}/pack").body == sent.json_at("pack")
+    expect ann.get("{unseen.path}/pack").status() == 409
+    expect listed_paths(ann, "fit=stranded") == [seen.path]
+    expect listed_paths(ann, "fit=&outdated=") == [seen.path, unseen.path]
   })
 }
 

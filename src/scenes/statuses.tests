@@ -1,4 +1,5 @@
 // Which scooters are shown as current.
+import json
 import tasks
 import server/scenarios { kill, start }
 import ../grid { Cell }
@@ -34,6 +35,22 @@ test "a scooter is current only from when it reports its pack until that's out o
     }
 
     expect ann.get(registered.path).text_at("status") == "outdated"
+  })
+}
+
+test "a zone at the top speed outdates no scooter until the top speed is raised" {
+  with_server(() => {
+    (ann, position) = (sign_up("ann"), Cell { x: 100, y: 100 })
+    registered = register(ann, "SN-1")
+    _ = registered.update(position, 34)
+    _ = draw_cell(ann, 100, 100, speed: 25)
+    expect ann.get(registered.path).text_at("status") == "current"
+
+    _ = ann.put("/fleet", `{"top_speed":26,"default_speed":6,"reach":32}`)
+    expect ann.get(registered.path).text_at("status") == "outdated"
+    due = ann.get("{registered.path}/pack")
+    expect due.int_at("rectangles.size") == 1 and due.int_at("rectangles.0.speed") == 25
+    expect due.json_at("rectangles.0.area") == json.encode(position.rect())
   })
 }
 
