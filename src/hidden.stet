@@ -8,8 +8,9 @@ import ./rule { Ride, Rule, any_forbids }
 // As README.md defines it. Of exact copies, the first isn't hidden.
 spec fn is_hidden(drawn: [Rule], at: Int) -> Bool {
   stroke = drawn.get(at) else return false
-  extra.is_outdone(stroke, drawn)
-    or any i, other in drawn { other.hides(stroke) and (i < at or not stroke.hides(other)) }
+  extra.is_outdone(stroke, drawn) or any i, other in drawn {
+    other.includes(stroke) and (i < at or not stroke.includes(other))
+  }
 }
 
 // The strokes that aren't hidden, in order.
@@ -59,6 +60,6 @@ fn is_inside_another(drawn: [Rule], at: Size) -> Bool {
   proved require at < drawn.size
 
   stroke = drawn[at]
-  drawn[..at].any(other => other.hides(stroke))
-    or drawn[at..].any(other => other.hides(stroke) and not stroke.hides(other))
+  drawn[..at].any(other => other.includes(stroke))
+    or drawn[at..].any(other => other.includes(stroke) and not stroke.includes(other))
 }

@@ -15,7 +15,7 @@ test "the closest rules are merged, and no more of them than is necessary" {
   expect fitted(rules, 1) == [strip(0, 41, 10)]
 }
 
-test "a rule that a stricter one hides is the first to go" {
+test "a rule that a stricter one includes is the first to go" {
   expect fitted([strip(0, 50, 5), strip(40, 41, 10), strip(43, 44, 0)], 2)
     == [strip(0, 50, 5), strip(43, 44, 0)]
 }

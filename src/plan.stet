@@ -207,7 +207,7 @@ fn Plan.fitted(self, strokes: [Rule]) -> List<Rule> {
   claim terminates
   claim never panics
   claim result.size <= @capacity
-  claim if strokes.size <= @capacity { result == rule.without_hidden(rule.join_all(copy strokes)) }
+  claim if strokes.size <= @capacity { result == rule.without_nested(rule.join_all(copy strokes)) }
   claim if bounds.admits_all(strokes) { bounds.admits_all(result) }
   claim every ride: Ride {
     if any_forbids(strokes, ride) { any_forbids(result, ride) }
@@ -217,7 +217,7 @@ fn Plan.fitted(self, strokes: [Rule]) -> List<Rule> {
     every ride: Ride { any_forbids(result, ride) == any_forbids(strokes, ride) }
   }
 
-  merge.to_fit(rule.without_hidden(rule.join_all(copy strokes)), @capacity, @fleet.top_speed)
+  merge.to_fit(rule.without_nested(rule.join_all(copy strokes)), @capacity, @fleet.top_speed)
 }
 
 // With room for every stroke, or room to spare, there's no extra ground to measure.

@@ -108,8 +108,8 @@ fn join_neighbors(rules: [Rule], direction: Direction) -> List<Rule> {
   kept
 }
 
-// Whether this rule forbids all that `other` does.
-pub fn Rule.hides(self, other: Rule) -> Bool {
+// Whether this rule has all of the other's ground and hours, at its speed or less.
+pub fn Rule.includes(self, other: Rule) -> Bool {
   claim if result {
     every ride: Ride {
       if other.forbids(ride) { @forbids(ride) }
@@ -120,23 +120,27 @@ pub fn Rule.hides(self, other: Rule) -> Bool {
 }
 
 // A rule is compared with at most this many, which keeps a pack of 100,000 strokes quick.
-const max_hiders = 256
+const max_outer_rules = 256
 
-// Leaves out each rule that one of the largest hides, which changes no speed anywhere.
-pub fn without_hidden(take rules: List<Rule>) -> List<Rule> {
+// Leaves out each rule that one of the largest includes, which changes no speed anywhere. This is
+// for rules that have been joined, however many there are. Hidden strokes are another matter, and
+// hidden.stet erases those before joining.
+pub fn without_nested(take rules: List<Rule>) -> List<Rule> {
   claim result.size <= (old rules).size
   claim every ride: Ride { any_forbids(result, ride) == any_forbids(old rules, ride) }
   claim every bounds: Bounds {
     if bounds.admits_all(old rules) { bounds.admits_all(result) }
   }
 
-  // A rule comes before those that it hides.
+  // A rule comes before those that it includes.
   rules.sort_by(rule => (-rule.area.cell_count(), rule.speed, -rule.hours.length))
   var kept = List<Rule>()
   for done, rule in rules {
     invariant every ride: Ride { any_forbids(kept, ride) == any_forbids(rules[..done], ride) }
 
-    if not kept.first_items(max_hiders).any(larger => larger.hides(rule)) { kept.push(rule) }
+    if not kept.first_items(max_outer_rules).any(larger => larger.includes(rule)) {
+      kept.push(rule)
+    }
   }
 
   kept

@@ -23,9 +23,10 @@ proof fn stays_forbidden(drawn: [Rule], at: Int, ride: Ride) {
   stroke = drawn[at]
   if drawn.find_where(other => other.speed < stroke.speed and other.forbids(ride)) is some(i) {
     stays_forbidden(drawn, i, ride)
-  } else if drawn.find_where(other => other.hides(stroke) and not stroke.hides(other)) is some(i) {
+  } else if drawn.find_where(other => other.includes(stroke) and not stroke.includes(other))
+      is some(i) {
     stays_forbidden(drawn, i, ride)
-  } else if drawn[..at].find_where(other => other.hides(stroke)) is some(i) {
+  } else if drawn[..at].find_where(other => other.includes(stroke)) is some(i) {
     stays_forbidden(drawn, i, ride)
   }
 }
@@ -46,7 +47,7 @@ pub proof fn erasing_twice_is_once(drawn: [Rule]) {
 proof fn none_hides_another(drawn: [Rule], count: Int) {
   spec kept = kept_of_first(drawn, count)
   claim every i, one in kept {
-    every j, other in kept { i == j or not one.hides(other) }
+    every j, other in kept { i == j or not one.includes(other) }
   }
 
   if count > 0 { none_hides_another(drawn, count - 1) }
