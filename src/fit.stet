@@ -5,7 +5,7 @@ import ./extra { Extra, adds_to }
 import ./grid { Cell }
 import ./hours { Minute }
 import ./plan { Packed }
-import ./rule { Rule }
+import ./rule { Rule, is_zoned }
 
 // From the best to the worst.
 pub type Fit =
@@ -30,7 +30,7 @@ pub fn of(packed: Packed, measured: Extra, position: Cell) -> Fit {
 }
 
 fn closed_minutes(rules: [Rule], cell: Cell) -> Day {
-  claim every minute: Minute { result.has(minute) == extra.is_zoned(rules, 0, cell, minute) }
+  claim every minute: Minute { result.has(minute) == is_zoned(rules, 0, cell, minute) }
 
   // 100,000 strokes may close one cell, but they have at most 2,000 different hours.
   closing = rules.filter(rule => rule.speed == 0 and rule.area.has(cell))

@@ -10,7 +10,7 @@ import ./grid { Cell, Rect }
 import ./hours { Minute, Window }
 import ./pack { byte_at, holds_area, number_at }
 import ./plan { City, Packed }
-import ./rule { Ride, Rule, any_forbids }
+import ./rule { Ride, Rule, any_forbids, is_zoned }
 
 pub data RectangleView is Json { area: Rect, speed: Speed, hours: Window?, extra: Extra }
 

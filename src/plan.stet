@@ -10,7 +10,7 @@ import ./merge
 import ./pack {
   Flash, Pack, PackId, PageSize, byte_at, controller_allows, holds_area, holds_rule, number_at,
 }
-import ./rule { Bounds, Ride, Rule, any_forbids }
+import ./rule { Bounds, Ride, Rule, any_forbids, is_zoned }
 import ./zone { Zone }
 
 // All that a fleet's packs are made from.

@@ -16,6 +16,13 @@ pub spec fn any_forbids(rules: [Rule], ride: Ride) -> Bool {
   any rule in rules { rule.forbids(ride) }
 }
 
+// Whether a stroke holds the cell to `speed` or less in that minute.
+pub spec fn is_zoned(drawn: [Rule], speed: Int, cell: Cell, minute: Minute) -> Bool {
+  any stroke in drawn {
+    stroke.speed <= speed and stroke.area.has(cell) and stroke.hours.has(minute)
+  }
+}
+
 // The part of each rule that's inside `coverage`, in order.
 pub spec fn cut(rules: [Rule], coverage: Rect) -> [Rule] {
   opaque

@@ -40,7 +40,7 @@ pub proof fn erasing_twice_is_once(drawn: [Rule]) {
 
   kept = erased(drawn)
   none_hides_another(drawn, drawn.size)
-  prove every stroke in kept { not extra.is_outdone(stroke, kept) }
+  prove every stroke in kept { not is_outdone(stroke, kept) }
   all_are_kept(kept, kept.size)
 }
 

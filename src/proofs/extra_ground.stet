@@ -160,7 +160,7 @@ proof fn from_strokes_to_zones(
         spec lost = Ride { cell, minute, speed: rule.speed + 1 }
         if rule.area.has(cell)
             and rule.hours.has(minute)
-            and not extra.is_zoned(drawn, rule.speed, cell, minute) {
+            and not is_zoned(drawn, rule.speed, cell, minute) {
           city.allows(lost) and is_forbidden(lost)
         }
       }

@@ -35,8 +35,8 @@ proof fn same_speeds_same_extra(a: [Rule], b: [Rule], rules: [Rule], top_speed: 
     every cell: Cell {
       every minute: hours.Minute {
         spec lost = Ride { cell, minute, speed: rule.speed + 1 }
-        extra.is_zoned(a, rule.speed, cell, minute) == any_forbids(a, lost)
-          and extra.is_zoned(b, rule.speed, cell, minute) == any_forbids(b, lost)
+        is_zoned(a, rule.speed, cell, minute) == any_forbids(a, lost)
+          and is_zoned(b, rule.speed, cell, minute) == any_forbids(b, lost)
       }
     }
   }
