@@ -1,8 +1,8 @@
 // Tells whether a scooter's pack would be chosen as it was before, without making any pack.
 part proofs/same_basis
 
-import sha256
 import ./choice
+import ./digest { Digest }
 import ./fleet { Fleet, Reach }
 import ./grid { Cell, Rect }
 import ./pack { Flash, PageSize, byte_at, holds_rule, number_at }
@@ -18,8 +18,6 @@ pub data Basis {
   page_size: PageSize,
   drawn: List<Rule>,
 } where 1 <= capacity <= pack.max_rules
-
-pub type Digest = u64
 
 pub fn of(city: City, position: Cell, flash: Flash) -> Basis {
   // Half a reach covers nothing that the whole doesn't, so only the last candidate can stick out of
@@ -51,15 +49,13 @@ fn trimmed(stroke: Rule, first: Rect, last: Rect) -> Rule? {
   Rule { ..stroke, area }
 }
 
-pub fn Basis.digest(self) -> Digest {
-  sha256.sha256(@source()).be64(0) else panic("a digest has 32 bytes")
-}
+pub fn Basis.digest(self) -> Digest { digest.of(@source()) }
 
 // No setting that's optional has this value.
 const unset = 255
 
 fn Basis.source(self) -> List<u8> {
-  claim pack.ends_with_page_size(result, 12 + pack.rule_size * @drawn.size, @page_size)
+  claim digest.ends_with_page_size(result, 12 + pack.rule_size * @drawn.size, @page_size)
   claim byte_at(result, 1) == @fleet.top_speed and byte_at(result, 2) == @fleet.default_speed
   claim byte_at(result, 3) == @fleet.reach and byte_at(result, 4) == (@fleet.min_reach else unset)
   claim byte_at(result, 5) == (@fleet.max_extra_percent else unset)
@@ -69,19 +65,15 @@ fn Basis.source(self) -> List<u8> {
 
   // A new setting won't compile until it's listed here.
   Fleet { top_speed, default_speed, reach, min_reach, max_extra_percent } = @fleet
-  var source: List<u8> = [plan.id_version, u8(top_speed), u8(default_speed), u8(reach)]
+  var source: List<u8> = [digest.version, u8(top_speed), u8(default_speed), u8(reach)]
   source.push(u8(min_reach else unset))
   source.push(u8(max_extra_percent else unset))
   source.put_be16(u16(@position.x))
   source.put_be16(u16(@position.y))
   source.put_be16(u16(@capacity))
   pack.put_rules(edit source, @drawn)
-  pack.put_page_size(edit source, @page_size)
+  digest.put_page_size(edit source, @page_size)
   source
 }
 
-// As for two plans, no proof can rule this out, and its chance is 1 in 2^64.
-pub fn Basis.collides_with(self, other: Basis) -> Bool {
-  (mine, theirs) = (@source(), other.source())
-  mine != theirs and sha256.sha256(mine).be64(0) == sha256.sha256(theirs).be64(0)
-}
+pub fn Basis.collides_with(self, other: Basis) -> Bool { digest.collide(@source(), other.source()) }

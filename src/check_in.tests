@@ -46,8 +46,7 @@ test "a repeat that has to be sent its pack doesn't try the other candidates" {
 test "a check-in from before hidden strokes were erased is outdated, and the next gets a new pack" {
   // The id and the bases are as that release saved them.
   id = "e90627a98357969c"
-  (min_reach, digest) =
-    each<(Reach?, basis.Digest)>((none, 0x3b9fe21dd58ef8fd), (4, 0x033bcacb45094468))
+  (min_reach, digest) = each<(Reach?, u64)>((none, 0x3b9fe21dd58ef8fd), (4, 0x033bcacb45094468))
   city = two_closed_cells(min_reach)
   carrying = Report { position: off_street, memory: 256, pack: id }
   last = CheckIn {

@@ -40,7 +40,7 @@ pub spec fn comes_before(a: PackView, b: PackView) -> Bool {
 }
 
 // The pack that a scooter should carry. Saved check-ins stand for this choice, so raise
-// `plan.id_version` if it ever comes out differently.
+// `digest.version` if it ever comes out differently.
 pub fn due(city: City, position: Cell, flash: Flash) -> PackView {
   spec all_reaches = city.fleet.reaches()
   claim terminates

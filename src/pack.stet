@@ -164,19 +164,6 @@ fn put_rule(edit out: List<u8>, next: Rule) {
   out.put_be16(u16(next.hours.length))
 }
 
-// For the end of what's hashed. It adds nothing for `unpaged`, and two bytes can't be taken for a
-// rule, which has 13.
-pub fn put_page_size(edit out: List<u8>, page_size: PageSize) {
-  claim out[..(old out).size] == old out and ends_with_page_size(out, (old out).size, page_size)
-
-  if page_size != unpaged { out.put_be16(u16(page_size)) }
-}
-
-pub spec fn ends_with_page_size(source: [u8], at: Int, page_size: PageSize) -> Bool {
-  if page_size == unpaged { return source.size == at }
-  source.size == at + 2 and number_at(source, at) == page_size
-}
-
 pub fn put_area(edit out: List<u8>, area: Rect) {
   claim out.size == (old out).size + 8 and out[..(old out).size] == old out
   claim holds_area(out, (old out).size, area)

@@ -1,7 +1,7 @@
 // Decides which pack a scooter should have.
 part proofs/hidden_strokes
 
-import sha256
+import ./digest
 import ./extra
 import ./fleet { Fleet, Reach }
 import ./grid { Cell, Coordinate, Rect }
@@ -116,16 +116,11 @@ pub fn City.rules_in(self, coverage: Rect) -> List<Rule> {
 }
 
 // A hash of the plan, so a pack goes out of date just when something that it's made from changes.
-pub fn Plan.pack_id(self) -> PackId {
-  sha256.sha256(@id_source()).be64(0) else panic("a digest has 32 bytes")
-}
-
-// Add one to this whenever a plan comes to give other bytes, so that an old id names no new pack.
-pub const id_version = 2
+pub fn Plan.pack_id(self) -> PackId { digest.of(@id_source()) }
 
 // Memory beyond what the strokes need makes no difference.
 fn Plan.id_source(self) -> List<u8> {
-  claim pack.ends_with_page_size(result, 13 + pack.rule_size * @drawn.size, @page_size)
+  claim digest.ends_with_page_size(result, 13 + pack.rule_size * @drawn.size, @page_size)
   claim byte_at(result, 0) == @fleet.top_speed and byte_at(result, 1) == @fleet.default_speed
   claim number_at(result, 2) == min(@capacity, @drawn.size) and holds_area(result, 4, @coverage)
   claim every i, stroke in @drawn { holds_rule(result, 13 + pack.rule_size * i, stroke) }
@@ -133,17 +128,14 @@ fn Plan.id_source(self) -> List<u8> {
   var source: List<u8> = [u8(@fleet.top_speed), u8(@fleet.default_speed)]
   source.put_be16(u16(min(@capacity, @drawn.size)))
   pack.put_area(edit source, @coverage)
-  source.push(id_version)
+  source.push(digest.version)
   pack.put_rules(edit source, @drawn)
-  pack.put_page_size(edit source, @page_size)
+  digest.put_page_size(edit source, @page_size)
   source
 }
 
-// Whether two different inputs give digests that start with the same 64 bits. No proof can rule
-// that out, and its chance for two plans is 1 in 2^64.
 pub fn Plan.collides_with(self, other: Plan) -> Bool {
-  (mine, theirs) = (@id_source(), other.id_source())
-  mine != theirs and sha256.sha256(mine).be64(0) == sha256.sha256(theirs).be64(0)
+  digest.collide(@id_source(), other.id_source())
 }
 
 fn Plan.pack(self) -> Pack {

@@ -1,5 +1,6 @@
 import codec
 import random
+import sha256
 import ./choice
 import ./extra
 import ./model
@@ -102,8 +103,8 @@ test "a pack for some reach is the one that a fleet with that reach gets" (
 }
 
 // Scooters and saved check-ins outlive a release, and a proof only compares packs within one. If a
-// change to joining or merging fails this test, raise `id_version` before you update it, so that
-// the old ids don't come to name other packs.
+// change to joining or merging fails this test, raise `digest.version` before you update it, so
+// that the old ids don't come to name other packs.
 test "an id names the same pack as it did in earlier releases" {
   var zones = List<Zone>(), rng = random.new(1)
   for _ in 0..300 {
@@ -119,7 +120,7 @@ test "an id names the same pack as it did in earlier releases" {
     })
   }
 
-  // The last figure is the extra cells under `id_version` 1, which no later pack may go over.
+  // The last figure is the extra cells under `digest.version` 1, which no later pack may go over.
   (memory, id, digest, most_extra) = each(
     (64, "34766c524048b23b", "5b061e22edc384f7", 9_064),
     (1_024, "2e292b864cdd23a6", "d5a7bbcc13ff993d", 5_273),

@@ -1,8 +1,9 @@
 // What's known of each scooter.
 import json { Json }
 import server/store
-import ./basis { Basis, Digest }
+import ./basis { Basis }
 import ./choice
+import ./digest { Digest }
 import ./extra { Extra }
 import ./fit { Fit }
 import ./fleet { Reach }
