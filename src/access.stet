@@ -7,8 +7,8 @@ import server/api_keys
 import server/http
 import server/members
 import server/private_rows { Private, Reader }
+import ./city { City }
 import ./fleet { Fleet }
-import ./plan { City }
 import ./scooter { Scooter }
 import ./state { State, key_prefix }
 import ./zone { Zone }

@@ -2,12 +2,14 @@
 part proofs/same_basis
 
 import ./choice
+import ./city { City }
 import ./digest { Digest }
 import ./fleet { Fleet, Reach }
 import ./grid { Cell, Rect }
 import ./pack { Flash, PageSize, byte_at, holds_rule, number_at }
-import ./plan { City }
+import ./plan
 import ./rule { Rule }
+import ./tiles
 
 // All that a scooter's pack and its fit are worked out from. A pack's id leaves out the position
 // and the limit, so it can't stand for this.
@@ -22,8 +24,8 @@ pub data Basis {
 pub fn of(city: City, position: Cell, flash: Flash) -> Basis {
   // Half a reach covers nothing that the whole doesn't, so only the last candidate can stick out of
   // the first. That saves a pass over the zones for each of the others.
-  first = plan.coverage_at(position, city.fleet.reach)
-  last = plan.coverage_at(position, city.fleet.smallest_reach())
+  first = tiles.coverage_at(position, city.fleet.reach)
+  last = tiles.coverage_at(position, city.fleet.smallest_reach())
   var drawn = city.rules_in(first.around(last))
   if not first.includes(last) {
     drawn = drawn.filter_map(stroke => trimmed(stroke, first, last))

@@ -29,7 +29,7 @@ test "a basis changes with a stroke's ground in any candidate's coverage, and wi
   taller = Rect { ..area, max_y: area.max_y + 1 }
   moved = Rect { ..wider, min_x: area.min_x + 1 }
 
-  coverages = city.fleet.reaches().map(reach => plan.coverage_at(position, reach))
+  coverages = city.fleet.reaches().map(reach => tiles.coverage_at(position, reach))
   for redrawn in [wider, taller, moved] {
     is_same = coverages.all(coverage => area.overlap(coverage) == redrawn.overlap(coverage))
     expect (digest_with(city, position, area) == digest_with(city, position, redrawn)) == is_same
@@ -80,5 +80,5 @@ test "a basis and a padded pack's id are as they were in earlier releases" {
 
   flash = Flash { memory: 256, page_size }
   expect of(city, samples.off_street, flash).digest() == saved_basis
-  expect city.plan(samples.off_street, flash, 32).pack_id() == id
+  expect plan.of(city, samples.off_street, flash, 32).pack_id() == id
 }

@@ -5,10 +5,11 @@ import server/http { Later, Request, Response, SignedIn }
 import server/private_rows { Private }
 import server/verbs { Verbs }
 import ./access { Viewer }
+import ./city { City }
 import ./fit { Fit }
 import ./fleet { Reach }
 import ./pack_view { PackView }
-import ./plan { City, Packed }
+import ./plan { Packed }
 import ./rule { Ride }
 import ./scooter { CheckIn, CrampedReport, Report, Scooter }
 import ./state { State, database, key_prefix }
@@ -108,7 +109,7 @@ pub proof fn unsent_means_due_bytes(
   carried: Packed,
 ) {
   spec chosen = choice.due(city, report.position, report.flash())
-  spec due = city.pack_for(report.position, report.flash(), chosen.reach)
+  spec due = plan.pack_for(city, report.position, report.flash(), chosen.reach)
   spec answered = answer(city, report, previous, at)
 
   require answered.0.pack is none and answered.1.is_true_of(city)

@@ -1,17 +1,19 @@
 // Chooses a scooter's pack from those of each reach that its fleet allows.
 part proofs/choice_order
 
+import ./city { City }
 import ./fleet { Reach }
 import ./grid { Cell }
 import ./pack { Flash }
 import ./pack_view { PackView }
-import ./plan { City }
+import ./plan
 import ./rule { Ride }
+import ./tiles
 
 pub fn candidate(city: City, position: Cell, flash: Flash, reach: Reach) -> PackView {
   claim terminates
   claim never panics
-  claim result.reach == reach and result.coverage == plan.coverage_at(position, reach)
+  claim result.reach == reach and result.coverage == tiles.coverage_at(position, reach)
 
   // The harm: it lets a scooter ride faster than the zones do.
   claim every ride: Ride {
@@ -20,7 +22,7 @@ pub fn candidate(city: City, position: Cell, flash: Flash, reach: Reach) -> Pack
     }
   }
 
-  pack_view.of(city.pack_for(position, flash, reach), position)
+  pack_view.of(plan.pack_for(city, position, flash, reach), position)
 }
 
 // Whether `a` is to be chosen before `b`.

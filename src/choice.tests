@@ -106,7 +106,7 @@ test "the choice agrees with the plain model" (seed: u32) {
       == model.choose(
         city,
         position,
-        other => other.pack_for(position, Flash { memory }, other.fleet.reach).bytes,
+        other => plan.pack_for(other, position, Flash { memory }, other.fleet.reach).bytes,
       )
   }
 }

@@ -1,15 +1,20 @@
+import ./city { City }
 import ./fleet { Fleet, Percent }
 import ./pack_view
 import ./model
 import ./pack { Flash }
-import ./plan { City }
+import ./plan
 import ./samples { Sketch, Spot }
 import ./zone { Zone }
 
 fn fit_at(x: Int, y: Int, chosen: Fleet, zones: [Zone]) -> Fit {
   position = Cell { x, y }
-  packed =
-    City { fleet: chosen, zones: copy zones }.pack_for(position, Flash { memory: 34 }, chosen.reach)
+  packed = plan.pack_for(
+    City { fleet: chosen, zones: copy zones },
+    position,
+    Flash { memory: 34 },
+    chosen.reach,
+  )
   pack_view.of(packed, position).fit
 }
 
@@ -55,6 +60,7 @@ test "a fit agrees with the plain model" (
   var city = samples.city_of(sketches)
   city.fleet.max_extra_percent = limit
   position = Cell { x: at.0, y: at.1 }
-  shown = pack_view.of(city.pack_for(position, Flash { memory: 34 }, city.fleet.reach), position)
+  shown =
+    pack_view.of(plan.pack_for(city, position, Flash { memory: 34 }, city.fleet.reach), position)
   expect shown.fit.name == model.fit_of(city, shown.bytes, position)
 }

@@ -1,10 +1,10 @@
 // A plain model of what zones and packs mean, for the cities in samples.tests. It's written from
 // SPEC.md and README.md, and uses the program's types but none of its functions.
+import ./city { City }
 import ./extra { Extra }
 import ./fleet { Fleet }
 import ./grid { Cell, Rect }
 import ./hours { Window }
-import ./plan { City }
 import ./samples { period, side }
 import ./zone { Zone }
 

@@ -3,13 +3,14 @@ part proofs/extra_ground
 
 import codec
 import json { Json }
+import ./city { City }
 import ./extra { Extra }
 import ./fit { Fit }
 import ./fleet { Reach, Speed }
 import ./grid { Cell, Rect }
 import ./hours { Minute, Window }
 import ./pack { byte_at, holds_area, number_at }
-import ./plan { City, Packed }
+import ./plan { Packed }
 import ./rule { Ride, Rule, any_forbids, is_zoned }
 
 pub data RectangleView is Json { area: Rect, speed: Speed, hours: Window?, extra: Extra }

@@ -1,54 +1,18 @@
 // Decides which pack a scooter should have.
 part proofs/hidden_strokes
 
+import ./city { City }
 import ./digest
 import ./extra
 import ./fleet { Fleet, Reach }
-import ./grid { Cell, Coordinate, Rect }
+import ./grid { Cell, Rect }
 import ./hidden
 import ./merge
 import ./pack {
   Flash, Pack, PackId, PageSize, byte_at, controller_allows, holds_area, holds_rule, number_at,
 }
 import ./rule { Bounds, Ride, Rule, any_forbids, is_zoned }
-import ./zone { Zone }
-
-// All that a fleet's packs are made from.
-pub data City { fleet: Fleet, zones: List<Zone> }
-
-// What the managers drew and chose, before any simplification.
-pub spec fn City.allows(self, ride: Ride) -> Bool {
-  ride.speed <= @fleet.top_speed and not (any drawn in @zones { drawn.forbids(ride) })
-}
-
-// A rule for each stroke that restricts anything.
-pub spec fn City.strokes(self) -> [Rule] { strokes_of(@zones, @fleet.top_speed) }
-
-spec fn strokes_of(zones: [Zone], top_speed: Int) -> [Rule] {
-  opaque
-
-  zones.flat_map(drawn => if drawn.speed < top_speed { drawn.strokes() } else { [] })
-}
-
-// The grid is cut into tiles of `reach` cells a side, and a pack covers the scooter's tile and the
-// eight around it. So a scooter keeps its pack while it stays in one tile.
-pub fn coverage_at(position: Cell, reach: Reach) -> Rect {
-  claim every cell: Cell {
-    if (cell.x - position.x).abs() <= reach and (cell.y - position.y).abs() <= reach {
-      result.has(cell)
-    }
-  }
-
-  (min_x, max_x) = three_tiles(position.x, reach)
-  (min_y, max_y) = three_tiles(position.y, reach)
-  Rect { min_x, min_y, max_x, max_y }
-}
-
-// Along one axis, up to the grid's edges.
-fn three_tiles(at: Coordinate, reach: Reach) -> (Coordinate, Coordinate) {
-  tile_start = at - at % reach
-  (max(tile_start - reach, 0), min(tile_start + 2 * reach - 1, grid.last_coordinate))
-}
+import ./tiles { coverage_at }
 
 // All that one pack is made from. It's quick to work out, and gives the pack's id with no merging.
 pub type Plan {
@@ -61,58 +25,27 @@ pub type Plan {
 } where capacity >= 1 and capacity <= pack.max_rules
   claim Bounds { coverage: @coverage, top_speed: @fleet.top_speed }.admits_all(@drawn)
 
-pub fn City.plan(self, position: Cell, flash: Flash, reach: Reach) -> Plan {
-  claim result.fleet == @fleet and result.reach == reach
+pub fn of(city: City, position: Cell, flash: Flash, reach: Reach) -> Plan {
+  claim result.fleet == city.fleet and result.reach == reach
   claim result.coverage == coverage_at(position, reach)
   claim result.capacity == flash.capacity() and result.page_size == flash.page_size
-  claim result.drawn.size <= @zones.sum(drawn => drawn.strokes_in(result.coverage))
+  claim result.drawn.size <= city.zones.sum(drawn => drawn.strokes_in(result.coverage))
   claim every ride: Ride {
-    if ride.speed <= @fleet.top_speed {
-      any_forbids(result.drawn, ride) == (result.coverage.has(ride.cell) and not @allows(ride))
+    if ride.speed <= city.fleet.top_speed {
+      any_forbids(result.drawn, ride) == (result.coverage.has(ride.cell) and not city.allows(ride))
     }
   }
 
   coverage = coverage_at(position, reach)
-  drawn = @rules_in(coverage)
+  drawn = city.rules_in(coverage)
   Plan {
-    fleet: @fleet,
+    fleet: city.fleet,
     reach,
     coverage,
     drawn,
     capacity: flash.capacity(),
     page_size: flash.page_size,
   }
-}
-
-// A rule for the part of each stroke that's inside `coverage`.
-pub fn City.rules_in(self, coverage: Rect) -> List<Rule> {
-  claim result == rule.cut(@strokes(), coverage)
-  claim Bounds { coverage, top_speed: @fleet.top_speed }.admits_all(result)
-  claim result.size <= @zones.sum(drawn => drawn.strokes_in(coverage))
-  claim every ride: Ride {
-    if ride.speed <= @fleet.top_speed {
-      any_forbids(result, ride) == (coverage.has(ride.cell) and not @allows(ride))
-    }
-  }
-
-  var drawn = List<Rule>()
-  for done, next in @zones {
-    invariant drawn == rule.cut(strokes_of(@zones[..done], @fleet.top_speed), coverage)
-    invariant drawn.size <= @zones[..done].sum(seen => seen.strokes_in(coverage))
-
-    // The rules so far forbid just what the zones so far do, inside the coverage.
-    invariant every ride: Ride {
-      if ride.speed <= @fleet.top_speed {
-        any_forbids(drawn, ride)
-          == (coverage.has(ride.cell) and (any seen in @zones[..done] { seen.forbids(ride) }))
-      }
-    }
-
-    // A zone at or over the top speed restricts nothing, so it isn't worth any memory.
-    if next.speed < @fleet.top_speed { drawn.append(next.rules_in(coverage)) }
-  }
-
-  drawn
 }
 
 // A hash of the plan, so a pack goes out of date just when something that it's made from changes.
@@ -262,41 +195,41 @@ pub proof fn same_id_same_pack(a: Packed, b: Packed) {
 
 // Every pack comes from here, so these claims reach from the zones as they were drawn to the bytes
 // that a controller reads.
-pub fn City.pack_for(self, position: Cell, flash: Flash, reach: Reach) -> Packed {
+pub fn pack_for(city: City, position: Cell, flash: Flash, reach: Reach) -> Packed {
   spec coverage = coverage_at(position, reach)
-  spec nearby = @zones.sum(drawn => drawn.strokes_in(coverage))
+  spec nearby = city.zones.sum(drawn => drawn.strokes_in(coverage))
 
   // There's always a pack.
   claim terminates
   claim never panics
 
-  claim result.plan == @plan(position, flash, reach)
+  claim result.plan == of(city, position, flash, reach)
   claim result.bytes.size <= flash.memory and result.bytes.size % flash.page_size == 0
 
   // No restriction is lost inside the coverage, and outside it the default speed applies.
   claim every ride: Ride {
     if coverage.has(ride.cell) {
-      if controller_allows(result.bytes, ride) { @allows(ride) }
+      if controller_allows(result.bytes, ride) { city.allows(ride) }
     } else {
-      controller_allows(result.bytes, ride) == (ride.speed <= @fleet.default_speed)
+      controller_allows(result.bytes, ride) == (ride.speed <= city.fleet.default_speed)
     }
   }
 
   // With room for every stroke nearby, nothing extra is restricted.
   claim if nearby <= 65_535 and pack.padded_size(nearby, flash.page_size) <= flash.memory {
     every ride: Ride {
-      if coverage.has(ride.cell) and @allows(ride) { controller_allows(result.bytes, ride) }
+      if coverage.has(ride.cell) and city.allows(ride) { controller_allows(result.bytes, ride) }
     }
   }
 
   // The harms, from a pedestrian's side. However little memory a scooter has, it's never over the
   // top speed, and it can't move in a cell close to it that's always closed.
   claim every ride: Ride {
-    if controller_allows(result.bytes, ride) { ride.speed <= @fleet.top_speed }
+    if controller_allows(result.bytes, ride) { ride.speed <= city.fleet.top_speed }
   }
 
   claim every ride: Ride {
-    every drawn in @zones {
+    every drawn in city.zones {
       if drawn.speed == 0
           and drawn.hours is none
           and drawn.cells.has(ride.cell)
@@ -308,7 +241,7 @@ pub fn City.pack_for(self, position: Cell, flash: Flash, reach: Reach) -> Packed
     }
   }
 
-  planned = @plan(position, flash, reach)
+  planned = of(city, position, flash, reach)
   made = planned.pack()
   Packed { plan: planned, pack: made, bytes: made.encode() }
 }

@@ -7,6 +7,7 @@ import ./model
 import ./pack { Memory }
 import ./samples { Pace, Sketch, Spot, as_cells, as_rectangles, crowded_city, plot_inside, rect }
 import ./hours
+import ./zone { Zone }
 
 const here = Cell { x: 100, y: 100 }
 
@@ -15,13 +16,7 @@ fn city_with(cells: [Cell]) -> City {
 }
 
 fn id_with(cells: [Cell], memory: Memory) -> PackId {
-  city_with(cells).plan(here, Flash { memory }, 32).pack_id()
-}
-
-test "coverage is three tiles a side, up to the grid's edges" {
-  expect coverage_at(here, 32) == Rect { min_x: 64, min_y: 64, max_x: 159, max_y: 159 }
-  expect coverage_at(Cell { x: 0, y: 65_535 }, 10)
-    == Rect { min_x: 0, min_y: 65_520, max_x: 19, max_y: 65_535 }
+  of(city_with(cells), here, Flash { memory }, 32).pack_id()
 }
 
 test "a pack's id ignores far cells, names, spare memory and moves within a tile" {
@@ -30,14 +25,14 @@ test "a pack's id ignores far cells, names, spare memory and moves within a tile
 
   var renamed = city_with([here])
   renamed.zones[0].name = "garden"
-  expect renamed.plan(Cell { x: 127, y: 96 }, Flash { memory: 34 }, 32).pack_id() == id
+  expect of(renamed, Cell { x: 127, y: 96 }, Flash { memory: 34 }, 32).pack_id() == id
 }
 
 test "a pack's id changes with anything that it's made from" {
   cells = [here, Cell { x: 159, y: 100 }]
   id = id_with(cells, 47)
   expect id_with([here], 47) != id and id_with(cells, 46) != id
-  expect city_with(cells).plan(Cell { x: 128, y: 100 }, Flash { memory: 47 }, 32).pack_id() != id
+  expect of(city_with(cells), Cell { x: 128, y: 100 }, Flash { memory: 47 }, 32).pack_id() != id
 
   var changed = city_with(cells)
   match each(0..4) {
@@ -47,7 +42,7 @@ test "a pack's id changes with anything that it's made from" {
     else => changed.fleet.default_speed = 5
   }
 
-  expect changed.plan(here, Flash { memory: 47 }, 32).pack_id() != id
+  expect of(changed, here, Flash { memory: 47 }, 32).pack_id() != id
 }
 
 // One small difference between two check-ins.
@@ -70,7 +65,7 @@ test "two packs have the same id only if they have the same bytes" (
 ) {
   var city = samples.city_of(sketches), position = Cell { x: at.0, y: at.1 }
   var memory: Memory = 34 + Int(spare)
-  before = city.pack_for(position, Flash { memory }, city.fleet.reach)
+  before = pack_for(city, position, Flash { memory }, city.fleet.reach)
   match nudge {
     :unchanged => {}
     :move_to(x, y) => position = Cell { x, y }
@@ -85,7 +80,7 @@ test "two packs have the same id only if they have the same bytes" (
     :reverse_zones => city.zones.reverse()
   }
 
-  after = city.pack_for(position, Flash { memory }, city.fleet.reach)
+  after = pack_for(city, position, Flash { memory }, city.fleet.reach)
   expect not before.plan.collides_with(after.plan)
   if before.pack.id == after.pack.id { expect before.bytes == after.bytes }
 }
@@ -98,8 +93,8 @@ test "a pack for some reach is the one that a fleet with that reach gets" (
 ) {
   (city, position) = (samples.city_of(sketches), Cell { x: at.0, y: at.1 })
   other = City { ..city, fleet: Fleet { ..city.fleet, reach } }
-  expect city.pack_for(position, Flash { memory: 34 + Int(spare) }, reach).bytes
-    == other.pack_for(position, Flash { memory: 34 + Int(spare) }, other.fleet.reach).bytes
+  expect pack_for(city, position, Flash { memory: 34 + Int(spare) }, reach).bytes
+    == pack_for(other, position, Flash { memory: 34 + Int(spare) }, other.fleet.reach).bytes
 }
 
 // Scooters and saved check-ins outlive a release, and a proof only compares packs within one. If a
@@ -126,7 +121,7 @@ test "an id names the same pack as it did in earlier releases" {
     (1_024, "2e292b864cdd23a6", "d5a7bbcc13ff993d", 5_273),
     (65_536, "c9169a31a92977d8", "220d01ab70db48f5", 0),
   )
-  packed = City { fleet: fleet.initial, zones }.pack_for(here, Flash { memory }, 32)
+  packed = pack_for(City { fleet: fleet.initial, zones }, here, Flash { memory }, 32)
   expect (pack.id_text(packed.pack.id), codec.hex(sha256.sha256(packed.bytes)[..8])) == (id, digest)
   expect extra.measure(packed).total.cells <= most_extra
 }
@@ -134,7 +129,7 @@ test "an id names the same pack as it did in earlier releases" {
 test "a zone at the top speed takes no memory" {
   var city = city_with([here])
   city.zones[0].speed = city.fleet.top_speed
-  expect city.pack_for(here, Flash { memory: 34 }, 32).pack.rules.is_empty()
+  expect pack_for(city, here, Flash { memory: 34 }, 32).pack.rules.is_empty()
 }
 
 test "zones that a stricter one hides don't get a street closed for want of room" {
@@ -151,7 +146,7 @@ test "zones that a stricter one hides don't get a street closed for want of room
 
   // Three rectangles are enough: downtown and the two plazas.
   city = City { fleet: fleet.initial, zones }
-  stored = city.pack_for(here, Flash { memory: 21 + 13 * 3 }, 32).bytes
+  stored = pack_for(city, here, Flash { memory: 21 + 13 * 3 }, 32).bytes
   expect model.speed_by_pack(stored, 151, 150, 0) == 25
 }
 
@@ -186,7 +181,7 @@ test "with room for the zones that no other hides, a pack restricts nothing extr
   }
 
   rng.shuffle(edit zones)
-  packed = City { fleet: fleet.initial, zones }.pack_for(here, Flash { memory }, 32)
+  packed = pack_for(City { fleet: fleet.initial, zones }, here, Flash { memory }, 32)
   expect extra.measure(packed).total.cells == 0
 }
 
@@ -240,8 +235,8 @@ test "hidden strokes cost a pack no extra cells, nor rectangles if those are equ
   erased = model.with_hidden_erased(city, position)
   for room in [1, 2, 3, 4, 6, 9, 500] {
     (mine, theirs) = (
-      city.pack_for(position, Flash { memory: 21 + 13 * room }, 3).bytes,
-      erased.pack_for(position, Flash { memory: 21 + 13 * room }, 3).bytes,
+      pack_for(city, position, Flash { memory: 21 + 13 * room }, 3).bytes,
+      pack_for(erased, position, Flash { memory: 21 + 13 * room }, 3).bytes,
     )
 
     expect (model.extra_ground(city, mine).cells, mine.size)
@@ -252,7 +247,7 @@ test "hidden strokes cost a pack no extra cells, nor rectangles if those are equ
 test "a pack has no more extra cells than joining and merging all that's drawn gives" (seed: u32) {
   (city, position) = (crowded_city(seed), Cell { x: 4, y: 4 })
   for room in [1, 2, 3, 4, 6, 9] {
-    packed = city.pack_for(position, Flash { memory: 21 + 13 * room }, 3)
+    packed = pack_for(city, position, Flash { memory: 21 + 13 * room }, 3)
     rules = merge.to_fit(rule.without_nested(rule.join_all(packed.plan.drawn)), room, 3)
     expect model.extra_ground(city, packed.bytes).cells
       <= model.extra_ground(city, Pack { ..packed.pack, rules }.encode()).cells
@@ -315,14 +310,14 @@ fn city_of_separate_cells(count: Size) -> City {
 test "a pack holds 65,535 rectangles as drawn, and merges beyond that whatever the memory" {
   set_time_limit(120s)
   count = each(65_535, 65_536)
-  packed = city_of_separate_cells(count).pack_for(here, Flash { memory: 2_000_000 }, 64)
+  packed = pack_for(city_of_separate_cells(count), here, Flash { memory: 2_000_000 }, 64)
   expect packed.bytes.be16(19) == 65_535 and packed.bytes.size == 21 + 13 * 65_535
   expect Set.of(packed.pack.rules).has_all(Set.of(packed.plan.drawn)) == (count == 65_535)
 }
 
 test "a pack agrees with the plain model" (sketches: List<Sketch>, at: (Spot, Spot), spare: u8) {
   (city, memory) = (samples.city_of(sketches), 34 + Int(spare))
-  stored = city.pack_for(Cell { x: at.0, y: at.1 }, Flash { memory }, city.fleet.reach).bytes
+  stored = pack_for(city, Cell { x: at.0, y: at.1 }, Flash { memory }, city.fleet.reach).bytes
   expect stored.size <= memory and model.is_covered(stored, at.0, at.1)
 
   // If there's room for another rule, then nothing should have been simplified.
@@ -354,8 +349,8 @@ test "a pack for a page size is the one for its whole pages, padded, under an id
   // Small pages are the ones that force merges.
   for size in [Int(page_size), 1 + page_size % 64] {
     memory = 34.round_up(size) + spare
-    paged = city.pack_for(position, Flash { memory, page_size: size }, 3)
-    plain = city.pack_for(position, Flash { memory: model.whole_pages(memory, size) }, 3)
+    paged = pack_for(city, position, Flash { memory, page_size: size }, 3)
+    plain = pack_for(city, position, Flash { memory: model.whole_pages(memory, size) }, 3)
     expect paged.bytes.size <= memory and paged.bytes[9..] == model.padded(plain.bytes, size)[9..]
     expect (paged.pack.id == plain.pack.id) == (size == 1)
     expect extra.measure(paged) == extra.measure(plain)
@@ -363,6 +358,6 @@ test "a pack for a page size is the one for its whole pages, padded, under an id
 
   (first, second) =
     (Flash { memory: 8_192, page_size }, Flash { memory: 8_192, page_size: other_size })
-  expect (city.plan(position, first, 3).pack_id() == city.plan(position, second, 3).pack_id())
+  expect (of(city, position, first, 3).pack_id() == of(city, position, second, 3).pack_id())
     == (page_size == other_size)
 }

@@ -1,9 +1,9 @@
 // Builds the zones and the small cities that tests use.
 import random
+import ./city { City }
 import ./fleet { Fleet, Reach }
 import ./grid { Cell, Coordinate, Rect }
 import ./hours { ClockTime, Window }
-import ./plan { City }
 import ./zone { Zone }
 
 // A sample's cells and times are few, so that its zones often touch and overlap.

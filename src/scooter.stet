@@ -3,13 +3,14 @@ import json { Json }
 import server/store
 import ./basis { Basis }
 import ./choice
+import ./city { City }
 import ./digest { Digest }
 import ./extra { Extra }
 import ./fit { Fit }
 import ./fleet { Reach }
 import ./grid { Cell }
 import ./pack { Flash, Memory, PageSize, has_room, unpaged }
-import ./plan { City, Packed }
+import ./plan { Packed }
 
 // Such as its serial number.
 pub type Name = Text where 1 <= it.size <= 200
@@ -83,7 +84,8 @@ pub fn CheckIn.is_true_of(self, city: City) -> Bool {
 // With `min_reach`, that takes all of the candidates to be as they were.
 fn CheckIn.still_stands(self, city: City) -> Bool {
   if city.fleet.min_reach is not none { return @basis == @report.basis(city).digest() }
-  @offered == pack.id_text(city.plan(@report.position, @report.flash(), city.fleet.reach).pack_id())
+  @offered
+    == pack.id_text(plan.of(city, @report.position, @report.flash(), city.fleet.reach).pack_id())
 }
 
 // Whether the scooter reported the id of this pack, which may have been made for other zones, or
@@ -101,7 +103,7 @@ pub Status is Json
 pub fn Scooter.status(self, city: City) -> Status {
   claim (result == :never_seen) == (@last_check_in is none)
   claim if @last_check_in is some(last) {
-    due = city.plan(last.report.position, last.report.flash(), city.fleet.reach)
+    due = plan.of(city, last.report.position, last.report.flash(), city.fleet.reach)
     stands = if @refused_at is not none {
       false
     } else if city.fleet.min_reach is none {
@@ -137,7 +139,7 @@ pub proof fn current_means_due_bytes(
   carried: Packed,
 ) {
   spec chosen = choice.due(city, last.report.position, last.report.flash())
-  spec due = city.pack_for(last.report.position, last.report.flash(), chosen.reach)
+  spec due = plan.pack_for(city, last.report.position, last.report.flash(), chosen.reach)
 
   require known.last_check_in == last and last.report.carries(carried)
   require known.status(city) == :current and not carried.plan.collides_with(due.plan)

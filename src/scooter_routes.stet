@@ -9,9 +9,9 @@ import server/http { Created, Reply, Request, Response, SignedIn }
 import server/private_rows { Private }
 import server/verbs { Verbs }
 import ./access { Viewer }
+import ./city { City }
 import ./fit { Fit }
 import ./paging { Paging }
-import ./plan { City }
 import ./scooter { CheckIn, Name, Scooter, Status }
 import ./state { database, State }
 import ./turns

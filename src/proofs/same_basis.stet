@@ -52,22 +52,22 @@ proof fn same_candidate(
   claim choice.candidate(a, position, flash_a, reach)
     == choice.candidate(b, position, flash_b, reach)
 
-  coverage = plan.coverage_at(position, reach)
+  coverage = tiles.coverage_at(position, reach)
   keeps_candidate(a, position, flash_a, reach)
   keeps_candidate(b, position, flash_b, reach)
-  prove a.plan(position, flash_a, reach) == b.plan(position, flash_b, reach)
+  prove plan.of(a, position, flash_a, reach) == plan.of(b, position, flash_b, reach)
 }
 
 // A candidate's strokes can be cut from the basis, as well as from the zones.
 proof fn keeps_candidate(city: City, position: Cell, flash: Flash, reach: Reach) {
-  spec coverage = plan.coverage_at(position, reach)
+  spec coverage = tiles.coverage_at(position, reach)
 
   require city.fleet.reaches().has(reach)
 
   claim rule.cut(of(city, position, flash).drawn, coverage) == rule.cut(city.strokes(), coverage)
 
-  first = plan.coverage_at(position, city.fleet.reach)
-  last = plan.coverage_at(position, city.fleet.smallest_reach())
+  first = tiles.coverage_at(position, city.fleet.reach)
+  last = tiles.coverage_at(position, city.fleet.smallest_reach())
 
   // A candidate that's neither of those has at most half of the first one's reach.
   prove first.includes(coverage) or last == coverage

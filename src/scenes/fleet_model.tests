@@ -2,12 +2,13 @@
 import codec
 import json
 import server/scenarios { Reply, TestClient, kill, start }
+import ../city { City }
 import ../fleet { Fleet }
 import ../grid { Cell }
 import ../main { with_server }
 import ../model
 import ../pack { Flash }
-import ../plan { City }
+import ../plan
 import ../samples { Pace, Sketch, Spot }
 import ./steps { Registered, bytes_at, choice_in, draw, listed_paths, market, register, sign_up }
 
@@ -62,8 +63,8 @@ fn ModelScooter.due(self, city: City) -> model.Chosen {
   (paged, unpaged) = (Flash { memory: @memory, page_size }, Flash { memory: @usable_memory() })
   model.choose(city, @position, plain => {
     // Only its id is taken from the program's padded pack.
-    id = plain.plan(@position, paged, plain.fleet.reach).pack_id()
-    stored = plain.pack_for(@position, unpaged, plain.fleet.reach).bytes
+    id = plan.of(plain, @position, paged, plain.fleet.reach).pack_id()
+    stored = plan.pack_for(plain, @position, unpaged, plain.fleet.reach).bytes
     model.padded(concat([stored[..1], id.be_bytes(), stored[9..]]), page_size)
   })
 }
