@@ -1,17 +1,13 @@
 // Decides which pack a scooter should have.
-part proofs/hidden_strokes
-
 import ./city { City }
 import ./digest
-import ./extra
+import ./contest
 import ./fleet { Fleet, Reach }
 import ./grid { Cell, Rect }
-import ./hidden
-import ./merge
 import ./pack {
   Flash, Pack, PackId, PageSize, byte_at, controller_allows, holds_area, holds_rule, number_at,
 }
-import ./rule { Bounds, Ride, Rule, any_forbids, is_zoned }
+import ./rule { Bounds, Ride, Rule, any_forbids }
 import ./tiles { coverage_at }
 
 // All that one pack is made from. It's quick to work out, and gives the pack's id with no merging.
@@ -24,6 +20,10 @@ pub type Plan {
   pub readonly page_size: PageSize,
 } where capacity >= 1 and capacity <= pack.max_rules
   claim Bounds { coverage: @coverage, top_speed: @fleet.top_speed }.admits_all(@drawn)
+
+pub spec fn Plan.bounds(self) -> Bounds {
+  Bounds { coverage: @coverage, top_speed: @fleet.top_speed }
+}
 
 pub fn of(city: City, position: Cell, flash: Flash, reach: Reach) -> Plan {
   claim result.fleet == city.fleet and result.reach == reach
@@ -74,11 +74,11 @@ pub fn Plan.collides_with(self, other: Plan) -> Bool {
 fn Plan.pack(self) -> Pack {
   claim terminates
   claim never panics
-  claim result.rules == @best_rules()
+  claim result.rules == contest.best_rules(self)
   claim result.id == @pack_id() and result.coverage == @coverage
   claim result.top_speed == @fleet.top_speed and result.default_speed == @fleet.default_speed
   claim result.rules.size <= @capacity and result.page_size == @page_size
-  claim Bounds { coverage: @coverage, top_speed: @fleet.top_speed }.admits_all(result.rules)
+  claim @bounds().admits_all(result.rules)
   claim every ride: Ride {
     if any_forbids(@drawn, ride) { any_forbids(result.rules, ride) }
   }
@@ -92,80 +92,9 @@ fn Plan.pack(self) -> Pack {
     coverage: @coverage,
     top_speed: @fleet.top_speed,
     default_speed: @fleet.default_speed,
-    rules: @best_rules(),
+    rules: contest.best_rules(self),
     page_size: @page_size,
   }
-}
-
-// Finding the hidden strokes compares each with every other, so it's skipped beyond this many.
-const max_strokes_to_erase = 5_000
-
-// A hidden stroke can mislead joining and merging, but erasing it can break up a rectangle. So this
-// tries both.
-fn Plan.best_rules(self) -> List<Rule> {
-  spec unhidden_strokes = hidden.erased(@drawn)
-  claim terminates
-  claim never panics
-  claim result == @fitted(@drawn) or result == @fitted(unhidden_strokes)
-  claim @extra_cells(result) <= @extra_cells(@fitted(@drawn))
-  claim if @drawn.size <= 5_000 { @is_no_worse(result, @fitted(unhidden_strokes)) }
-
-  as_drawn = @fitted(@drawn)
-  if @drawn.size > max_strokes_to_erase { return as_drawn }
-  unhidden = hidden.erase(@drawn, @coverage)
-  if unhidden.size == @drawn.size { return as_drawn }
-
-  erased = @fitted(unhidden)
-  if @cost_of(as_drawn) < @cost_of(erased) { as_drawn } else { erased }
-}
-
-spec fn Plan.extra_cells(self, rules: [Rule]) -> Int {
-  @coverage.cells().count(cell => any rule in rules { extra.adds_to(rule, @drawn, cell) })
-}
-
-spec fn Plan.is_no_worse(self, rules: [Rule], others: [Rule]) -> Bool {
-  (@extra_cells(rules), rules.size) <= (@extra_cells(others), others.size)
-}
-
-fn Plan.fitted(self, strokes: [Rule]) -> List<Rule> {
-  spec bounds = Bounds { coverage: @coverage, top_speed: @fleet.top_speed }
-  claim terminates
-  claim never panics
-  claim result.size <= @capacity
-  claim if strokes.size <= @capacity { result == rule.without_nested(rule.join_all(copy strokes)) }
-  claim if bounds.admits_all(strokes) { bounds.admits_all(result) }
-  claim every ride: Ride {
-    if any_forbids(strokes, ride) { any_forbids(result, ride) }
-  }
-
-  claim if strokes.size <= @capacity or result.size < @capacity {
-    every ride: Ride { any_forbids(result, ride) == any_forbids(strokes, ride) }
-  }
-
-  merge.to_fit(rule.without_nested(rule.join_all(copy strokes)), @capacity, @fleet.top_speed)
-}
-
-// With room for every stroke, or room to spare, there's no extra ground to measure.
-fn Plan.is_unmerged(self, rules: [Rule]) -> Bool {
-  @drawn.size <= @capacity or rules.size < @capacity
-}
-
-// Extra cells count first, then rectangles, and then the extra cells that are closed.
-fn Plan.cost_of(self, rules: [Rule]) -> (Int, Int, Int) {
-  proved require Bounds { coverage: @coverage, top_speed: @fleet.top_speed }.admits_all(rules)
-  proved require if @is_unmerged(rules) {
-    every ride: Ride { any_forbids(rules, ride) == any_forbids(@drawn, ride) }
-  }
-
-  claim result.0 == @extra_cells(rules) and result.1 == rules.size
-
-  if @is_unmerged(rules) {
-    proof same_speeds_same_extra(rules, @drawn, rules, @fleet.top_speed)
-    return (0, rules.size, 0)
-  }
-
-  added = extra.measure_rules(rules, @drawn, @coverage).total
-  (added.cells, rules.size, added.closed_cells)
 }
 
 // To a proof, this is none if making the pack runs out of memory, so a Packed says that it didn't.
@@ -175,9 +104,7 @@ fn Plan.finished_pack(self) -> Pack? { @pack() }
 pub type Packed { pub readonly plan: Plan, pub readonly pack: Pack, pub readonly bytes: List<u8> }
   claim @plan.finished_pack() == @pack and @bytes == @pack.encode()
   claim @pack.coverage == @plan.coverage and @pack.page_size == @plan.page_size
-  claim Bounds { coverage: @plan.coverage, top_speed: @plan.fleet.top_speed }.admits_all(
-    @pack.rules
-  )
+  claim @plan.bounds().admits_all(@pack.rules)
 
 // Whatever zones, positions and memory two packs were made for, if they have one id then they have
 // the same bytes, and came from the same strokes.
@@ -190,7 +117,7 @@ pub proof fn same_id_same_pack(a: Packed, b: Packed) {
   prove a.plan.id_source() == b.plan.id_source()
   prove every i in 0..a.plan.drawn.size { a.plan.drawn[i] == b.plan.drawn[i] }
 
-  same_strokes_same_rules(a.plan, b.plan)
+  contest.same_strokes_same_rules(a.plan, b.plan)
 }
 
 // Every pack comes from here, so these claims reach from the zones as they were drawn to the bytes

@@ -1,7 +1,9 @@
 // Proves that hidden strokes never make a pack worse.
-part of plan
+part of contest
 
+import ../fleet
 import ../hours
+import ../plan { Packed }
 
 // `bare` is made for the same coverage, room and top speed as `full`, from its strokes with the
 // hidden ones erased. `extra_ground_is_exact` says what the measures are.
@@ -15,12 +17,12 @@ pub proof fn hidden_strokes_cost_nothing(full: Packed, bare: Packed) {
 
   hidden.erasing_twice_is_once(full.plan.drawn)
   hidden.erasing_changes_no_speed(full.plan.drawn)
-  prove bare.pack.rules == bare.plan.fitted(bare.plan.drawn)
-  prove bare.pack.rules == full.plan.fitted(bare.plan.drawn)
+  prove bare.pack.rules == simplified(bare.plan, bare.plan.drawn)
+  prove bare.pack.rules == simplified(full.plan, bare.plan.drawn)
   same_speeds_same_extra(
     full.plan.drawn, bare.plan.drawn, bare.pack.rules, full.plan.fleet.top_speed,
   )
-  prove full.plan.extra_cells(bare.pack.rules) == bare.plan.extra_cells(bare.pack.rules)
+  prove extra_cells(full.plan, bare.pack.rules) == extra_cells(bare.plan, bare.pack.rules)
 }
 
 // What a rule adds to some strokes depends only on the speeds that they give.
@@ -43,8 +45,8 @@ proof fn same_speeds_same_extra(a: [Rule], b: [Rule], rules: [Rule], top_speed: 
 }
 
 // Room beyond what the strokes need makes no difference to the choice.
-proof fn same_strokes_same_rules(a: Plan, b: Plan) {
+pub proof fn same_strokes_same_rules(a: Plan, b: Plan) {
   require a.drawn == b.drawn and a.coverage == b.coverage and a.fleet.top_speed == b.fleet.top_speed
   require min(a.capacity, a.drawn.size) == min(b.capacity, b.drawn.size)
-  claim a.best_rules() == b.best_rules()
+  claim best_rules(a) == best_rules(b)
 }
