@@ -9,7 +9,7 @@ import ./city { City }
 import ./fit { Fit }
 import ./fleet { Reach }
 import ./pack_view { PackView }
-import ./plan { Packed }
+import ./packing { Packed }
 import ./rule { Ride }
 import ./scooter { CheckIn, CrampedReport, Report, Scooter }
 import ./state { State, database, key_prefix }
@@ -109,7 +109,7 @@ pub proof fn unsent_means_due_bytes(
   carried: Packed,
 ) {
   spec chosen = choice.due(city, report.position, report.flash())
-  spec due = plan.pack_for(city, report.position, report.flash(), chosen.reach)
+  spec due = packing.pack_for(city, report.position, report.flash(), chosen.reach)
   spec answered = answer(city, report, previous, at)
 
   require answered.0.pack is none and answered.1.is_true_of(city)
@@ -117,7 +117,7 @@ pub proof fn unsent_means_due_bytes(
 
   claim carried.bytes == chosen.bytes
 
-  plan.same_id_same_pack(carried, due)
+  packing.same_id_same_pack(carried, due)
 }
 
 // The pack is made before the change, so that merging doesn't hold up other writers. If a zone is

@@ -6,7 +6,7 @@ import ./fleet { Reach }
 import ./grid { Cell }
 import ./pack { Flash }
 import ./pack_view { PackView }
-import ./plan
+import ./packing
 import ./rule { Ride }
 import ./tiles
 
@@ -22,7 +22,7 @@ pub fn candidate(city: City, position: Cell, flash: Flash, reach: Reach) -> Pack
     }
   }
 
-  pack_view.of(plan.pack_for(city, position, flash, reach), position)
+  pack_view.of(packing.pack_for(city, position, flash, reach), position)
 }
 
 // Whether `a` is to be chosen before `b`.

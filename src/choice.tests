@@ -106,7 +106,7 @@ test "the choice agrees with the plain model" (seed: u32) {
       == model.choose(
         city,
         position,
-        other => plan.pack_for(other, position, Flash { memory }, other.fleet.reach).bytes,
+        other => packing.pack_for(other, position, Flash { memory }, other.fleet.reach).bytes,
       )
   }
 }

@@ -4,7 +4,7 @@ import ./city { City }
 import ./grid { Rect }
 import ./model
 import ./pack { Flash, Memory, Pack }
-import ./plan { pack_for }
+import ./packing { pack_for }
 import ./samples { as_cells, as_rectangles, crowded_city, plot_inside, rect }
 import ./tiles { coverage_at }
 import ./zone { Zone }

@@ -4,7 +4,7 @@ import ./day { Day }
 import ./grid { Cell, Rect }
 import ./group { Group, are_groups_of, by_kind }
 import ./hours { Minute }
-import ./plan { Packed }
+import ./packing { Packed }
 import ./rule { Rule, is_zoned }
 import ./sweep { Sweep, holds_zoned }
 import ./tally

@@ -1,7 +1,6 @@
 import ./city { City }
 import ./grid { Cell, Coordinate }
 import ./model
-import ./plan
 import ./samples { Sketch, Spot }
 import ./zone { Zone }
 import ./pack { Flash }
@@ -13,7 +12,7 @@ fn spot(x: Coordinate, speed: fleet.Speed, active: hours.Hours) -> Zone {
 
 fn total_when_merged(zones: [Zone]) -> Extra {
   city = City { fleet: fleet.initial, zones: copy zones }
-  measure(plan.pack_for(city, Cell { x: 0, y: 0 }, Flash { memory: 34 }, city.fleet.reach)).total
+  measure(packing.pack_for(city, Cell { x: 0, y: 0 }, Flash { memory: 34 }, city.fleet.reach)).total
 }
 
 test "the gap between zones is extra, and so is a zone that's made slower" {
@@ -37,7 +36,7 @@ test "the extra ground agrees with a plain count" (
   spare: u8,
 ) {
   city = samples.city_of(sketches)
-  packed = plan.pack_for(
+  packed = packing.pack_for(
     city,
     Cell { x: at.0, y: at.1 },
     Flash { memory: 34 + spare % 52 },

@@ -4,7 +4,7 @@ import ./day { Day }
 import ./extra { Extra, adds_to }
 import ./grid { Cell }
 import ./hours { Minute }
-import ./plan { Packed }
+import ./packing { Packed }
 import ./rule { Rule, is_zoned }
 
 // From the best to the worst.

@@ -3,13 +3,12 @@ import ./fleet { Fleet, Percent }
 import ./pack_view
 import ./model
 import ./pack { Flash }
-import ./plan
 import ./samples { Sketch, Spot }
 import ./zone { Zone }
 
 fn fit_at(x: Int, y: Int, chosen: Fleet, zones: [Zone]) -> Fit {
   position = Cell { x, y }
-  packed = plan.pack_for(
+  packed = packing.pack_for(
     City { fleet: chosen, zones: copy zones },
     position,
     Flash { memory: 34 },
@@ -61,6 +60,6 @@ test "a fit agrees with the plain model" (
   city.fleet.max_extra_percent = limit
   position = Cell { x: at.0, y: at.1 }
   shown =
-    pack_view.of(plan.pack_for(city, position, Flash { memory: 34 }, city.fleet.reach), position)
+    pack_view.of(packing.pack_for(city, position, Flash { memory: 34 }, city.fleet.reach), position)
   expect shown.fit.name == model.fit_of(city, shown.bytes, position)
 }

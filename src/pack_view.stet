@@ -10,7 +10,7 @@ import ./fleet { Reach, Speed }
 import ./grid { Cell, Rect }
 import ./hours { Minute, Window }
 import ./pack { byte_at, holds_area, number_at }
-import ./plan { Packed }
+import ./packing { Packed }
 import ./rule { Ride, Rule, any_forbids, is_zoned }
 
 pub data RectangleView is Json { area: Rect, speed: Speed, hours: Window?, extra: Extra }

@@ -18,7 +18,7 @@ test "a pack's bytes can be rebuilt from the rest of its JSON" (
   spare: u8,
 ) {
   (city, position) = (samples.city_of(sketches), Cell { x: at.0, y: at.1 })
-  packed = plan.pack_for(city, position, Flash { memory: 34 + Int(spare) }, city.fleet.reach)
+  packed = packing.pack_for(city, position, Flash { memory: 34 + Int(spare) }, city.fleet.reach)
   shown = json.parse(json.encode(of(packed, position)))
 
   var rebuilt: List<u8> = [1]

@@ -10,7 +10,8 @@ import ./fit { Fit }
 import ./fleet { Reach }
 import ./grid { Cell }
 import ./pack { Flash, Memory, PageSize, has_room, unpaged }
-import ./plan { Packed }
+import ./packing { Packed }
+import ./plan
 
 // Such as its serial number.
 pub type Name = Text where 1 <= it.size <= 200
@@ -139,7 +140,7 @@ pub proof fn current_means_due_bytes(
   carried: Packed,
 ) {
   spec chosen = choice.due(city, last.report.position, last.report.flash())
-  spec due = plan.pack_for(city, last.report.position, last.report.flash(), chosen.reach)
+  spec due = packing.pack_for(city, last.report.position, last.report.flash(), chosen.reach)
 
   require known.last_check_in == last and last.report.carries(carried)
   require known.status(city) == :current and not carried.plan.collides_with(due.plan)
@@ -155,5 +156,5 @@ pub proof fn current_means_due_bytes(
     basis.same_digest_same_choice(earlier, position, flash, city, position, flash)
   }
 
-  plan.same_id_same_pack(carried, due)
+  packing.same_id_same_pack(carried, due)
 }

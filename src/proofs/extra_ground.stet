@@ -33,7 +33,7 @@ pub proof fn extra_ground_is_exact(
   reach: Reach,
   shown: PackView,
 ) {
-  require shown == of(plan.pack_for(city, position, flash, reach), position)
+  require shown == of(packing.pack_for(city, position, flash, reach), position)
   claim is_exact(
     shown.extra,
     city,
@@ -49,7 +49,7 @@ pub proof fn extra_ground_is_exact(
     )
   }
 
-  packed = plan.pack_for(city, position, flash, reach)
+  packed = packing.pack_for(city, position, flash, reach)
   (rules, drawn) = (packed.pack.rules, packed.plan.drawn)
   prove every ride: Ride {
     if shown.coverage.has(ride.cell) and city.allows(ride) {
@@ -99,12 +99,12 @@ pub proof fn fit_is_exact(
   spec is_over =
     city.fleet.max_extra_percent is some(limit) and 100 * shown.extra.cells > limit * covered
 
-  require shown == of(plan.pack_for(city, position, flash, reach), position)
+  require shown == of(packing.pack_for(city, position, flash, reach), position)
 
   claim (shown.fit == :stranded) == is_stranded
   claim (shown.fit == :over_limit) == (is_over and not is_stranded)
 
-  packed = plan.pack_for(city, position, flash, reach)
+  packed = packing.pack_for(city, position, flash, reach)
   (rules, drawn) = (packed.pack.rules, packed.plan.drawn)
   prove every ride: Ride {
     if shown.coverage.has(ride.cell) and city.allows(ride) {

@@ -3,7 +3,7 @@ part of contest
 
 import ../fleet
 import ../hours
-import ../plan { Packed }
+import ../packing { Packed }
 
 // `bare` is made for the same coverage, room and top speed as `full`, from its strokes with the
 // hidden ones erased. `extra_ground_is_exact` says what the measures are.

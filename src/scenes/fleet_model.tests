@@ -8,6 +8,7 @@ import ../grid { Cell }
 import ../main { with_server }
 import ../model
 import ../pack { Flash }
+import ../packing
 import ../plan
 import ../samples { Pace, Sketch, Spot }
 import ./steps { Registered, bytes_at, choice_in, draw, listed_paths, market, register, sign_up }
@@ -64,7 +65,7 @@ fn ModelScooter.due(self, city: City) -> model.Chosen {
   model.choose(city, @position, plain => {
     // Only its id is taken from the program's padded pack.
     id = plan.of(plain, @position, paged, plain.fleet.reach).pack_id()
-    stored = plan.pack_for(plain, @position, unpaged, plain.fleet.reach).bytes
+    stored = packing.pack_for(plain, @position, unpaged, plain.fleet.reach).bytes
     model.padded(concat([stored[..1], id.be_bytes(), stored[9..]]), page_size)
   })
 }
