@@ -31,7 +31,8 @@ pub data Report {
 
 pub Report is Json
 
-// What would be a Report, but for its lack of room.
+// What would be a Report, but for its lack of room. The two can't share a list of fields without
+// changing what's saved or what a 400 says, so scooter.tests doesn't compile if their lists differ.
 pub data CrampedReport {
   position: Cell,
   memory: Int,
@@ -124,8 +125,8 @@ pub fn Scooter.status(self, city: City) -> Status {
   last = @last_check_in else return :never_seen
   if @refused_at is not none { return :outdated }
 
-  // This comes first because a scooter may have installed what it was offered. If that edit was
-  // then undone, the pack that it reported is due again, but it may no longer have it.
+  // This goes by the pack that was offered, and not the one that was reported. A scooter may have
+  // installed an edit that was then undone, so its old pack is due again but it no longer has it.
   if not last.still_stands(city) { return :outdated }
   if last.report.pack == last.offered { :current } else { :sent }
 }
