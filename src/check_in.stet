@@ -6,6 +6,7 @@ import server/private_rows { Private }
 import server/verbs { Verbs }
 import ./access { Viewer }
 import ./city { City }
+import ./digest { Digest }
 import ./fit { Fit }
 import ./fleet { Reach }
 import ./pack_view { PackView }
@@ -52,21 +53,21 @@ fn answer(city: City, report: Report, previous: CheckIn?, at: Moment) -> (Answer
   }
 
   digest = report.basis(city).digest()
-  made = if previous is some(last)
+  if previous is some(last)
       and last.basis == digest
       and (last.reach, last.fit) is (some(reach), some(fit)) {
     if report.pack == last.offered {
-      return (
-        Answer { pack_id: last.offered, reach, fit, pack: none },
-        CheckIn { ..last, at, report },
-      )
+      reply = Answer { pack_id: last.offered, reach, fit, pack: none }
+      return (reply, CheckIn { ..last, at, report })
     }
 
-    choice.candidate(city, report.position, report.flash(), reach)
-  } else {
-    choice.due(city, report.position, report.flash())
+    return offer(choice.candidate(city, report.position, report.flash(), reach), report, digest, at)
   }
 
+  offer(choice.due(city, report.position, report.flash()), report, digest, at)
+}
+
+fn offer(take made: PackView, report: Report, digest: Digest, at: Moment) -> (Answer, CheckIn) {
   (id, reach, fit) = (copy made.id, made.reach, made.fit)
   saved = CheckIn { at, report, offered: id, extra: made.extra, reach, fit, basis: digest }
   (Answer { pack_id: id, reach, fit, pack: if report.pack == id { none } else { made } }, saved)
@@ -129,12 +130,15 @@ fn check_in(
   cramped: Later<CrampedReport>,
   body: Later<Report>,
 ) -> Response {
-  // It's answered from the rows of the fleet that its key belongs to, and saved in its own row.
+  // It's answered from the rows of the fleet that its key belongs to, and saved in its own row. A
+  // refusal is saved for a lack of room and nothing else.
   claim before answer_from(_, viewer, id, asked, _) { was_sent(asked) and is_caller(viewer, id) }
-  claim before record(_, viewer, id, saved, _) {
-    is_caller(viewer, id)
-      and was_sent(saved.report)
-      and any answer_from returned made { saved == made.1 }
+  claim before record(_, viewer, id, outcome, _) {
+    is_caller(viewer, id) and match outcome {
+      :answered(saved) => was_sent(saved.report)
+        and any answer_from returned made { saved == made.1 }
+      :no_room(_) => Later<CrampedReport>.read returned _
+    }
   }
 
   claim before http.json_of<Answer>(_, sent) {
@@ -143,27 +147,46 @@ fn check_in(
 
   // The scooter gets that very answer, and only if its check-in was recorded.
   claim if succeeds {
-    record returned _ and any http.json_of<Answer> returned made { identical(made, result) }
+    any record(outcome: saved) returned _ { saved is :answered(_) }
+      and any http.json_of<Answer> returned made { identical(made, result) }
   }
 
-  // A refusal is saved for a lack of room and nothing else, and always is unless saving fails.
-  claim before save_refusal(_, viewer, id, _) {
-    is_caller(viewer, id) and Later<CrampedReport>.read returned _
-  }
-
+  // A refusal for lack of room is always saved, unless saving fails.
   claim after Later<Report>.read(_) failed _ { Later<CrampedReport>.read called }
-  claim after Later<CrampedReport>.read(_) returned _ { save_refusal called }
+  claim after Later<CrampedReport>.read(_) returned _ {
+    any save(outcome: saved) returned _ { saved is :no_room(_) }
+      or any save(outcome: saved) failed { saved is :no_room(_) }
+  }
 
   // A quick check-in can overtake a slow one, so they're put in order by when they arrived.
   arrived = Clock.now()
   (viewer, id) = access.scooter_calling(database.members(), caller)
   report = body.read() catch refusal {
-    _ = cramped.read() catch _ { fail refusal }
-    save_refusal(caller, viewer, id, arrived)
+    if lacks_only_room(cramped) { save(caller, viewer, id, :no_room(arrived)) }
     fail refusal
   }
 
   (reply, made) = turns.read(request, state => answer_from(state, viewer, id, report, arrived))
+  save(caller, viewer, id, :answered(made))
+  http.json_of(200, reply)
+}
+
+// Reading a Report gives the 400 to send, but doesn't tell whether room was the only fault. So a
+// body that's refused is read again, as a CrampedReport.
+fn lacks_only_room(cramped: Later<CrampedReport>) -> Bool {
+  _ = cramped.read() catch _ { return false }
+  true
+}
+
+// What's saved of a check-in. One that's refused for any other reason changes nothing.
+type Outcome = answered(CheckIn) | no_room(arrived: Moment)
+
+// This needs no turn, since it doesn't read the zones.
+fn save(caller: SignedIn<Text>, viewer: Viewer, id: Str, outcome: Outcome) {
+  claim if succeeds { record(outcome: outcome) returned _ }
+  claim before record(_, owner, scooter_id, saved, _) {
+    owner.fleet_id() == viewer.fleet_id() and scooter_id == id and saved == outcome
+  }
 
   // `database.write` would give a retry the first answer, which may lack a zone that's been drawn
   // since. It does no harm to save a check-in twice.
@@ -171,22 +194,7 @@ fn check_in(
     if tx.user_id != "{key_prefix}{id}" { panic("a change is made for its caller") }
 
     // `tx.now` won't do, since it stands still when the clock is set back a little.
-    record(edit state, viewer, id, made, Clock.now())
-  })
-
-  http.json_of(200, reply)
-}
-
-// This needs no turn, since it doesn't read the zones.
-fn save_refusal(caller: SignedIn<Text>, viewer: Viewer, id: Str, arrived: Moment) {
-  claim if succeeds { record_refusal returned _ }
-  claim before record_refusal(_, owner, refused_id, at, _) {
-    owner.fleet_id() == viewer.fleet_id() and refused_id == id and at == arrived
-  }
-
-  database.change(caller, (state, tx) => {
-    if tx.user_id != "{key_prefix}{id}" { panic("a change is made for its caller") }
-    record_refusal(edit state, viewer, id, arrived, Clock.now())
+    record(edit state, viewer, id, outcome, Clock.now())
   })
 }
 
@@ -226,17 +234,23 @@ pub fn answer_from(
     }
   }
 
-  // It may have been retired since its key was checked.
-  if not state.scooters.has((viewer.fleet_id(), id)) { fail access.key_revoked() }
-  answer(viewer.city(state), report, viewer.scooter(state, id).last_check_in, at)
+  previous = calling_scooter(state, viewer, id).last_check_in
+  answer(viewer.city(state), report, previous, at)
 }
 
-fn record(edit state: State, viewer: Viewer, id: Str, last_check_in: CheckIn, now: Moment) {
-  claim fails == not (old state).scooters.has((viewer.fleet_id(), id))
-  claim if succeeds {
-    (was, kept) = (viewer.scooter(old state, id), viewer.scooter(state, id))
+// It may have been retired since its key was checked, and is then refused as any retired one is.
+fn calling_scooter(state: State, viewer: Viewer, id: Str) -> Scooter {
+  if not state.scooters.has((viewer.fleet_id(), id)) { fail access.key_revoked() }
+  viewer.scooter(state, id)
+}
 
-    // It's saved unless a later one has been, and it removes a refusal unless that came later.
+fn record(edit state: State, viewer: Viewer, id: Str, outcome: Outcome, now: Moment) {
+  claim fails == not (old state).scooters.has((viewer.fleet_id(), id))
+
+  // An answer is saved unless a later one has been, and it removes a refusal unless that came
+  // later.
+  claim if succeeds and outcome is :answered(last_check_in) {
+    (was, kept) = (viewer.scooter(old state, id), viewer.scooter(state, id))
     if was.last_check_in is some(other) and last_check_in.at < other.at <= now {
       kept == was
     } else if was.refused_at is some(refused) and last_check_in.at < refused <= now {
@@ -246,19 +260,8 @@ fn record(edit state: State, viewer: Viewer, id: Str, last_check_in: CheckIn, no
     }
   }
 
-  claim state.scooters.differs_only_at(old state.scooters, (viewer.fleet_id(), id))
-
-  var known = viewer.scooter(state, id)
-  if is_later(known.last_check_in?.at, last_check_in.at, now) { return }
-  if not is_later(known.refused_at, last_check_in.at, now) { known.refused_at = none }
-  known.last_check_in = last_check_in
-  state.scooters.put((viewer.fleet_id(), id), Private(viewer.fleet_id(), known))
-}
-
-// Saves that a check-in which arrived `at` that time had no room for a pack.
-fn record_refusal(edit state: State, viewer: Viewer, id: Str, at: Moment, now: Moment) {
-  claim fails == not (old state).scooters.has((viewer.fleet_id(), id))
-  claim if succeeds {
+  // A refusal is saved unless a later answer or refusal has been.
+  claim if succeeds and outcome is :no_room(at) {
     (was, kept) = (viewer.scooter(old state, id), viewer.scooter(state, id))
     if was.last_check_in is some(other) and at < other.at <= now {
       kept == was
@@ -271,11 +274,26 @@ fn record_refusal(edit state: State, viewer: Viewer, id: Str, at: Moment, now: M
 
   claim state.scooters.differs_only_at(old state.scooters, (viewer.fleet_id(), id))
 
-  if not state.scooters.has((viewer.fleet_id(), id)) { fail access.key_revoked() }
-  known = viewer.scooter(state, id)
-  if is_later(known.last_check_in?.at, at, now) or is_later(known.refused_at, at, now) { return }
-  updated = Scooter { ..known, refused_at: at }
-  state.scooters.put((viewer.fleet_id(), id), Private(viewer.fleet_id(), updated))
+  var known = calling_scooter(state, viewer, id)
+  arrived = match outcome {
+    :answered(made) => made.at
+    :no_room(at) => at
+  }
+
+  if is_later(known.last_check_in?.at, arrived, now) { return }
+  has_later_refusal = is_later(known.refused_at, arrived, now)
+  match outcome {
+    :answered(made) => {
+      known.last_check_in = made
+      if not has_later_refusal { known.refused_at = none }
+    }
+    :no_room(_) => {
+      if has_later_refusal { return }
+      known.refused_at = arrived
+    }
+  }
+
+  state.scooters.put((viewer.fleet_id(), id), Private(viewer.fleet_id(), known))
 }
 
 // Whether a saved time is that of a check-in which arrived after `at`. One that's still to come

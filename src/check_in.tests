@@ -79,11 +79,8 @@ test "however check-ins overlap, the one that arrived last counts" (refused: Arr
   rng.shuffle(edit order)
   for i in order {
     (at, now) = (Moment.from_seconds(i), Moment.from_seconds(refused.size))
-    if refused[i] {
-      record_refusal(edit state, viewer, "s1", at, now)
-    } else {
-      record(edit state, viewer, "s1", CheckIn { ..answered, at }, now)
-    }
+    outcome: Outcome = if refused[i] { :no_room(at) } else { :answered(CheckIn { ..answered, at }) }
+    record(edit state, viewer, "s1", outcome, now)
   }
 
   known = viewer.scooter(state, "s1")
