@@ -58,7 +58,7 @@ fn simplified(plan: Plan, strokes: [Rule]) -> List<Rule> {
   }
 
   joined = rule.without_nested(rule.join_all(copy strokes))
-  merge.to_fit(joined, plan.capacity, plan.fleet.top_speed)
+  merge.down_to(joined, plan.capacity, plan.fleet.top_speed)
 }
 
 // With room for every stroke, or room to spare, there's no extra ground to measure.

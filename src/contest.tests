@@ -127,7 +127,7 @@ test "a pack has no more extra cells than joining and merging all that's drawn g
   (city, position) = (crowded_city(seed), Cell { x: 4, y: 4 })
   for room in [1, 2, 3, 4, 6, 9] {
     packed = pack_for(city, position, Flash { memory: 21 + 13 * room }, 3)
-    rules = merge.to_fit(rule.without_nested(rule.join_all(packed.plan.drawn)), room, 3)
+    rules = merge.down_to(rule.without_nested(rule.join_all(packed.plan.drawn)), room, 3)
     expect model.extra_ground(city, packed.bytes).cells
       <= model.extra_ground(city, Pack { ..packed.pack, rules }.encode()).cells
   }

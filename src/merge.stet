@@ -4,7 +4,7 @@ import ./fleet { Speed }
 import ./rule { Bounds, Ride, Rule, any_forbids }
 
 // Returns at most `capacity` rules that forbid all that `rules` do. It merges no more than it must.
-pub fn to_fit(take rules: List<Rule>, capacity: Int, top_speed: Speed) -> List<Rule> {
+pub fn down_to(take rules: List<Rule>, capacity: Int, top_speed: Speed) -> List<Rule> {
   require capacity >= 1
   claim terminates
   claim never panics

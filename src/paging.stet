@@ -1,7 +1,8 @@
 // How a client asks for one page of a list.
 import server/http
 
-pub type PageSize = Int where 1 <= it <= 200
+// The most items that a page may have.
+pub type Limit = Int where 1 <= it <= 200
 
 // `from` is the previous page's `next`.
-pub data Paging is http.Query { from: Text = "", limit: PageSize = 50 }
+pub data Paging is http.Query { from: Text = "", limit: Limit = 50 }

@@ -1,5 +1,8 @@
 // Shares the processor among fleets. A pack or a page of statuses can take seconds to work out, and
 // without turns, one fleet that asked for many would hold up every other's check-ins.
+//
+// There are 16 turns in all: 10 first turns, and 6 spare ones. Each may take 25 MB of memory, so
+// there are no more.
 import error
 import server/http { Request }
 import server/slots
@@ -12,8 +15,12 @@ const max_per_tenant = 4
 // tenant may hold only one of these, so it takes five fleets to hold them all.
 const first_turns = 10
 
-// These let one fleet have all of its turns. Each turn may take 25 MB, so there are no more.
+// These are just enough for both of one fleet's tenants to have all of their turns.
 const spare_turns = slots.Limit { name: "spare turns", max_per_key: 2 * (max_per_tenant - 1) }
+
+// The library keeps a set of slots for each key. All tenants share one set of spare turns, so they
+// all give this key.
+const everyone = ""
 
 const max_wait = 10s
 
@@ -35,7 +42,7 @@ fn in_turn<T, E>(work: fn() -> T fails E) -> T? fails E {
   // A tenant's other requests wait here, in order. This sets no limit on all tenants together.
   try slots.run_when_free("tenants", () => Int.max_value(), max_wait, max_per_tenant, () => {
     in_first_turn(0s, work)
-      else slots.try_run(spare_turns, "", work)
+      else slots.try_run(spare_turns, everyone, work)
       else in_first_turn(until - Clock.monotonic(), work)
   })
 }

@@ -2,7 +2,7 @@
 part of scooter_routes
 
 // Follows `next` through `?outdated=true`, while nothing changes.
-pub fn all_outdated(state: State, viewer: Viewer, limit: paging.PageSize) -> List<Text> {
+pub fn all_outdated(state: State, viewer: Viewer, limit: paging.Limit) -> List<Text> {
   spec city = viewer.city(state)
   claim terminates
 
