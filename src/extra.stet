@@ -55,7 +55,7 @@ pub fn measure_rules(rules: [Rule], drawn: [Rule], coverage: Rect) -> Measured {
 
   spec cells = coverage.cells()
   (groups, strokes) = (by_kind(rules), by_kind(drawn))
-  var as_slow = Sweep(strokes, coverage, proof_only(drawn))
+  var as_slow = Sweep(strokes, coverage, drawn)
   var is_slowed = List.filled(coverage.cell_count(), false), is_closed = copy is_slowed
   var by_rule = List.filled(rules.size, Extra { cells: 0, closed_cells: 0 })
   for done, group in groups {

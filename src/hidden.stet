@@ -87,7 +87,7 @@ fn outdone(drawn: [Rule], coverage: Rect) -> List<Bool> {
   claim every at, stroke in drawn { result[at] == is_outdone(stroke, drawn) }
 
   groups = by_kind(drawn)
-  var slower = Sweep(groups, coverage, proof_only(drawn))
+  var slower = Sweep(groups, coverage, drawn)
   var marks = List.filled(drawn.size, false)
   for done, group in groups {
     invariant slower.coverage == coverage and slower.drawn == drawn

@@ -9,7 +9,7 @@ import ./tally
 
 pub type Sweep {
   pub readonly coverage: Rect,
-  pub readonly drawn: ProofOnly<List<Rule>>,
+  pub readonly drawn: [Rule],
   pub readonly speed: Int,
   pub readonly zoned: List<Day>,  // for each cell, row by row
   strokes: [Group],
@@ -21,7 +21,7 @@ pub type Sweep {
   claim every i in 0..@added { @strokes[i].speed <= @speed }
 
 // It starts below the slowest speed, with no minutes in any cell.
-pub fn Sweep.new(strokes: [Group], coverage: Rect, drawn: ProofOnly<List<Rule>>) -> Sweep {
+pub fn Sweep.new(strokes: [Group], coverage: Rect, drawn: [Rule]) -> Sweep {
   proved require are_groups_of(strokes, drawn) and is_slowest_first(strokes)
   proved require every stroke in drawn { coverage.includes(stroke.area) }
   claim result.coverage == coverage and result.drawn == drawn and result.speed == -1
