@@ -33,6 +33,7 @@ pub fn City.rules_in(self, coverage: Rect) -> List<Rule> {
 
   var drawn = List<Rule>()
   for done, next in @zones {
+    // The rules so far are the strokes of the zones so far, cut to the coverage.
     invariant drawn == rule.cut(strokes_of(@zones[..done], @fleet.top_speed), coverage)
     invariant drawn.size <= @zones[..done].sum(seen => seen.strokes_in(coverage))
 

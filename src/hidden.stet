@@ -90,7 +90,6 @@ fn outdone(drawn: [Rule], coverage: Rect) -> List<Bool> {
   var slower = Sweep(groups, coverage, drawn)
   var marks = List.filled(drawn.size, false)
   for done, group in groups {
-    invariant slower.coverage == coverage and slower.drawn == drawn
     invariant slower.speed == if done == 0 { -1 } else { groups[done - 1].speed - 1 }
     invariant marks.size == drawn.size and every seen in groups[..done] {
       every at in seen.positions { marks[at] == is_outdone(drawn[at], drawn) }

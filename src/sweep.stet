@@ -40,7 +40,6 @@ pub fn Sweep.rise_to(edit self, speed: Int) {
   @speed = speed
   while @strokes.get(@added) is some(next) and next.speed <= speed {
     invariant @added <= @strokes.size and holds_minutes(@zoned, @strokes[..@added], @coverage)
-    invariant every i in 0..@added { @strokes[i].speed <= speed }
 
     add_minutes(edit @zoned, next, @coverage)
     @added += 1

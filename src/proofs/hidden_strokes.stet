@@ -17,6 +17,8 @@ pub proof fn hidden_strokes_cost_nothing(full: Packed, bare: Packed) {
 
   hidden.erasing_twice_is_once(full.plan.drawn)
   hidden.erasing_changes_no_speed(full.plan.drawn)
+
+  // `bare` has nothing left to erase, so its rules are one of the two that `full` chose between.
   prove bare.pack.rules == simplified(bare.plan, bare.plan.drawn)
   prove bare.pack.rules == simplified(full.plan, bare.plan.drawn)
   same_speeds_same_extra(

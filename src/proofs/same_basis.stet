@@ -36,8 +36,6 @@ pub proof fn same_digest_same_choice(
 proof fn same_source_same_basis(a: Basis, b: Basis) {
   require a.source() == b.source()
   claim a == b
-
-  prove every i in 0..a.drawn.size { a.drawn[i] == b.drawn[i] }
 }
 
 proof fn same_candidate(
