@@ -52,6 +52,7 @@ fn answer(city: City, report: Report, previous: CheckIn?, at: Moment) -> (Answer
       and (report.page_size is not none or sent.bytes.size == 21 + 13 * sent.rectangles.size)
   }
 
+  // With the same basis as last time, the same pack would be chosen.
   digest = report.basis(city).digest()
   if previous is some(last)
       and last.basis == digest
@@ -181,7 +182,7 @@ fn lacks_only_room(cramped: Later<CrampedReport>) -> Bool {
 // What's saved of a check-in. One that's refused for any other reason changes nothing.
 type Outcome = answered(CheckIn) | no_room(arrived: Moment)
 
-// This needs no turn, since it doesn't read the zones.
+// Saving needs no turn, since it doesn't read the zones.
 fn save(caller: SignedIn<Text>, viewer: Viewer, id: Str, outcome: Outcome) {
   claim if succeeds { record(outcome: outcome) returned _ }
   claim before record(_, owner, scooter_id, saved, _) {

@@ -1,12 +1,13 @@
 import ./city { City }
+import ./fleet { Speed }
 import ./grid { Cell, Coordinate }
+import ./hours { Hours }
 import ./model
+import ./pack { Flash }
 import ./samples { Sketch, Spot }
 import ./zone { Zone }
-import ./pack { Flash }
-import ./fleet
 
-fn spot(x: Coordinate, speed: fleet.Speed, active: hours.Hours) -> Zone {
+fn spot(x: Coordinate, speed: Speed, active: Hours) -> Zone {
   Zone { name: "spot", speed, hours: active.window(), cells: [Cell { x, y: 0 }] }
 }
 
@@ -24,10 +25,9 @@ test "the gap between zones is extra, and so is a zone that's made slower" {
 }
 
 test "one extra minute counts, and hours that zones fill between them don't" {
-  evening = spot(0, 0, hours.Hours { start: 1_320, length: 119 })
-  expect total_when_merged([evening, spot(0, 0, hours.Hours { start: 1_439, length: 60 })]).cells
-    == 0
-  expect total_when_merged([evening, spot(0, 0, hours.Hours { start: 0, length: 60 })]).cells == 1
+  evening = spot(0, 0, Hours { start: 1_320, length: 119 })
+  expect total_when_merged([evening, spot(0, 0, Hours { start: 1_439, length: 60 })]).cells == 0
+  expect total_when_merged([evening, spot(0, 0, Hours { start: 0, length: 60 })]).cells == 1
 }
 
 test "the extra ground agrees with a plain count" (

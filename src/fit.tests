@@ -1,20 +1,15 @@
 import ./city { City }
 import ./fleet { Fleet, Percent }
-import ./pack_view
 import ./model
 import ./pack { Flash }
+import ./pack_view
 import ./samples { Sketch, Spot }
 import ./zone { Zone }
 
 fn fit_at(x: Int, y: Int, chosen: Fleet, zones: [Zone]) -> Fit {
   position = Cell { x, y }
-  packed = packing.pack_for(
-    City { fleet: chosen, zones: copy zones },
-    position,
-    Flash { memory: 34 },
-    chosen.reach,
-  )
-  pack_view.of(packed, position).fit
+  city = City { fleet: chosen, zones: copy zones }
+  pack_view.of(packing.pack_for(city, position, Flash { memory: 34 }, chosen.reach), position).fit
 }
 
 test "a scooter is stranded just where a merge closes an open cell" {

@@ -39,18 +39,18 @@ pub proof fn erasing_twice_is_once(drawn: [Rule]) {
   claim erased(erased(drawn)) == erased(drawn)
 
   kept = erased(drawn)
-  none_hides_another(drawn, drawn.size)
+  none_includes_another(drawn, drawn.size)
   prove every stroke in kept { not is_outdone(stroke, kept) }
   all_are_kept(kept, kept.size)
 }
 
-proof fn none_hides_another(drawn: [Rule], count: Int) {
+proof fn none_includes_another(drawn: [Rule], count: Int) {
   spec kept = kept_of_first(drawn, count)
   claim every i, one in kept {
     every j, other in kept { i == j or not one.includes(other) }
   }
 
-  if count > 0 { none_hides_another(drawn, count - 1) }
+  if count > 0 { none_includes_another(drawn, count - 1) }
 }
 
 proof fn all_are_kept(drawn: [Rule], count: Int) {
